@@ -1,0 +1,75 @@
+// These tests run the real main on a simulated network, disk and clock. Each begins on 2027-03-01,
+// just after 09:00 UTC.
+import server/scenarios { checkpoint, power_loss, send_sigterm, start, wait, write_bytes }
+
+with scenarios
+
+const funafuti = "funafuti-0123456789abcdef"
+const tarawa = "tarawa-0123456789abcdef"
+const office = "office-0123456789abcdef"
+
+fn with_server(scenario: fn()) {
+  tokens = "TOKENS=91643:{funafuti},91610:{tarawa},office:{office}"
+  scenarios.run(main, settings: ["--listen", "127.0.0.1:8090", tokens], scenario)
+}
+
+// Sends a line on the named connection, which stays open, and returns the reply.
+fn say(connection: Str, line: Str) -> Text {
+  reply = write_bytes(connection, "{line}\r\n", 10s)
+  reply.bytes().utf8_lossy().replace("\r\n", "\n").trim_end()
+}
+
+fn login(connection: Str, token: Str = funafuti) -> Text {
+  say(connection, "LOGIN {token}").trim_prefix("? LOGIN token\n")
+}
+
+test "nothing is done without a valid token" {
+  with_server(() => {
+    first_line = each("LOGIN wrong", "OBS", "LOGIN", "")
+    reply = write_bytes("stranger", "{first_line}\nOBS\n", 1s)
+    expect reply.bytes() == "? LOGIN token\r\n! not signed in\r\n"
+    expect reply.is_closed()
+    expect login("a") == "= station 91643\n? command"
+  })
+}
+
+test "a token for a name that isn't a station stops the server from starting" {
+  with_server(() => {
+    send_sigterm()
+    since = checkpoint()
+    start(["TOKENS=funafuti:{funafuti}"])
+    expect since.exit_codes() == [2]
+  })
+}
+
+test "an unfinished report outlasts a power failure, and belongs to its station" {
+  with_server(() => {
+    _ = login("a")
+    expect say("a", "obs").starts_with("= 2027-03-01T09 started\n")
+    power_loss()
+    start([])
+    expect login("other", tarawa) == "= station 91610\n? command"
+    expect login("b") == "= station 91643\n= unfinished: 2027-03-01T09\n? command"
+    expect say("b", "OBS 09").starts_with("= 2027-03-01T09 resumed\n")
+    expect say("b", "cancel") == "= 2027-03-01T09 canceled\n? command"
+  })
+}
+
+test "an hour that hasn't come can't be reported" {
+  with_server(() => {
+    _ = login("a")
+    expect say("a", "obs 2027-03-01T10") == "! 2027-03-01T10 UTC hasn't come yet\n? command"
+  })
+}
+
+test "an observer has time to retake a reading, and doesn't hold up a shutdown" {
+  with_server(() => {
+    _ = login("a")
+    wait(25m)
+    expect say("a", "") == "? command"
+    since = checkpoint()
+    send_sigterm()
+    expect since.exit_codes() == [0]
+    expect checkpoint().at - since.at < 1000
+  })
+}

@@ -1,0 +1,82 @@
+// Handles one connection. A line gets its reply only once what it changed is safely on disk.
+import error
+import net
+import server/config
+import server/listener
+import server/rules
+import ./callers { Station }
+import ./dialogue { Session }
+import ./refusal { Refusal }
+import ./requests
+import ./state { database }
+
+const max_line_size = 512
+
+// Long enough to walk out to the instruments and retake a reading.
+const signed_in_timeout = 30m
+
+pub const options: listener.Options = listener.Options { shutdown_timeout: 4s }
+
+pub fn handle_connection(edit connection: listener.Connection, tokens: config.Tokens) {
+  line = ask(edit connection, ["? LOGIN token"]) else return
+  caller = callers.sign_in(connection.socket, line, tokens)
+    else return connection.send("! not signed in\r\n")
+
+  connection.idle_timeout = signed_in_timeout
+  match caller {
+    :observer(station) => serve_observer(edit connection, station)
+    :office => {}
+  }
+}
+
+// Sends the lines and returns the caller's next one, or none if that's QUIT.
+fn ask(edit connection: listener.Connection, lines: [Text]) -> Text? {
+  connection.send("{lines.join("\r\n")}\r\n")
+  connection.mark_idle()  // A shutdown doesn't wait for a connection that is between lines.
+  line = connection.read_line(max_line_size).utf8_lossy()
+  if not line.trim().equals_no_case_ascii("quit") { return line }
+  connection.send("= bye\r\n")
+  none
+}
+
+fn serve_observer(edit connection: listener.Connection, station: Station) {
+  var session = Session(station)
+  var reply: List<Text> = ["= station {station}"]
+  loop {
+    line = ask(edit connection, reply + session.prompt(database.state())) else return
+    reply = respond(edit session, line) catch e {
+      match e {
+        Refusal(refusal) => ["! {refusal.reason}"]
+        error.Error(failure) => {
+          // Hang up, or lines that were typed ahead would answer the wrong questions.
+          Log.line("can't save a change: {failure}")
+          return connection.send("! that may not have been saved: connect again and check\r\n")
+        }
+      }
+    }
+  }
+}
+
+fn respond(edit session: Session, line: Str) -> List<Text> {
+  request = requests.parse(line, Clock.now())
+
+  // A change may be run again or discarded, so it works on a copy of the session.
+  (next, reply) = database.change(rules.no_caller(), (state, _) => {
+    var next = copy session
+    reply = next.apply(edit state, request)
+    (next, reply)
+  })
+
+  session = next
+  reply
+}
+
+pub fn send_goodbye(socket: net.Conn, reason: listener.EndReason) {
+  match reason {
+    :full => _ = Net.write(socket, "! busy: try again later\r\n")
+    :idle => _ = Net.write(socket, "! timed out\r\n")
+    :too_long => _ = Net.write(socket, "! line too long\r\n")
+    :draining => _ = Net.write(socket, "! shutting down\r\n")
+    :stopped(_) | :closed | :aborted => {}
+  }
+}
