@@ -1,0 +1,87 @@
+// Readings as an observer types them.
+import ./rain { Amount, Gauge, Measured, Millimeters, Quarters }
+import ./readings { Bearing, Celsius, Field, Hectopascals, Knots, Reading, Tenths }
+import ./sky { Genus, Layer, LayerOktas, Layers, Meters, Oktas, Weather }
+
+// Returns none if the text, which is in lower case, isn't a possible reading.
+pub fn parse(field: Field, text: Str) -> Reading? {
+  match field {
+    :dry => :dry(try celsius(text))
+    :wet => :wet(try celsius(text))
+    :max => :max(try celsius(text))
+    :min => :min(try celsius(text))
+    :pressure => :pressure(try Hectopascals.of(try Tenths.read(text)))
+    :wind if text == "calm" => :wind(0)
+    :wind => :wind(try Knots.of(try text.parse_digits(10)))
+    :direction if text == "var" => :direction(:variable)
+    :direction => :direction(:degrees(try Bearing.of(try text.parse_digits(10))))
+    :gust => :gust(try Knots.of(try text.parse_digits(10)))
+    :cloud if text == "obscured" => :cloud(:obscured)
+    :cloud => :cloud(:oktas(try Oktas.of(try text.parse_digits(10))))
+    :layers => :layers(try layers(text))
+    :weather => :weather(try Weather.from_name(text.words().list().join("_")))
+    :rain => :rain(try gauge(text))
+  }
+}
+
+fn celsius(text: Str) -> Celsius? { Celsius.of(try Tenths.read(text)) }
+
+fn layers(text: Str) -> Layers? {
+  var found = List<Layer>()
+  for each in text.split(',') {
+    [oktas, genus, base] = each.words().list() else return none
+    found.push(Layer {
+      oktas: try LayerOktas.of(try oktas.parse_digits(10)),
+      genus: try Genus.from_name(genus),
+      base: try Meters.of(try base.parse_digits(10)),
+    })
+  }
+
+  Layers.of(found)
+}
+
+fn gauge(text: Str) -> Gauge? {
+  [amount, hours] = text.words().list() else return none
+  quarters = 1 + try ["6", "12", "18", "24"].find(hours.trim_suffix("h"))
+  Gauge { amount: try rain_amount(amount), quarters }
+}
+
+fn rain_amount(text: Str) -> Amount? {
+  if text == "trace" { return :trace }
+  depth = try Millimeters.read(text)
+  if depth > rain.max_depth { return none }
+  if depth == 0 { :zero } else { :measured(try Measured.of(depth)) }
+}
+
+// Writes a reading so that `parse` reads it back.
+pub fn text(reading: Reading) -> Text {
+  match reading {
+    :dry(value) | :wet(value) | :max(value) | :min(value) => value.text()
+    :pressure(value) => value.text()
+    :wind(knots) | :gust(knots) => "{knots}"
+    :direction(:degrees(bearing)) => "{bearing}"
+    :direction(:variable) => "var"
+    :cloud(:oktas(oktas)) => "{oktas}"
+    :cloud(:obscured) => "obscured"
+    :layers(all) => all.map(layer => "{layer.oktas} {layer.genus.name} {layer.base}").join(", ")
+    :weather(weather) => weather.name
+    :rain(value) => "{value.amount.label()} {value.hours()}h"
+  }
+}
+
+// Describes the answers that `parse` accepts.
+pub fn expected(field: Field) -> Text {
+  match field {
+    :dry | :wet | :max | :min => "-30.0 to 60.0 C"
+    :pressure => "600.0 to 1100.0 hPa, at the station"
+    :wind | :gust => "0 to 250 whole knots"
+    :direction => "0 to 360 degrees, or var"
+    :cloud => "0 to 8 oktas, or obscured"
+    :layers => {
+      genera = Genus.all.map(genus => genus.name).join(" ")
+      "up to {sky.max_layers} of: oktas, type ({genera}), base in meters; with commas between"
+    }
+    :weather => "one of: {Weather.all.map(weather => weather.name).join(" ")}"
+    :rain => "0, trace or 0.1 to 2500.0 mm, then 6h, 12h, 18h or 24h, as 4.2 6h"
+  }
+}
