@@ -1,15 +1,23 @@
 // The dialogue with an observer, one line at a time. Nothing here waits.
+import ./answers
 import ./callers { Station }
 import ./drafts { Draft }
 import ./hours { Hour }
+import ./readings { Field }
 import ./refusal { Refusal }
 import ./requests { Request }
 import ./state { State }
 
 const max_drafts = 48  // for each station
 
+const help: List<Text> = [
+  "= OBS [hour] starts or resumes a report, CANCEL drops it, and QUIT hangs up",
+  "= answer each question, or name any reading to give or change it, as in: dry 28.4",
+  "= / means missing, and WITHHOLD keeps back a reading that you don't trust",
+]
+
 // What a connection remembers between lines.
-pub type Session { station: Station, open: Hour? = none }
+pub type Session { station: Station, open: Hour? = none, last_prompt: List<Text> = [] }
 
 pub fn Session.new(station: Station) -> Session { Session { station } }
 
@@ -18,14 +26,60 @@ pub fn Session.new(station: Station) -> Session { Session { station } }
 pub fn Session.apply(edit self, edit state: State, request: Request) -> List<Text> {
   match request {
     :repeat => []
+    :help => @help(state)
     :observe(hour) => @observe(edit state, hour)
-    :cancel => {
-      hour = @open else fail Refusal("no report is open")
-      state.drafts.remove((@station, hour))
-      @open = none
-      ["= {hour.label()} canceled"]
-    }
+    :cancel => @cancel(edit state)
+    :answer(text) => @answer(edit state, @question(state), text)
+    :named_answer(field, text) => @answer(edit state, field, text)
   }
+}
+
+// ## Prompts
+
+// Returns the lines that end a reply. The last one is the question.
+pub fn Session.prompt(edit self, state: State) -> List<Text> {
+  @last_prompt = @current_prompt(state)
+  @last_prompt
+}
+
+fn Session.current_prompt(self, state: State) -> List<Text> {
+  draft = @find_draft(state) else return idle_prompt(state.unfinished(@station))
+  if draft.next_question() is some(field) { return ["? {field.name} ({field.hint})"] }
+  ["= {draft.summary()}", "? CANCEL, or change a reading"]
+}
+
+fn idle_prompt(unfinished: [Hour]) -> List<Text> {
+  if unfinished.is_empty() { return ["? command"] }
+  ["= unfinished: {unfinished.map(hour => hour.label()).join(" ")}", "? command"]
+}
+
+fn Session.help(self, state: State) -> List<Text> {
+  field = @find_draft(state)?.next_question() else return help
+  help + ["= {field.name} takes {answers.expected(field)}"]
+}
+
+// ## The open report
+
+fn Session.find_draft(self, state: State) -> Draft? { state.drafts.get((@station, try @open)) }
+
+fn Session.draft(self, state: State) -> Draft {
+  @find_draft(state) else fail Refusal("no report is open: try OBS or HELP")
+}
+
+// A station may have a second connection, as after a dropped link. A reply to a prompt mustn't be
+// taken for a reply to one that this observer hasn't seen.
+fn Session.draft_as_prompted(self, state: State) -> Draft {
+  draft = @draft(state)
+  if @current_prompt(state) != @last_prompt {
+    fail Refusal("the report was changed on another connection")
+  }
+
+  draft
+}
+
+fn Session.question(self, state: State) -> Field {
+  @draft_as_prompted(state).next_question()
+    else fail Refusal("name the reading to change, as in: dry 28.4")
 }
 
 fn Session.observe(edit self, edit state: State, hour: Hour) -> List<Text> {
@@ -39,11 +93,16 @@ fn Session.observe(edit self, edit state: State, hour: Hour) -> List<Text> {
   ["= {hour.label()} started"]
 }
 
-// Returns the lines that end a reply. The last one is the question.
-pub fn Session.prompt(self, state: State) -> List<Text> {
-  if @open is not none { return ["? CANCEL"] }
+fn Session.answer(self, edit state: State, field: Field, text: Str) -> List<Text> {
+  var draft = @draft(state)
+  draft.answer(field, text)
+  state.drafts.put((@station, draft.hour), draft)
+  []
+}
 
-  unfinished = state.unfinished(@station).map(hour => hour.label())
-  if unfinished.is_empty() { return ["? command"] }
-  ["= unfinished: {unfinished.join(" ")}", "? command"]
+fn Session.cancel(edit self, edit state: State) -> List<Text> {
+  hour = @draft(state).hour
+  state.drafts.remove((@station, hour))
+  @open = none
+  ["= {hour.label()} canceled"]
 }

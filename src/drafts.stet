@@ -1,9 +1,91 @@
-// An observation that's still being entered.
+// An observation that's still being entered, and which questions it calls for.
 import server/store
+import ./answers
 import ./hours { Hour }
+import ./rain
+import ./readings { Field, Observation }
+import ./refusal { Refusal }
 
-pub type Draft { pub readonly hour: Hour }
+const gusty_wind = 15  // knots
+
+// Why a question has no reading. A withheld one was taken, but isn't to be trusted.
+pub type Gap = missing | withheld
+
+pub type Draft {
+  pub readonly hour: Hour,
+  pub readonly observation: Observation = Observation {},
+  gaps: Map<Field, Gap> = Map(),
+}
 
 pub Draft is store.Row
 
 pub fn Draft.new(hour: Hour) -> Draft { Draft { hour } }
+
+// ## Questions
+
+// A question is left out only if the hour or an answer has made it pointless.
+fn Draft.is_asked(self, field: Field) -> Bool {
+  match field {
+    :dry | :pressure | :wind | :cloud | :weather => true
+    :wet => not @gaps.has(:dry)
+    :max => @hour.of_day() == 12
+    :min => @hour.of_day() == 0
+    :direction => @observation.wind != 0
+    :gust => @observation.wind is not some(speed) or speed >= gusty_wind
+    :layers => @observation.cloud is not some(:oktas(0) | :obscured)
+    :rain => rain.quarters_until(@hour) is not none
+  }
+}
+
+pub fn Draft.next_question(self) -> Field? {
+  Field.all.first_where(field => @is_asked(field) and @answer_to(field) is none)
+}
+
+// ## Answers
+
+pub fn Draft.answer_to(self, field: Field) -> Text? {
+  if @observation.get(field) is some(reading) { return answers.text(reading) }
+  @gaps.get(field)?.name
+}
+
+pub fn Draft.summary(self) -> Text {
+  Field.all.filter_map(field => "{field.name} {try @answer_to(field)}").join("; ")
+}
+
+// Gives or replaces the answer to one question.
+pub fn Draft.answer(edit self, field: Field, text: Str) {
+  if not @is_asked(field) { fail Refusal("{field.name} isn't asked for in this report") }
+
+  if parse_gap(text) is some(gap) {
+    @observation.clear(field)
+    @gaps[field] = gap
+  } else {
+    reading = answers.parse(field, text)
+      else fail Refusal("{field.name} takes {answers.expected(field)}; or / if missing")
+    if reading is :rain(gauge) and gauge.quarters > (rain.quarters_until(@hour) else 0) {
+      fail Refusal("a rain period can't reach back past 00 UTC")
+    }
+
+    @observation.set(reading)
+    _ = @gaps.swap_remove(field)
+  }
+
+  @drop_pointless_answers()
+}
+
+fn parse_gap(text: Str) -> Gap? {
+  match text {
+    "/" | "missing" => :missing
+    "withhold" | "withheld" => :withheld
+    else => none
+  }
+}
+
+// A wind that's changed to calm, for example, mustn't keep its direction.
+fn Draft.drop_pointless_answers(edit self) {
+  for field in Field.all {
+    if @is_asked(field) { continue }
+    @observation.clear(field)
+    _ = @gaps.swap_remove(field)
+  }
+}

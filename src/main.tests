@@ -1,5 +1,6 @@
 // These tests run the real main on a simulated network, disk and clock. Each begins on 2027-03-01,
 // just after 09:00 UTC.
+import tasks
 import server/scenarios { checkpoint, power_loss, send_sigterm, start, wait, write_bytes }
 
 with scenarios
@@ -71,5 +72,51 @@ test "an observer has time to retake a reading, and doesn't hold up a shutdown" 
     send_sigterm()
     expect since.exit_codes() == [0]
     expect checkpoint().at - since.at < 1000
+  })
+}
+
+test "the server asks one question at a time, and an impossible answer is asked for again" {
+  with_server(() => {
+    _ = login("a")
+    expect say("a", "28.4") == "! no report is open: try OBS or HELP\n? command"
+    expect say("a", "obs 06") == "= 2027-03-01T06 started\n? dry (bulb, C)"
+    expect say("a", "284") == "! dry takes -30.0 to 60.0 C; or / if missing\n? dry (bulb, C)"
+    expect say("a", "28.4") == "? wet (bulb, C)"
+    expect say("a", "max 30") == "! max isn't asked for in this report\n? wet (bulb, C)"
+    expect say("a", "/") == "? pressure (hPa)"
+    expect say("a", "help").ends_with("1100.0 hPa, at the station\n? pressure (hPa)")
+    expect say("a", "1009.6") == "? wind (knots)"
+    expect say("a", "Calm") == "? cloud (total, 0-8 or obscured)"
+    expect say("a", "8").starts_with("? layers")
+    expect say("a", "8 NS 300").starts_with("? weather")
+    expect say("a", "rain").starts_with("? rain")
+    expect say("a", "trace 6h").starts_with(
+      "= dry 28.4; wet missing; pressure 1009.6; wind 0; "
+        + "cloud 8; layers 8 ns 300; weather rain; rain trace 6h\n"
+    )
+  })
+}
+
+test "a report resumes where the link dropped" {
+  with_server(() => {
+    _ = login("a")
+    expect say("a", "obs\ndry 28.4\nwet 25").ends_with("? pressure (hPa)")
+    power_loss()
+    start([])
+    _ = login("b")
+    expect say("b", "obs") == "= 2027-03-01T09 resumed\n? pressure (hPa)"
+  })
+}
+
+test "when two connections answer the same question, the later isn't taken for the next one" {
+  with_server(() => {
+    for connection in ["a", "b"] {
+      _ = login(connection)
+      _ = say(connection, "obs")
+    }
+
+    replies = simulate(only: [], () => tasks.map(["a", "b"], connection => say(connection, "28")))
+    expect replies.sorted()
+      == ["! the report was changed on another connection\n? wet (bulb, C)", "? wet (bulb, C)"]
   })
 }

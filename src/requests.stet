@@ -1,20 +1,30 @@
 // Reads a line from an observer. Case doesn't matter.
 import ./hours { Hour }
+import ./readings { Field }
 import ./refusal { Refusal }
 
 pub type Request =
   | repeat  // An empty line asks for the question again.
+  | help
   | observe(Hour)
   | cancel
+  | answer(Text)  // to the question that was just asked
+  | named_answer(Field, Text)
 
 pub fn parse(line: Str, now: Moment) -> Request {
   lowered = line.lower_ascii()
-  match lowered.words().list() {
+  words = lowered.words().list()
+  match words {
     [] => :repeat
+    ["help" | "?"] => :help
     ["obs"] => :observe(hours.latest(now))
     ["obs", hour] => :observe(parse_hour(hour, now))
     ["cancel"] => :cancel
-    else => fail Refusal("not understood")
+    ["withhold", name] if Field.from_name(name) is some(field) => :named_answer(field, "withhold")
+    [name, _, ..] if Field.from_name(name) is some(field) => {
+      :named_answer(field, words[1..].join(" "))
+    }
+    else => :answer(words.join(" "))
   }
 }
 
