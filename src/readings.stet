@@ -20,7 +20,7 @@ pub table Field | hint: Str {
   direction     | "degrees or var"
   gust          | "highest, knots"
   cloud         | "total, 0-8 or obscured"
-  layers        | "lowest first, as 3 cu 600, 5 ac 3000"
+  layers        | "oktas type meters, as 3 cu 600, 5 ac 3000"
   weather       | "now, as fine, shower or rain"
   rain          | "mm or trace, then hours"
 }
