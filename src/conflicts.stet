@@ -1,0 +1,80 @@
+// Readings that can't all be true. A report isn't sent while it has a conflict.
+import ./derived
+import ./readings { Field, Observation, Tenths }
+import ./sky { Layers }
+
+// Fog needs air that's close to saturated. This is about 85% in the tropics.
+const widest_spread_in_fog: Tenths = 2.0
+
+pub table Conflict      | text: Str {
+  wet_above_dry         | "the wet bulb is warmer than the dry"
+  no_moisture           | "the bulbs are too far apart for any air"
+  max_below_dry         | "the maximum is below the dry bulb"
+  max_below_wet         | "the maximum is below the wet bulb"
+  min_above_dry         | "the minimum is above the dry bulb"
+  gust_below_wind       | "the gust is below the mean wind"
+  layer_above_total     | "a layer covers more than the total cloud"
+  layers_below_total    | "the layers add up to less than the total cloud"
+  layers_out_of_order   | "each layer must be no lower than the one before"
+  wrong_height          | "a cloud type can't have its base at that height"
+  fog_in_dry_air        | "there is fog, but the bulbs show dry air"
+  weather_without_cloud | "that weather needs cloud, but the sky is clear"
+  rain_from_high_cloud  | "rain is falling, but there is only high cloud"
+  obscured_but_fine     | "the sky is obscured, but the weather is fine"
+  rain_with_dry_gauge   | "rain is falling, so the gauge has at least a trace"
+}
+
+// The readings of which at least one is wrong, with the likeliest first.
+pub fn Conflict.suspects(self) -> List<Field> {
+  match self {
+    :wet_above_dry | :no_moisture => [:wet, :dry]
+    :max_below_dry => [:max, :dry]
+    :max_below_wet => [:max, :wet]
+    :min_above_dry => [:min, :dry]
+    :gust_below_wind => [:gust, :wind]
+    :layer_above_total | :layers_below_total => [:layers, :cloud]
+    :layers_out_of_order | :wrong_height => [:layers]
+    :fog_in_dry_air => [:wet, :weather, :dry]
+    :weather_without_cloud | :obscured_but_fine => [:cloud, :weather]
+    :rain_from_high_cloud => [:layers, :weather]
+    :rain_with_dry_gauge => [:rain, :weather]
+  }
+}
+
+pub fn find(observation: Observation) -> List<Conflict> {
+  Conflict.all.filter(conflict => conflict.test(observation) == true)
+}
+
+// Returns none if a reading that the test needs is missing.
+fn Conflict.test(self, seen: Observation) -> Bool? {
+  match self {
+    :wet_above_dry => try seen.wet > try seen.dry
+    :no_moisture => try seen.wet < try seen.dry and derived.humidity(seen) is none
+    :max_below_dry => try seen.max < try seen.dry
+    :max_below_wet => try seen.max < try seen.wet
+    :min_above_dry => try seen.min > try seen.dry
+    :gust_below_wind => try seen.gust < try seen.wind
+    :layer_above_total => {
+      :oktas(total) = try seen.cloud else return false
+      (try seen.layers).any(layer => layer.oktas > total)
+    }
+    :layers_below_total => try seen.cloud is :oktas(total) and most_cover(try seen.layers) < total
+    :layers_out_of_order => not (try seen.layers).map(layer => layer.base).is_sorted()
+    :wrong_height => {
+      (try seen.layers).any(layer => not (layer.genus.lowest <= layer.base <= layer.genus.highest))
+    }
+    :fog_in_dry_air => seen.weather == :fog and try seen.dry - try seen.wet > widest_spread_in_fog
+    :weather_without_cloud => (try seen.weather).needs_cloud and seen.cloud == :oktas(0)
+    :rain_from_high_cloud => {
+      (try seen.weather).is_falling
+        and (try seen.layers).all(layer => layer.genus is :ci | :cc | :cs)
+    }
+    :obscured_but_fine => seen.cloud == :obscured and seen.weather == :fine
+    :rain_with_dry_gauge => (try seen.weather).is_falling and (try seen.rain).amount is :zero
+  }
+}
+
+// The most oktas that the sky could have. A full list may have had to leave out some layers.
+fn most_cover(layers: Layers) -> Int {
+  if layers.size == sky.max_layers { 8 } else { layers.sum(layer => layer.oktas) }
+}
