@@ -1,6 +1,7 @@
 // Readings that can't all be true. A report isn't sent while it has a conflict.
 import ./derived
-import ./readings { Field, Observation, Tenths }
+import ./readings { Observation, Tenths }
+import ./retakes { Suspects }
 import ./sky { Layers }
 
 // Fog needs air that's close to saturated. This is about 85% in the tropics.
@@ -25,7 +26,7 @@ pub table Conflict      | text: Str {
 }
 
 // The readings of which at least one is wrong, with the likeliest first.
-pub fn Conflict.suspects(self) -> List<Field> {
+pub fn Conflict.suspects(self) -> Suspects {
   match self {
     :wet_above_dry | :no_moisture => [:wet, :dry]
     :max_below_dry => [:max, :dry]

@@ -1,20 +1,14 @@
 // The dialogue with an observer, one line at a time. Nothing here waits.
-import ./answers
 import ./callers { Station }
 import ./drafts { Draft }
 import ./hours { Hour }
+import ./prompts
 import ./readings { Field }
 import ./refusal { Refusal }
 import ./requests { Request }
 import ./state { State }
 
 const max_drafts = 48  // for each station
-
-const help: List<Text> = [
-  "= OBS [hour] starts or resumes a report, CANCEL drops it, and QUIT hangs up",
-  "= answer each question, or name any reading to give or change it, as in: dry 28.4",
-  "= / means missing, and WITHHOLD keeps back a reading that you don't trust",
-]
 
 // What a connection remembers between lines.
 pub type Session { station: Station, open: Hour? = none, last_prompt: List<Text> = [] }
@@ -43,19 +37,12 @@ pub fn Session.prompt(edit self, state: State) -> List<Text> {
 }
 
 fn Session.current_prompt(self, state: State) -> List<Text> {
-  draft = @find_draft(state) else return idle_prompt(state.unfinished(@station))
-  if draft.next_question() is some(field) { return ["? {field.name} ({field.hint})"] }
-  ["= {draft.summary()}", "? CANCEL, or change a reading"]
-}
-
-fn idle_prompt(unfinished: [Hour]) -> List<Text> {
-  if unfinished.is_empty() { return ["? command"] }
-  ["= unfinished: {unfinished.map(hour => hour.label()).join(" ")}", "? command"]
+  draft = @find_draft(state) else return prompts.idle(state.unfinished(@station))
+  prompts.for_step(draft, draft.step())
 }
 
 fn Session.help(self, state: State) -> List<Text> {
-  field = @find_draft(state)?.next_question() else return help
-  help + ["= {field.name} takes {answers.expected(field)}"]
+  prompts.help(@find_draft(state)?.step().field())
 }
 
 // ## The open report
@@ -78,7 +65,7 @@ fn Session.draft_as_prompted(self, state: State) -> Draft {
 }
 
 fn Session.question(self, state: State) -> Field {
-  @draft_as_prompted(state).next_question()
+  @draft_as_prompted(state).step().field()
     else fail Refusal("name the reading to change, as in: dry 28.4")
 }
 

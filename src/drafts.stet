@@ -1,10 +1,12 @@
 // An observation that's still being entered, and which questions it calls for.
 import server/store
 import ./answers
+import ./conflicts { Conflict }
 import ./hours { Hour }
 import ./rain
 import ./readings { Field, Observation }
 import ./refusal { Refusal }
+import ./retakes { Suspects }
 
 const gusty_wind = 15  // knots
 
@@ -15,11 +17,51 @@ pub type Draft {
   pub readonly hour: Hour,
   pub readonly observation: Observation = Observation {},
   gaps: Map<Field, Gap> = Map(),
+  retaken: List<Field> = [],
 }
 
 pub Draft is store.Row
 
 pub fn Draft.new(hour: Hour) -> Draft { Draft { hour } }
+
+// ## What comes next
+
+pub type Step =
+  | ask(Field)
+  | retake(found: List<Conflict>, fields: List<Field>)
+  // Everything in these conflicts has been retaken, so a reading probably has to be withheld.
+  | settle(found: List<Conflict>, fields: List<Field>)
+  | ready
+
+pub fn Draft.step(self) -> Step {
+  if @next_question() is some(field) { return :ask(field) }
+
+  found = conflicts.find(@observation)
+  if not found.is_empty() { return @step_to_resolve(found) }
+  :ready
+}
+
+// A reading that has been retaken is trusted for as long as there's another to try.
+fn Draft.step_to_resolve(self, found: List<Conflict>) -> Step {
+  untried = found.filter_map(conflict => {
+    Suspects.of(conflict.suspects().filter(field => not @retaken.has(field)))
+  })
+
+  if untried.is_empty() {
+    :settle(found, retakes.fewest(found.map(conflict => conflict.suspects())))
+  } else {
+    :retake(found, retakes.fewest(untried))
+  }
+}
+
+// The reading that an answer without a name is for.
+pub fn Step.field(self) -> Field? {
+  match self {
+    :ask(field) => field
+    :retake(_, fields) | :settle(_, fields) => fields.first()
+    :ready => none
+  }
+}
 
 // ## Questions
 
@@ -37,24 +79,25 @@ fn Draft.is_asked(self, field: Field) -> Bool {
   }
 }
 
-pub fn Draft.next_question(self) -> Field? {
+fn Draft.next_question(self) -> Field? {
   Field.all.first_where(field => @is_asked(field) and @answer_to(field) is none)
 }
 
 // ## Answers
 
-pub fn Draft.answer_to(self, field: Field) -> Text? {
+fn Draft.answer_to(self, field: Field) -> Text? {
   if @observation.get(field) is some(reading) { return answers.text(reading) }
   @gaps.get(field)?.name
 }
 
-pub fn Draft.summary(self) -> Text {
-  Field.all.filter_map(field => "{field.name} {try @answer_to(field)}").join("; ")
+pub fn Draft.summary(self, fields: [Field] = Field.all) -> Text {
+  fields.filter_map(field => "{field.name} {try @answer_to(field)}").join("; ")
 }
 
 // Gives or replaces the answer to one question.
 pub fn Draft.answer(edit self, field: Field, text: Str) {
   if not @is_asked(field) { fail Refusal("{field.name} isn't asked for in this report") }
+  is_retake = conflicts.find(@observation).any(conflict => conflict.suspects().has(field))
 
   if parse_gap(text) is some(gap) {
     @observation.clear(field)
@@ -70,6 +113,7 @@ pub fn Draft.answer(edit self, field: Field, text: Str) {
     _ = @gaps.swap_remove(field)
   }
 
+  if is_retake { @retaken.push_unique(field) }
   @drop_pointless_answers()
 }
 

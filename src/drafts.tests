@@ -44,3 +44,37 @@ test "a rain period stays inside the rain day" {
   draft.answer(:rain, "4 12h")
   expect draft.summary() == "rain 4.0 12h"
 }
+
+const clear_and_calm = "pressure 1010; wind 0; cloud 0; weather fine; rain 0 6h"
+
+test "a retake that stands moves the suspicion on, until something has to be withheld" {
+  var draft = draft_of("2027-01-08T06", "dry 25; wet 28; {clear_and_calm}")
+  expect draft.step() == :retake([:wet_above_dry], [:wet])
+  draft.answer(:wet, "27.9")
+  expect draft.step() == :retake([:wet_above_dry], [:dry])
+  draft.answer(:dry, "25")
+  expect draft.step() == :settle([:wet_above_dry], [:wet])
+  draft.answer(:wet, "withhold")
+  expect draft.step() is :ready
+}
+
+test "faults that have nothing in common take a retake each" {
+  draft = draft_of("2027-01-08T12", "dry 35; wet 25; max 31; {clear_and_calm}; weather shower")
+  expect draft.step() is :retake([_, _, _], [:max, :weather])
+}
+
+test "doing as the server asks always ends in a report" (observation: Observation, is_noon: Bool) {
+  var draft = Draft(hour(if is_noon { "2027-01-08T12" } else { "2027-01-08T00" }))
+  for _ in 0..50 {
+    step = draft.step()
+    field = step.field() else break
+
+    // This observer always gets the same reading again.
+    text = observation.get(field).map(reading => answers.text(reading)) else "/"
+    draft.answer(field, if step is :settle(_, _) { "withhold" } else { text }) catch _ {
+      draft.answer(field, "/")
+    }
+  }
+
+  expect draft.step().field() is none
+}

@@ -120,3 +120,28 @@ test "when two connections answer the same question, the later isn't taken for t
       == ["! the report was changed on another connection\n? wet (bulb, C)", "? wet (bulb, C)"]
   })
 }
+
+// Gives answers that are written as "dry 28; wet 25", and returns the reply to the last one.
+fn answer(connection: Str, answers: Str) -> Text {
+  var reply = ""
+  for each in answers.split(';') { reply = say(connection, each) }
+  reply
+}
+
+const fair = "dry 28; wet 25; pressure 1010; wind 0; cloud 0; weather fine"
+
+test "the server names the conflicts, and asks again for the one reading that explains them" {
+  with_server(() => {
+    _ = login("a")
+    expect answer("a", "obs 12; {fair}; wet 35; max 31; rain 0 6h") == """
+      ! conflict: the wet bulb is warmer than the dry (wet 35.0; dry 28.0)
+      ! conflict: the maximum is below the wet bulb (max 31.0; wet 35.0)
+      = retake: wet
+      ? wet again (bulb, C)
+      """
+    expect say("a", "35").ends_with("= retake: dry, max\n? dry again (bulb, C)")
+    expect answer("a", "28; 31")
+      .ends_with("= correct or withhold: wet\n? wet (a new reading, or WITHHOLD)")
+    expect say("a", "withhold").starts_with("= dry 28.0; wet withheld; max 31.0;")
+  })
+}

@@ -1,0 +1,46 @@
+// The wording of the questions. A line begins with ? for a question, ! for a problem and = for
+// anything else that the observer should know.
+import ./answers
+import ./conflicts { Conflict }
+import ./drafts { Draft, Step }
+import ./hours { Hour }
+import ./readings { Field }
+
+const commands: List<Text> = [
+  "= OBS [hour] starts or resumes a report, CANCEL drops it, and QUIT hangs up",
+  "= answer each question, or name any reading to give or change it, as in: dry 28.4",
+  "= / means missing, and WITHHOLD keeps back a reading that you don't trust",
+]
+
+pub fn help(question: Field?) -> List<Text> {
+  field = question else return commands
+  commands + ["= {field.name} takes {answers.expected(field)}"]
+}
+
+pub fn idle(unfinished: [Hour]) -> List<Text> {
+  if unfinished.is_empty() { return ["? command"] }
+  ["= unfinished: {unfinished.map(hour => hour.label()).join(" ")}", "? command"]
+}
+
+pub fn for_step(draft: Draft, step: Step) -> List<Text> {
+  match step {
+    :ask(field) => ["? {field.name} ({field.hint})"]
+    :retake(found, fields) => {
+      describe(draft, found)
+        + ["= retake: {names(fields)}", "? {fields[0].name} again ({fields[0].hint})"]
+    }
+    :settle(found, fields) => {
+      describe(draft, found) + [
+        "= correct or withhold: {names(fields)}",
+        "? {fields[0].name} (a new reading, or WITHHOLD)",
+      ]
+    }
+    :ready => ["= {draft.summary()}", "? CANCEL, or change a reading"]
+  }
+}
+
+fn describe(draft: Draft, found: [Conflict]) -> List<Text> {
+  found.map(conflict => "! conflict: {conflict.text} ({draft.summary(conflict.suspects())})")
+}
+
+fn names(fields: [Field]) -> Text { fields.map(field => field.name).join(", ") }
