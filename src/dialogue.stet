@@ -1,6 +1,9 @@
 // The dialogue with an observer, one line at a time. Nothing here waits.
 import ./callers { Station }
-import ./drafts { Draft }
+import ./codes { CodeTable }
+import ./derived
+import ./drafts { Draft, Report }
+import ./filing
 import ./hours { Hour }
 import ./prompts
 import ./readings { Field }
@@ -11,9 +14,14 @@ import ./state { State }
 const max_drafts = 48  // for each station
 
 // What a connection remembers between lines.
-pub type Session { station: Station, open: Hour? = none, last_prompt: List<Text> = [] }
+pub type Session {
+  station: Station,
+  codes: CodeTable,
+  open: Hour? = none,
+  last_prompt: List<Text> = [],
+}
 
-pub fn Session.new(station: Station) -> Session { Session { station } }
+pub fn Session.new(station: Station, codes: CodeTable) -> Session { Session { station, codes } }
 
 // Carries out a request, and returns the lines that come before the next prompt. If it fails, the
 // caller has to discard its edits.
@@ -22,6 +30,8 @@ pub fn Session.apply(edit self, edit state: State, request: Request) -> List<Tex
     :repeat => []
     :help => @help(state)
     :observe(hour) => @observe(edit state, hour)
+    :show(hour) => @show(state, hour)
+    :send => @send(edit state)
     :cancel => @cancel(edit state)
     :answer(text) => @answer(edit state, @question(state), text)
     :named_answer(field, text) => @answer(edit state, field, text)
@@ -38,7 +48,9 @@ pub fn Session.prompt(edit self, state: State) -> List<Text> {
 
 fn Session.current_prompt(self, state: State) -> List<Text> {
   draft = @find_draft(state) else return prompts.idle(state.unfinished(@station))
-  prompts.for_step(draft, draft.step())
+  trends = derived.trends(draft.observation, state.pressures_before(@station, draft.hour))
+  groups = filing.groups(state, @station, draft.hour, draft.observation, @codes)
+  prompts.for_step(draft, draft.step(), trends, groups)
 }
 
 fn Session.help(self, state: State) -> List<Text> {
@@ -66,10 +78,12 @@ fn Session.draft_as_prompted(self, state: State) -> Draft {
 
 fn Session.question(self, state: State) -> Field {
   @draft_as_prompted(state).step().field()
-    else fail Refusal("name the reading to change, as in: dry 28.4")
+    else fail Refusal("that wasn't understood: name the reading to change, as in: dry 28.4")
 }
 
 fn Session.observe(edit self, edit state: State, hour: Hour) -> List<Text> {
+  if state.reports.has((@station, hour)) { fail Refusal("{hour.label()} has been sent: SHOW it") }
+
   @open = hour
   if state.drafts.has((@station, hour)) { return ["= {hour.label()} resumed"] }
   if state.drafts.count_under(@station) >= max_drafts {
@@ -87,9 +101,32 @@ fn Session.answer(self, edit state: State, field: Field, text: Str) -> List<Text
   []
 }
 
+fn Session.send(edit self, edit state: State) -> List<Text> {
+  report = @draft_as_prompted(state).finish() else fail Refusal("the report isn't ready to send")
+  @close(edit state, report.hour)
+  filing.file(edit state, @station, report, @codes)
+}
+
 fn Session.cancel(edit self, edit state: State) -> List<Text> {
   hour = @draft(state).hour
+  @close(edit state, hour)
+  ["= {hour.label()} canceled"]
+}
+
+fn Session.close(edit self, edit state: State, hour: Hour) {
   state.drafts.remove((@station, hour))
   @open = none
-  ["= {hour.label()} canceled"]
+}
+
+// ## Reports that have been sent
+
+fn Session.sent_report(self, state: State, hour: Hour) -> Report {
+  state.reports.get((@station, hour)) else fail Refusal("{hour.label()} hasn't been sent")
+}
+
+fn Session.show(self, state: State, hour: Hour) -> List<Text> {
+  readings = @sent_report(state, hour).reopen().summary()
+  bulletin = state.bulletins.latest_line(@station, :observation(hour))
+    else panic("a report is filed along with its bulletin")
+  ["= {readings}", bulletin]
 }

@@ -133,3 +133,23 @@ fn Draft.drop_pointless_answers(edit self) {
     _ = @gaps.swap_remove(field)
   }
 }
+
+// ## Finished reports
+
+// Only `Draft.finish` makes one, so nothing can be filed without passing the checks.
+pub type Report {
+  pub readonly hour: Hour,
+  pub readonly observation: Observation,
+  gaps: Map<Field, Gap>,
+}
+
+pub Report is store.Row
+
+pub fn Draft.finish(self) -> Report? {
+  if @step() is not :ready { return none }
+  Report { hour: @hour, observation: @observation, gaps: @gaps }
+}
+
+pub fn Report.reopen(self) -> Draft {
+  Draft { hour: @hour, observation: @observation, gaps: @gaps }
+}

@@ -10,6 +10,7 @@ import server/config
 import server/listener
 import server/saved_state
 import ./callers
+import ./codes { CodeTable }
 import ./state { database }
 import ./talk
 
@@ -18,13 +19,13 @@ data Options is cli.Cli {
   data: cli.File?,      // the folder that holds the reports (data by default)
 }
 
-fn run_listener(address: net.Address, tokens: config.Tokens) {
+fn run_listener(address: net.Address, tokens: config.Tokens, codes: CodeTable) {
   has_listened = listener.serve(
     address.host,
     address.port,
     talk.options,
     port => Console.line("listening on {address.line_with_port(port)}"),
-    connection => talk.handle_connection(edit connection, tokens),
+    connection => talk.handle_connection(edit connection, tokens, codes),
     talk.send_goodbye,
   )
   if not has_listened { tasks.quit(1) }
@@ -38,6 +39,6 @@ fn main() {
   tokens = callers.read_tokens()
   data: Path = options.data?.path() else "data"
   with saved_state.Store = database.open_in(data) {
-    database.upkeep().run(() => run_listener(options.listen, tokens))
+    database.upkeep().run(() => run_listener(options.listen, tokens, CodeTable()))
   }
 }

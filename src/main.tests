@@ -145,3 +145,88 @@ test "the server names the conflicts, and asks again for the one reading that ex
     expect say("a", "withhold").starts_with("= dry 28.0; wet withheld; max 31.0;")
   })
 }
+
+// Returns the bulletins that the office can read.
+fn feed() -> List<Text> {
+  _ = login("office", office)
+  lines = say("office", "FEED 0\nQUIT").lines()
+  scenarios.close("office")
+  lines.filter(line => line.starts_with(">")).map(line => copy line)
+}
+
+const fair_at_03 = "> 1 OBS 2027-03-01T03 NEW AAXX 01034 91643 419// 00000 10280 20237 30100 702//="
+
+test "a report is shown for review, and reaches the office once it's sent" {
+  with_server(() => {
+    _ = login("a")
+    expect answer("a", "obs 03; {fair}; send") == "{fair_at_03}\n? command"
+    expect answer("a", "obs 06; {fair}; pressure 1008.8; rain 0 6h") == """
+      = dry 28.0; wet 25.0; pressure 1008.8; wind 0; cloud 0; weather fine; rain 0 6h
+      = humidity 77%, dew point 23.7; pressure falling 1.2 in 3 h
+      = AAXX 01064 91643 119// 00000 10280 20237 30088 57012 60001 702//=
+      ? SEND, or change a reading
+      """
+    expect feed() == [fair_at_03]
+    expect say("a", "show 03").contains("weather fine\n{fair_at_03}\n")
+  })
+}
+
+test "a report isn't sent with a question open or a conflict in it" {
+  with_server(() => {
+    _ = login("a")
+    answers = each("dry 28", "{fair}; weather shower")
+    expect answer("a", "obs 03; {answers}; send").starts_with("! the report isn't ready to send\n")
+    expect feed() == []
+  })
+}
+
+test "a station can't see or use another's reports, and the office can't report" {
+  with_server(() => {
+    _ = login("a")
+    _ = answer("a", "obs 03; {fair}; send")
+    _ = login("b", tarawa)
+    expect say("b", "show 03") == "! 2027-03-01T03 hasn't been sent\n? command"
+    expect say("b", "feed 0").starts_with("! no report is open")
+    expect answer("b", "obs 06; {fair}; rain /; send")
+      == "> 2 OBS 2027-03-01T06 NEW AAXX 01064 91610 419// 00000 10280 20237 30100 702//=\n? command"
+    _ = login("c", office)
+    expect say("c", "obs") == "! try FEED 0, or QUIT\n? FEED last-number"
+  })
+}
+
+test "SEND doesn't send a reading that another connection has changed since the review" {
+  with_server(() => {
+    for connection in ["a", "b"] { _ = login(connection) }
+    _ = answer("a", "obs 03; {fair}")
+    _ = answer("b", "obs 03; dry 29")
+    expect say("a", "send")
+      .starts_with("! the report was changed on another connection\n= dry 29.0")
+    expect feed() == []
+  })
+}
+
+test "two connections that send at once issue one bulletin" {
+  with_server(() => {
+    for connection in ["a", "b"] {
+      _ = login(connection)
+      _ = answer(connection, "obs 03; {fair}")
+    }
+
+    replies = simulate(only: [], () => tasks.map(["a", "b"], connection => say(connection, "send")))
+    expect replies.count(reply => reply.starts_with(">")) == 1
+    expect feed() == [fair_at_03]
+  })
+}
+
+test "whatever fails during SEND, trying again leaves exactly one bulletin" {
+  with_server(() => {
+    _ = login("a")
+    _ = say("a", "obs 03\n{fair.replace(";", "\n")}")
+    reply = simulate(() => say("a", "send"))
+    if reply.starts_with(">") { expect feed() == [fair_at_03] }
+
+    _ = login("b")
+    _ = say("b", "obs 03\nsend")
+    expect feed() == [fair_at_03]
+  })
+}

@@ -2,12 +2,14 @@
 // anything else that the observer should know.
 import ./answers
 import ./conflicts { Conflict }
+import ./derived { Trends }
 import ./drafts { Draft, Step }
 import ./hours { Hour }
 import ./readings { Field }
 
 const commands: List<Text> = [
-  "= OBS [hour] starts or resumes a report, CANCEL drops it, and QUIT hangs up",
+  "= OBS [hour] starts or resumes a report, SEND issues it, and CANCEL drops it",
+  "= SHOW hour repeats a report that was sent, and QUIT hangs up",
   "= answer each question, or name any reading to give or change it, as in: dry 28.4",
   "= / means missing, and WITHHOLD keeps back a reading that you don't trust",
 ]
@@ -22,7 +24,7 @@ pub fn idle(unfinished: [Hour]) -> List<Text> {
   ["= unfinished: {unfinished.map(hour => hour.label()).join(" ")}", "? command"]
 }
 
-pub fn for_step(draft: Draft, step: Step) -> List<Text> {
+pub fn for_step(draft: Draft, step: Step, trends: Trends, groups: Str) -> List<Text> {
   match step {
     :ask(field) => ["? {field.name} ({field.hint})"]
     :retake(found, fields) => {
@@ -35,8 +37,15 @@ pub fn for_step(draft: Draft, step: Step) -> List<Text> {
         "? {fields[0].name} (a new reading, or WITHHOLD)",
       ]
     }
-    :ready => ["= {draft.summary()}", "? CANCEL, or change a reading"]
+    :ready => review(draft, trends, groups)
   }
+}
+
+fn review(draft: Draft, trends: Trends, groups: Str) -> List<Text> {
+  var lines: List<Text> = ["= {draft.summary()}"]
+  worked_out = derived.summary(draft.observation, trends)
+  if not worked_out.is_empty() { lines.push("= {worked_out.join("; ")}") }
+  lines + ["= {groups}", "? SEND, or change a reading"]
 }
 
 fn describe(draft: Draft, found: [Conflict]) -> List<Text> {

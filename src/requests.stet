@@ -7,6 +7,8 @@ pub type Request =
   | repeat  // An empty line asks for the question again.
   | help
   | observe(Hour)
+  | show(Hour)
+  | send
   | cancel
   | answer(Text)  // to the question that was just asked
   | named_answer(Field, Text)
@@ -19,6 +21,8 @@ pub fn parse(line: Str, now: Moment) -> Request {
     ["help" | "?"] => :help
     ["obs"] => :observe(hours.latest(now))
     ["obs", hour] => :observe(parse_hour(hour, now))
+    ["show", hour] => :show(parse_hour(hour, now))
+    ["send"] => :send
     ["cancel"] => :cancel
     ["withhold", name] if Field.from_name(name) is some(field) => :named_answer(field, "withhold")
     [name, _, ..] if Field.from_name(name) is some(field) => {

@@ -5,7 +5,9 @@ import server/config
 import server/listener
 import server/rules
 import ./callers { Station }
+import ./codes { CodeTable }
 import ./dialogue { Session }
+import ./office
 import ./refusal { Refusal }
 import ./requests
 import ./state { database }
@@ -17,15 +19,19 @@ const signed_in_timeout = 30m
 
 pub const options: listener.Options = listener.Options { shutdown_timeout: 4s }
 
-pub fn handle_connection(edit connection: listener.Connection, tokens: config.Tokens) {
+pub fn handle_connection(
+  edit connection: listener.Connection,
+  tokens: config.Tokens,
+  codes: CodeTable,
+) {
   line = ask(edit connection, ["? LOGIN token"]) else return
   caller = callers.sign_in(connection.socket, line, tokens)
     else return connection.send("! not signed in\r\n")
 
   connection.idle_timeout = signed_in_timeout
   match caller {
-    :observer(station) => serve_observer(edit connection, station)
-    :office => {}
+    :observer(station) => serve_observer(edit connection, station, codes)
+    :office => serve_office(edit connection)
   }
 }
 
@@ -39,8 +45,16 @@ fn ask(edit connection: listener.Connection, lines: [Text]) -> Text? {
   none
 }
 
-fn serve_observer(edit connection: listener.Connection, station: Station) {
-  var session = Session(station)
+fn serve_office(edit connection: listener.Connection) {
+  var reply: List<Text> = ["= office"]
+  loop {
+    line = ask(edit connection, reply + [office.prompt]) else return
+    reply = office.respond(database.state().bulletins, line)
+  }
+}
+
+fn serve_observer(edit connection: listener.Connection, station: Station, codes: CodeTable) {
+  var session = Session(station, codes)
   var reply: List<Text> = ["= station {station}"]
   loop {
     line = ask(edit connection, reply + session.prompt(database.state())) else return
