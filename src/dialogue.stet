@@ -5,6 +5,7 @@ import ./derived
 import ./drafts { Draft, Report }
 import ./filing
 import ./hours { Hour }
+import ./nearby { Nearby }
 import ./prompts
 import ./readings { Field }
 import ./refusal { Refusal }
@@ -31,6 +32,7 @@ pub fn Session.apply(edit self, edit state: State, request: Request) -> List<Tex
     :help => @help(state)
     :observe(hour) => @observe(edit state, hour)
     :show(hour) => @show(state, hour)
+    :confirm => @confirm(edit state)
     :send => @send(edit state)
     :cancel => @cancel(edit state)
     :answer(text) => @answer(edit state, @question(state), text)
@@ -48,13 +50,14 @@ pub fn Session.prompt(edit self, state: State) -> List<Text> {
 
 fn Session.current_prompt(self, state: State) -> List<Text> {
   draft = @find_draft(state) else return prompts.idle(state.unfinished(@station))
-  trends = derived.trends(draft.observation, state.pressures_before(@station, draft.hour))
+  nearby = @nearby(state, draft)
+  trends = derived.trends(draft.observation, nearby.earlier)
   groups = filing.groups(state, @station, draft.hour, draft.observation, @codes)
-  prompts.for_step(draft, draft.step(), trends, groups)
+  prompts.for_step(draft, draft.step(nearby), trends, groups)
 }
 
 fn Session.help(self, state: State) -> List<Text> {
-  prompts.help(@find_draft(state)?.step().field())
+  prompts.help(@find_draft(state).map(draft => draft.step(@nearby(state, draft)))?.field())
 }
 
 // ## The open report
@@ -64,6 +67,8 @@ fn Session.find_draft(self, state: State) -> Draft? { state.drafts.get((@station
 fn Session.draft(self, state: State) -> Draft {
   @find_draft(state) else fail Refusal("no report is open: try OBS or HELP")
 }
+
+fn Session.nearby(self, state: State, draft: Draft) -> Nearby { state.nearby(@station, draft.hour) }
 
 // A station may have a second connection, as after a dropped link. A reply to a prompt mustn't be
 // taken for a reply to one that this observer hasn't seen.
@@ -77,7 +82,8 @@ fn Session.draft_as_prompted(self, state: State) -> Draft {
 }
 
 fn Session.question(self, state: State) -> Field {
-  @draft_as_prompted(state).step().field()
+  draft = @draft_as_prompted(state)
+  draft.step(@nearby(state, draft)).field()
     else fail Refusal("that wasn't understood: name the reading to change, as in: dry 28.4")
 }
 
@@ -101,8 +107,16 @@ fn Session.answer(self, edit state: State, field: Field, text: Str) -> List<Text
   []
 }
 
+fn Session.confirm(self, edit state: State) -> List<Text> {
+  var draft = @draft_as_prompted(state)
+  draft.confirm(@nearby(state, draft))
+  state.drafts.put((@station, draft.hour), draft)
+  []
+}
+
 fn Session.send(edit self, edit state: State) -> List<Text> {
-  report = @draft_as_prompted(state).finish() else fail Refusal("the report isn't ready to send")
+  draft = @draft_as_prompted(state)
+  report = draft.finish(@nearby(state, draft)) else fail Refusal("the report isn't ready to send")
   @close(edit state, report.hour)
   filing.file(edit state, @station, report, @codes)
 }

@@ -2,7 +2,9 @@
 import server/store
 import ./answers
 import ./conflicts { Conflict }
+import ./extremes { Extreme }
 import ./hours { Hour }
+import ./nearby { Nearby }
 import ./rain
 import ./readings { Field, Observation }
 import ./refusal { Refusal }
@@ -17,6 +19,7 @@ pub type Draft {
   pub readonly hour: Hour,
   pub readonly observation: Observation = Observation {},
   gaps: Map<Field, Gap> = Map(),
+  confirmed: List<Extreme> = [],
   retaken: List<Field> = [],
 }
 
@@ -31,13 +34,19 @@ pub type Step =
   | retake(found: List<Conflict>, fields: List<Field>)
   // Everything in these conflicts has been retaken, so a reading probably has to be withheld.
   | settle(found: List<Conflict>, fields: List<Field>)
+  | confirm(Extreme)
   | ready
 
-pub fn Draft.step(self) -> Step {
+pub fn Draft.step(self, nearby: Nearby) -> Step {
   if @next_question() is some(field) { return :ask(field) }
 
   found = conflicts.find(@observation)
   if not found.is_empty() { return @step_to_resolve(found) }
+
+  for extreme in extremes.find(@observation, nearby) {
+    if not @confirmed.has(extreme) { return :confirm(extreme) }
+  }
+
   :ready
 }
 
@@ -59,7 +68,7 @@ pub fn Step.field(self) -> Field? {
   match self {
     :ask(field) => field
     :retake(_, fields) | :settle(_, fields) => fields.first()
-    :ready => none
+    :confirm(_) | :ready => none
   }
 }
 
@@ -117,6 +126,21 @@ pub fn Draft.answer(edit self, field: Field, text: Str) {
   @drop_pointless_answers()
 }
 
+// Confirms the extreme that's being asked about.
+pub fn Draft.confirm(edit self, nearby: Nearby) {
+  match @step(nearby) {
+    :confirm(extreme) => {
+      current = extremes.find(@observation, nearby)
+      @confirmed.retain(earlier => current.has(earlier))
+      @confirmed.push(extreme)
+    }
+    :retake(_, _) | :settle(_, _) => {
+      fail Refusal("a conflict can't be confirmed: correct or withhold a reading")
+    }
+    :ask(_) | :ready => fail Refusal("there is nothing to confirm now")
+  }
+}
+
 fn parse_gap(text: Str) -> Gap? {
   match text {
     "/" | "missing" => :missing
@@ -141,15 +165,16 @@ pub type Report {
   pub readonly hour: Hour,
   pub readonly observation: Observation,
   gaps: Map<Field, Gap>,
+  confirmed: List<Extreme>,
 }
 
 pub Report is store.Row
 
-pub fn Draft.finish(self) -> Report? {
-  if @step() is not :ready { return none }
-  Report { hour: @hour, observation: @observation, gaps: @gaps }
+pub fn Draft.finish(self, nearby: Nearby) -> Report? {
+  if @step(nearby) is not :ready { return none }
+  Report { hour: @hour, observation: @observation, gaps: @gaps, confirmed: @confirmed }
 }
 
 pub fn Report.reopen(self) -> Draft {
-  Draft { hour: @hour, observation: @observation, gaps: @gaps }
+  Draft { hour: @hour, observation: @observation, gaps: @gaps, confirmed: @confirmed }
 }

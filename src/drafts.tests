@@ -1,5 +1,7 @@
 import ./samples { draft_of, hour }
 
+const alone = Nearby {}
+
 // Returns the questions that are left after these answers, if each one is then answered as missing.
 fn questions(time: Str, given: Str) -> Text {
   var draft = draft_of(time, given), asked = List<Text>()
@@ -49,24 +51,29 @@ const clear_and_calm = "pressure 1010; wind 0; cloud 0; weather fine; rain 0 6h"
 
 test "a retake that stands moves the suspicion on, until something has to be withheld" {
   var draft = draft_of("2027-01-08T06", "dry 25; wet 28; {clear_and_calm}")
-  expect draft.step() == :retake([:wet_above_dry], [:wet])
+  expect draft.step(alone) == :retake([:wet_above_dry], [:wet])
   draft.answer(:wet, "27.9")
-  expect draft.step() == :retake([:wet_above_dry], [:dry])
+  expect draft.step(alone) == :retake([:wet_above_dry], [:dry])
   draft.answer(:dry, "25")
-  expect draft.step() == :settle([:wet_above_dry], [:wet])
+  expect draft.step(alone) == :settle([:wet_above_dry], [:wet])
   draft.answer(:wet, "withhold")
-  expect draft.step() is :ready
+  expect draft.step(alone) is :ready
 }
 
 test "faults that have nothing in common take a retake each" {
   draft = draft_of("2027-01-08T12", "dry 35; wet 25; max 31; {clear_and_calm}; weather shower")
-  expect draft.step() is :retake([_, _, _], [:max, :weather])
+  expect draft.step(alone) is :retake([_, _, _], [:max, :weather])
 }
 
 test "doing as the server asks always ends in a report" (observation: Observation, is_noon: Bool) {
   var draft = Draft(hour(if is_noon { "2027-01-08T12" } else { "2027-01-08T00" }))
   for _ in 0..50 {
-    step = draft.step()
+    step = draft.step(alone)
+    if step is :confirm(_) {
+      draft.confirm(alone)
+      continue
+    }
+
     field = step.field() else break
 
     // This observer always gets the same reading again.
@@ -76,5 +83,15 @@ test "doing as the server asks always ends in a report" (observation: Observatio
     }
   }
 
-  expect draft.step().field() is none
+  expect draft.finish(alone) is not none
+}
+
+test "a confirmation is for one value" {
+  var draft = draft_of("2027-01-08T06", "dry 28; wet 25; {clear_and_calm}; pressure 950")
+  expect draft.finish(alone) is none
+  draft.confirm(alone)
+  draft.answer(:dry, "29")
+  expect draft.finish(alone) is not none
+  draft.answer(:pressure, "905")
+  expect draft.step(alone) == :confirm(:reading(:pressure, :pressure(905.0)))
 }

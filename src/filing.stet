@@ -15,7 +15,7 @@ pub fn groups(
   observation: Observation,
   codes: CodeTable,
 ) -> Text {
-  trends = derived.trends(observation, state.pressures_before(station, hour))
+  trends = derived.trends(observation, state.nearby(station, hour).earlier)
   synop.encode(station, hour, observation, trends, codes)
 }
 

@@ -230,3 +230,20 @@ test "whatever fails during SEND, trying again leaves exactly one bulletin" {
     expect feed() == [fair_at_03]
   })
 }
+
+test "a cyclone's readings can be confirmed one by one, but a conflict can't" {
+  with_server(() => {
+    _ = login("a")
+    _ = answer("a", "obs 00; {fair}; min 24; rain /; send")
+    _ = answer("a", "obs 03; dry 25; wet 25; pressure 935.2; wind 110; direction 40; gust 15")
+    _ = answer("a", "cloud obscured; weather heavy rain")
+    expect say("a", "confirm").starts_with("! a conflict can't be confirmed")
+    expect say("a", "150") == "! unusual: pressure 935.2\n? CONFIRM, or change a reading"
+    expect say("a", "confirm").starts_with("! unusual: wind 110\n")
+    expect say("a", "confirm").starts_with("! unusual: gust 150\n")
+    expect say("a", "confirm").starts_with("! unusual: pressure from 1010.0 to 935.2 in 3 h\n")
+    expect say("a", "send").starts_with("! the report isn't ready to send\n")
+    expect answer("a", "confirm; send")
+      .contains(" 90499 00110 10250 20250 39352 57748 765// 333 91099 00150=")
+  })
+}

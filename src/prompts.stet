@@ -37,6 +37,7 @@ pub fn for_step(draft: Draft, step: Step, trends: Trends, groups: Str) -> List<T
         "? {fields[0].name} (a new reading, or WITHHOLD)",
       ]
     }
+    :confirm(extreme) => ["! unusual: {extreme.describe()}", "? CONFIRM, or change a reading"]
     :ready => review(draft, trends, groups)
   }
 }

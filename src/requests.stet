@@ -8,6 +8,7 @@ pub type Request =
   | help
   | observe(Hour)
   | show(Hour)
+  | confirm
   | send
   | cancel
   | answer(Text)  // to the question that was just asked
@@ -22,6 +23,7 @@ pub fn parse(line: Str, now: Moment) -> Request {
     ["obs"] => :observe(hours.latest(now))
     ["obs", hour] => :observe(parse_hour(hour, now))
     ["show", hour] => :show(parse_hour(hour, now))
+    ["confirm"] => :confirm
     ["send"] => :send
     ["cancel"] => :cancel
     ["withhold", name] if Field.from_name(name) is some(field) => :named_answer(field, "withhold")

@@ -6,6 +6,7 @@ import ./callers { Station }
 import ./derived { Pressures }
 import ./drafts { Draft, Report }
 import ./hours { Hour }
+import ./nearby { Nearby }
 import ./readings { Hectopascals }
 
 pub type State {
@@ -29,10 +30,16 @@ pub fn State.unfinished(self, station: Station) -> List<Hour> {
   @drafts.all().under(station).keys().map(key => key.1)
 }
 
-pub fn State.pressures_before(self, station: Station, hour: Hour) -> Pressures {
-  Pressures {
-    short: @pressure(station, hour.plus(-derived.short_span)),
-    long: @pressure(station, hour.plus(-derived.long_span)),
+pub fn State.nearby(self, station: Station, hour: Hour) -> Nearby {
+  Nearby {
+    earlier: Pressures {
+      short: @pressure(station, hour.plus(-derived.short_span)),
+      long: @pressure(station, hour.plus(-derived.long_span)),
+    },
+    later: Pressures {
+      short: @pressure(station, hour.plus(derived.short_span)),
+      long: @pressure(station, hour.plus(derived.long_span)),
+    },
   }
 }
 
