@@ -1,5 +1,7 @@
 // Readings that can't all be true. A report isn't sent while it has a conflict.
 import ./derived
+import ./nearby { Nearby }
+import ./rain
 import ./readings { Observation, Tenths }
 import ./retakes { Suspects }
 import ./sky { Layers }
@@ -23,6 +25,7 @@ pub table Conflict      | text: Str {
   rain_from_high_cloud  | "rain is falling, but there is only high cloud"
   obscured_but_fine     | "the sky is obscured, but the weather is fine"
   rain_with_dry_gauge   | "rain is falling, so the gauge has at least a trace"
+  rain_overlap          | "the rain doesn't fit the reports that it overlaps"
 }
 
 // The readings of which at least one is wrong, with the likeliest first.
@@ -39,15 +42,16 @@ pub fn Conflict.suspects(self) -> Suspects {
     :weather_without_cloud | :obscured_but_fine => [:cloud, :weather]
     :rain_from_high_cloud => [:layers, :weather]
     :rain_with_dry_gauge => [:rain, :weather]
+    :rain_overlap => [:rain]
   }
 }
 
-pub fn find(observation: Observation) -> List<Conflict> {
-  Conflict.all.filter(conflict => conflict.test(observation) == true)
+pub fn find(observation: Observation, nearby: Nearby) -> List<Conflict> {
+  Conflict.all.filter(conflict => conflict.test(observation, nearby) == true)
 }
 
 // Returns none if a reading that the test needs is missing.
-fn Conflict.test(self, seen: Observation) -> Bool? {
+fn Conflict.test(self, seen: Observation, nearby: Nearby) -> Bool? {
   match self {
     :wet_above_dry => try seen.wet > try seen.dry
     :no_moisture => try seen.wet < try seen.dry and derived.humidity(seen) is none
@@ -72,6 +76,9 @@ fn Conflict.test(self, seen: Observation) -> Bool? {
     }
     :obscured_but_fine => seen.cloud == :obscured and seen.weather == :fine
     :rain_with_dry_gauge => (try seen.weather).is_falling and (try seen.rain).amount is :zero
+    :rain_overlap => {
+      not rain.can_all_be_true(nearby.other_rain + [(try seen.rain).period(try nearby.rain_end)])
+    }
   }
 }
 

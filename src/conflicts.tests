@@ -1,7 +1,7 @@
 import ./samples { draft_of }
 
 fn found(answers: Str, time: Str = "2027-01-08T12") -> List<Conflict> {
-  find(draft_of(time, answers).observation)
+  find(draft_of(time, answers).observation, Nearby {})
 }
 
 test "temperatures" {
@@ -42,12 +42,12 @@ test "the sky against the instruments" {
 test "withholding any suspect settles its conflict, and starts no other" (
   observation: Observation,
 ) {
-  before = find(observation)
+  before = find(observation, Nearby {})
   for conflict in before {
     for field in conflict.suspects() {
       var withheld = copy observation
       withheld.clear(field)
-      expect find(withheld).all(left => left != conflict and before.has(left))
+      expect find(withheld, Nearby {}).all(left => left != conflict and before.has(left))
     }
   }
 }

@@ -1,7 +1,6 @@
 // The dialogue with an observer, one line at a time. Nothing here waits.
 import ./callers { Station }
 import ./codes { CodeTable }
-import ./derived
 import ./drafts { Draft, Report }
 import ./filing
 import ./hours { Hour }
@@ -50,10 +49,8 @@ pub fn Session.prompt(edit self, state: State) -> List<Text> {
 
 fn Session.current_prompt(self, state: State) -> List<Text> {
   draft = @find_draft(state) else return prompts.idle(state.unfinished(@station))
-  nearby = @nearby(state, draft)
-  trends = derived.trends(draft.observation, nearby.earlier)
   groups = filing.groups(state, @station, draft.hour, draft.observation, @codes)
-  prompts.for_step(draft, draft.step(nearby), trends, groups)
+  prompts.for_draft(draft, @nearby(state, draft), groups)
 }
 
 fn Session.help(self, state: State) -> List<Text> {
@@ -102,7 +99,7 @@ fn Session.observe(edit self, edit state: State, hour: Hour) -> List<Text> {
 
 fn Session.answer(self, edit state: State, field: Field, text: Str) -> List<Text> {
   var draft = @draft(state)
-  draft.answer(field, text)
+  draft.answer(field, text, @nearby(state, draft))
   state.drafts.put((@station, draft.hour), draft)
   []
 }

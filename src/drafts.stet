@@ -40,7 +40,7 @@ pub type Step =
 pub fn Draft.step(self, nearby: Nearby) -> Step {
   if @next_question() is some(field) { return :ask(field) }
 
-  found = conflicts.find(@observation)
+  found = conflicts.find(@observation, nearby)
   if not found.is_empty() { return @step_to_resolve(found) }
 
   for extreme in extremes.find(@observation, nearby) {
@@ -104,9 +104,9 @@ pub fn Draft.summary(self, fields: [Field] = Field.all) -> Text {
 }
 
 // Gives or replaces the answer to one question.
-pub fn Draft.answer(edit self, field: Field, text: Str) {
+pub fn Draft.answer(edit self, field: Field, text: Str, nearby: Nearby) {
   if not @is_asked(field) { fail Refusal("{field.name} isn't asked for in this report") }
-  is_retake = conflicts.find(@observation).any(conflict => conflict.suspects().has(field))
+  is_retake = conflicts.find(@observation, nearby).any(conflict => conflict.suspects().has(field))
 
   if parse_gap(text) is some(gap) {
     @observation.clear(field)

@@ -7,7 +7,7 @@ fn questions(time: Str, given: Str) -> Text {
   var draft = draft_of(time, given), asked = List<Text>()
   while draft.next_question() is some(field) {
     asked.push(field.name)
-    draft.answer(field, "/")
+    draft.answer(field, "/", alone)
   }
 
   asked.join(" ")
@@ -30,7 +30,7 @@ test "the questions change with earlier answers" {
 
 test "a changed answer drops those that depended on it" {
   var draft = draft_of("2027-01-08T03", "wind 20; direction 90; gust /")
-  draft.answer(:wind, "calm")
+  draft.answer(:wind, "calm", alone)
   expect draft.summary() == "wind 0"
 }
 
@@ -42,8 +42,8 @@ test "missing and withheld readings have no value" {
 
 test "a rain period stays inside the rain day" {
   var draft = Draft(hour("2027-01-08T12"))
-  expect draft.answer(:rain, "4 18h") fails Refusal { .. }
-  draft.answer(:rain, "4 12h")
+  expect draft.answer(:rain, "4 18h", alone) fails Refusal { .. }
+  draft.answer(:rain, "4 12h", alone)
   expect draft.summary() == "rain 4.0 12h"
 }
 
@@ -52,11 +52,11 @@ const clear_and_calm = "pressure 1010; wind 0; cloud 0; weather fine; rain 0 6h"
 test "a retake that stands moves the suspicion on, until something has to be withheld" {
   var draft = draft_of("2027-01-08T06", "dry 25; wet 28; {clear_and_calm}")
   expect draft.step(alone) == :retake([:wet_above_dry], [:wet])
-  draft.answer(:wet, "27.9")
+  draft.answer(:wet, "27.9", alone)
   expect draft.step(alone) == :retake([:wet_above_dry], [:dry])
-  draft.answer(:dry, "25")
+  draft.answer(:dry, "25", alone)
   expect draft.step(alone) == :settle([:wet_above_dry], [:wet])
-  draft.answer(:wet, "withhold")
+  draft.answer(:wet, "withhold", alone)
   expect draft.step(alone) is :ready
 }
 
@@ -78,8 +78,8 @@ test "doing as the server asks always ends in a report" (observation: Observatio
 
     // This observer always gets the same reading again.
     text = observation.get(field).map(reading => answers.text(reading)) else "/"
-    draft.answer(field, if step is :settle(_, _) { "withhold" } else { text }) catch _ {
-      draft.answer(field, "/")
+    draft.answer(field, if step is :settle(_, _) { "withhold" } else { text }, alone) catch _ {
+      draft.answer(field, "/", alone)
     }
   }
 
@@ -90,8 +90,8 @@ test "a confirmation is for one value" {
   var draft = draft_of("2027-01-08T06", "dry 28; wet 25; {clear_and_calm}; pressure 950")
   expect draft.finish(alone) is none
   draft.confirm(alone)
-  draft.answer(:dry, "29")
+  draft.answer(:dry, "29", alone)
   expect draft.finish(alone) is not none
-  draft.answer(:pressure, "905")
+  draft.answer(:pressure, "905", alone)
   expect draft.step(alone) == :confirm(:reading(:pressure, :pressure(905.0)))
 }

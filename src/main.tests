@@ -247,3 +247,30 @@ test "a cyclone's readings can be confirmed one by one, but a conflict can't" {
       .contains(" 90499 00110 10250 20250 39352 57748 765// 333 91099 00150=")
   })
 }
+
+test "rain has to fit the reports that it overlaps, whichever was sent first" {
+  with_server(() => {
+    _ = login("a")
+    _ = answer("a", "obs 2027-02-27T12; {fair}; max 30; rain 4 12h; send")
+    expect answer("a", "obs 2027-02-27T06; {fair}; rain 5 6h") == """
+      ! conflict: the rain doesn't fit the reports that it overlaps (rain 5.0 6h)
+      = rain already sent: 00-12 UTC 4.0
+      = retake: rain
+      ? rain again (mm or trace, then hours)
+      """
+    expect say("a", "5 6h").ends_with("? rain (a new reading, or WITHHOLD)")
+    expect answer("a", "obs 2027-02-28T00; {fair}; min 24; rain trace 24h").contains("! conflict")
+    expect answer("a", "rain trace 12h; send").starts_with("> 2 OBS")
+  })
+}
+
+test "two reports whose rain conflicts can't both get through by being sent at once" {
+  with_server(() => {
+    for connection in ["a", "b"] { _ = login(connection) }
+    _ = answer("a", "obs 2027-02-27T06; {fair}; rain 5 6h")
+    _ = answer("b", "obs 2027-02-27T12; {fair}; max 30; rain 4 12h")
+    replies = simulate(only: [], () => tasks.map(["a", "b"], connection => say(connection, "send")))
+    expect replies.count(reply => reply.contains("! conflict: the rain")) == 1
+    expect feed().size == 1
+  })
+}

@@ -1,5 +1,10 @@
 // What a station's other reports say about the time around an observation.
 import ./derived { Pressures }
+import ./rain { Period, Quarters }
 
-// There are later reports only if this one is late, or is a correction.
-pub data Nearby { earlier: Pressures = Pressures {}, later: Pressures = Pressures {} }
+pub data Nearby {
+  earlier: Pressures = Pressures {},
+  later: Pressures = Pressures {},  // known only if this report is late, or is a correction
+  rain_end: Quarters? = none,       // where this report's rain period ends, if it has one
+  other_rain: List<Period> = [],    // in the same rain day
+}

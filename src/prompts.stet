@@ -3,8 +3,9 @@
 import ./answers
 import ./conflicts { Conflict }
 import ./derived { Trends }
-import ./drafts { Draft, Step }
+import ./drafts { Draft }
 import ./hours { Hour }
+import ./nearby { Nearby }
 import ./readings { Field }
 
 const commands: List<Text> = [
@@ -24,21 +25,21 @@ pub fn idle(unfinished: [Hour]) -> List<Text> {
   ["= unfinished: {unfinished.map(hour => hour.label()).join(" ")}", "? command"]
 }
 
-pub fn for_step(draft: Draft, step: Step, trends: Trends, groups: Str) -> List<Text> {
-  match step {
+pub fn for_draft(draft: Draft, nearby: Nearby, groups: Str) -> List<Text> {
+  match draft.step(nearby) {
     :ask(field) => ["? {field.name} ({field.hint})"]
     :retake(found, fields) => {
-      describe(draft, found)
+      describe(draft, found, nearby)
         + ["= retake: {names(fields)}", "? {fields[0].name} again ({fields[0].hint})"]
     }
     :settle(found, fields) => {
-      describe(draft, found) + [
+      describe(draft, found, nearby) + [
         "= correct or withhold: {names(fields)}",
         "? {fields[0].name} (a new reading, or WITHHOLD)",
       ]
     }
     :confirm(extreme) => ["! unusual: {extreme.describe()}", "? CONFIRM, or change a reading"]
-    :ready => review(draft, trends, groups)
+    :ready => review(draft, derived.trends(draft.observation, nearby.earlier), groups)
   }
 }
 
@@ -49,8 +50,12 @@ fn review(draft: Draft, trends: Trends, groups: Str) -> List<Text> {
   lines + ["= {groups}", "? SEND, or change a reading"]
 }
 
-fn describe(draft: Draft, found: [Conflict]) -> List<Text> {
-  found.map(conflict => "! conflict: {conflict.text} ({draft.summary(conflict.suspects())})")
+fn describe(draft: Draft, found: [Conflict], nearby: Nearby) -> List<Text> {
+  lines = found.map(each => "! conflict: {each.text} ({draft.summary(each.suspects())})")
+  if not found.has(:rain_overlap) { return lines }
+
+  // The fault may be in one of these.
+  lines + ["= rain already sent: {nearby.other_rain.map(period => period.label()).join("; ")}"]
 }
 
 fn names(fields: [Field]) -> Text { fields.map(field => field.name).join(", ") }

@@ -3,7 +3,7 @@
 import time
 import ./hours { Hour }
 
-const hours_per_quarter = 6
+pub const hours_per_quarter = 6
 
 pub type Millimeters = Decimal(1)
 pub type Measured = Millimeters where it > 0
@@ -41,4 +41,53 @@ pub fn quarters_until(hour: Hour) -> Quarters? {
     0 => 4
     else => none
   }
+}
+
+// ## Reports that overlap
+
+// A time in the rain day, in quarters from its start.
+pub type Boundary = Int where 0 <= it <= 4
+
+pub fn hour_at(day: time.Date, boundary: Boundary) -> Hour {
+  hours.containing(day.start_of_day()).plus(boundary * hours_per_quarter)
+}
+
+pub data Period { start: Boundary, end: Boundary, amount: Amount } where start < end
+
+pub fn Gauge.period(self, end: Quarters) -> Period {
+  Period { start: end - @quarters, end, amount: @amount }
+}
+
+pub fn Period.label(self) -> Text {
+  (from, to) = (@start * hours_per_quarter, @end * hours_per_quarter)
+  "{from.zero_pad(2)}-{to.zero_pad(2)} UTC {@amount.label()}"
+}
+
+// The least and the most rain that would be read as this amount, in hundredths of a millimeter.
+fn Amount.limits(self) -> (Int, Int) {
+  match self {
+    :zero => (0, 0)
+    :trace => (1, 4)
+    :measured(depth) => (10 * depth.units - 5, 10 * depth.units + 4)
+  }
+}
+
+// Returns whether some rainfall could have given all of one day's reports. This is Bellman-Ford:
+// it raises the rain that had fallen by each boundary until every report fits, which takes no more
+// rounds than there are boundaries unless the reports contradict each other.
+pub fn can_all_be_true(periods: [Period]) -> Bool {
+  var fallen = [0; 5]
+  for _ in 0..fallen.size {
+    before = copy fallen
+    for at in 1..fallen.size { fallen[at] = max(fallen[at], fallen[at - 1]) }
+    for period in periods {
+      (least, most) = period.amount.limits()
+      fallen[period.end] = max(fallen[period.end], fallen[period.start] + least)
+      fallen[period.start] = max(fallen[period.start], fallen[period.end] - most)
+    }
+
+    if fallen == before { return true }
+  }
+
+  false
 }

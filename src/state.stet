@@ -1,4 +1,5 @@
 // The stored data, and the rules that every change to it has to follow.
+import time
 import server/saved_state
 import server/store
 import ./bulletins { Bulletins }
@@ -7,6 +8,7 @@ import ./derived { Pressures }
 import ./drafts { Draft, Report }
 import ./hours { Hour }
 import ./nearby { Nearby }
+import ./rain { Period }
 import ./readings { Hectopascals }
 
 pub type State {
@@ -31,6 +33,7 @@ pub fn State.unfinished(self, station: Station) -> List<Hour> {
 }
 
 pub fn State.nearby(self, station: Station, hour: Hour) -> Nearby {
+  rain_end = rain.quarters_until(hour)
   Nearby {
     earlier: Pressures {
       short: @pressure(station, hour.plus(-derived.short_span)),
@@ -40,7 +43,19 @@ pub fn State.nearby(self, station: Station, hour: Hour) -> Nearby {
       short: @pressure(station, hour.plus(derived.short_span)),
       long: @pressure(station, hour.plus(derived.long_span)),
     },
+    rain_end,
+    other_rain: @rain_periods(station, rain.day_of(hour)).filter(period => period.end != rain_end),
   }
+}
+
+pub fn State.rain_periods(self, station: Station, day: time.Date) -> List<Period> {
+  var periods = List<Period>()
+  for end in 1..=4 {
+    report = @reports.get((station, rain.hour_at(day, end))) else continue
+    if report.observation.rain is some(gauge) { periods.push(gauge.period(end)) }
+  }
+
+  periods
 }
 
 fn State.pressure(self, station: Station, hour: Hour) -> Hectopascals? {
