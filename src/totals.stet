@@ -1,0 +1,74 @@
+// Rain totals, which count each stretch of time once however the reports overlap.
+import ./rain { Amount, Boundary, Millimeters, Period }
+
+// `amount` is none if there was no report to count. If any hours are missing, more may have fallen.
+pub data Total { amount: Amount? = none, missing_hours: Size = 0 }
+
+// Adds the totals of two separate stretches of time. Traces never add up to a measured amount.
+pub fn Total.plus(self, other: Total) -> Total {
+  amount: Amount? = match (@amount, other.amount) {
+    (some(:measured(first)), some(:measured(second))) => :measured(first + second)
+    (first, second) => if rank(first) >= rank(second) { first } else { second }
+  }
+
+  Total { amount, missing_hours: @missing_hours + other.missing_hours }
+}
+
+// Puts missing before zero, zero before a trace, and a trace before what was measured.
+fn rank(amount: Amount?) -> Int {
+  match amount {
+    none => -2
+    some(:zero) => -1
+    some(:trace) => 0
+    some(:measured(depth)) => depth.units
+  }
+}
+
+pub fn of_day(periods: [Period]) -> Total { until(periods, 4) }
+
+// Totals the day up to `end`, from the best choice of periods that don't overlap.
+fn until(periods: [Period], end: Boundary) -> Total {
+  if end == 0 { return Total {} }
+
+  var best = until(periods, end - 1).plus(uncounted_quarter(periods, end))
+  for period in periods {
+    if period.end != end { continue }
+    counted = until(periods, period.start).plus(Total { amount: period.amount })
+    best = better(best, counted)
+  }
+
+  best
+}
+
+// A quarter that's in no counted period is missing, unless a report says that it was dry.
+fn uncounted_quarter(periods: [Period], end: Boundary) -> Total {
+  if periods.any(period => period.amount is :zero and period.start < end <= period.end) {
+    Total { amount: :zero }
+  } else {
+    Total { missing_hours: rain.hours_per_quarter }
+  }
+}
+
+// Of two totals for the same time, the larger is nearer the truth. Rounding can make an incomplete
+// one the larger, so nothing is missing if either is complete.
+fn better(first: Total, second: Total) -> Total {
+  if first.amount == second.amount {
+    return Total { ..first, missing_hours: min(first.missing_hours, second.missing_hours) }
+  }
+
+  larger = if rank(first.amount) > rank(second.amount) { first } else { second }
+  is_complete = first.missing_hours == 0 or second.missing_hours == 0
+  if is_complete { Total { ..larger, missing_hours: 0 } } else { larger }
+}
+
+// Codes a total as 8khhh, where k is its kind and hhh the missing hours. A measured amount follows,
+// in tenths of a millimeter.
+pub fn Total.groups(self) -> Text {
+  hours = @missing_hours.zero_pad(3)
+  match @amount {
+    none => "8/{hours}"
+    some(:zero) => "80{hours}"
+    some(:trace) => "81{hours}"
+    some(:measured(depth)) => "82{hours} {depth.units.zero_pad(5)}"
+  }
+}
