@@ -1,5 +1,6 @@
 // Everything that has been issued to the office, in order. A bulletin is never changed: a
 // correction is a later edition on the same subject.
+import time
 import server/store
 import ./callers { Station }
 import ./hours { Hour }
@@ -7,11 +8,13 @@ import ./refusal { Refusal }
 
 const max_per_station = 250_000  // That's over 25 years of hourly reports.
 
-pub type Subject = observation(Hour)
+pub type Subject = observation(Hour) | day(time.Date) | month(time.YearMonth)
 
 fn Subject.label(self) -> Text {
   match self {
     :observation(hour) => "OBS {hour.label()}"
+    :day(day) => "DAY {day}"
+    :month(month) => "MONTH {month}"
   }
 }
 
@@ -49,6 +52,12 @@ pub fn Bulletins.issue(edit self, station: Station, subject: Subject, groups: St
   bulletin = Bulletin { station, subject, corrections, groups }
   @issued.insert(number, bulletin)
   line(number, bulletin)
+}
+
+// Issues nothing if the latest edition already has these groups.
+pub fn Bulletins.update(edit self, station: Station, subject: Subject, groups: Str) -> Text? {
+  if @latest(station, subject) is some((_, bulletin)) and bulletin.groups == groups { return none }
+  @issue(station, subject, groups)
 }
 
 fn Bulletins.latest(self, station: Station, subject: Subject) -> (Int, Bulletin)? {

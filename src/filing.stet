@@ -1,12 +1,16 @@
-// Files a finished report, and issues its bulletin.
+// Files a finished report, and issues its bulletin and any others that it affects.
+import time
+import ./bulletins { Subject }
 import ./callers { Station }
 import ./codes { CodeTable }
 import ./derived
 import ./drafts { Report }
 import ./hours { Hour }
+import ./rain
 import ./readings { Observation }
 import ./state { State }
 import ./synop
+import ./totals { Total }
 
 pub fn groups(
   state: State,
@@ -21,7 +25,55 @@ pub fn groups(
 
 // Returns the lines of the bulletins that it issued.
 pub fn file(edit state: State, station: Station, report: Report, codes: CodeTable) -> List<Text> {
-  state.reports.put((station, report.hour), report)
-  coded = groups(state, station, report.hour, report.observation, codes)
-  [state.bulletins.issue(station, :observation(report.hour), coded)]
+  hour = report.hour
+  previous_latest = state.latest_hour(station) else hour
+  state.reports.put((station, hour), report)
+
+  coded = groups(state, station, hour, report.observation, codes)
+  var issued: List<Text> = [state.bulletins.issue(station, :observation(hour), coded)]
+
+  // This report may also be the first sign that an earlier day has ended.
+  days = [min(previous_latest, hour), hour].map(each => rain.day_of(each))
+  issued + update_totals(edit state, station, days, max(previous_latest, hour))
+}
+
+// A total is first issued when the station has reported at or after its end.
+fn update_totals(
+  edit state: State,
+  station: Station,
+  days: [time.Date],
+  latest: Hour,
+) -> List<Text> {
+  var due = List<(Subject, Total)>()
+  for day in days {
+    if rain.hour_at(day, 4) <= latest { due.push((:day(day), day_total(state, station, day))) }
+  }
+
+  for month in days.map(day => day.year_month()) {
+    if rain.hour_at(month.last_day(), 4) <= latest {
+      due.push((:month(month), month_total(state, station, month)))
+    }
+  }
+
+  var issued = List<Text>()
+  for (subject, total) in due {
+    line = state.bulletins.update(station, subject, "{station} {total.groups()}=") else continue
+    issued.push(line)
+  }
+
+  issued
+}
+
+fn day_total(state: State, station: Station, day: time.Date) -> Total {
+  totals.of_day(state.rain_periods(station, day))
+}
+
+// No rain period crosses from one day into the next, so the days' totals don't overlap.
+fn month_total(state: State, station: Station, month: time.YearMonth) -> Total {
+  var total = Total {}
+  for day in month.first_day().through(month.last_day()) {
+    total = total.plus(day_total(state, station, day))
+  }
+
+  total
 }

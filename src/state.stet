@@ -32,6 +32,10 @@ pub fn State.unfinished(self, station: Station) -> List<Hour> {
   @drafts.all().under(station).keys().map(key => key.1)
 }
 
+pub fn State.latest_hour(self, station: Station) -> Hour? {
+  @reports.all().under(station).reversed().limit(1).keys().first()?.1
+}
+
 pub fn State.nearby(self, station: Station, hour: Hour) -> Nearby {
   rain_end = rain.quarters_until(hour)
   Nearby {
