@@ -30,6 +30,7 @@ pub fn Session.apply(edit self, edit state: State, request: Request) -> List<Tex
     :repeat => []
     :help => @help(state)
     :observe(hour) => @observe(edit state, hour)
+    :correct(hour) => @correct(edit state, hour)
     :show(hour) => @show(state, hour)
     :confirm => @confirm(edit state)
     :send => @send(edit state)
@@ -85,16 +86,28 @@ fn Session.question(self, state: State) -> Field {
 }
 
 fn Session.observe(edit self, edit state: State, hour: Hour) -> List<Text> {
-  if state.reports.has((@station, hour)) { fail Refusal("{hour.label()} has been sent: SHOW it") }
+  if state.reports.has((@station, hour)) and not state.drafts.has((@station, hour)) {
+    fail Refusal("{hour.label()} has been sent: SHOW or CORRECT it")
+  }
 
-  @open = hour
-  if state.drafts.has((@station, hour)) { return ["= {hour.label()} resumed"] }
+  @start_or_resume(edit state, Draft(hour))
+}
+
+fn Session.correct(edit self, edit state: State, hour: Hour) -> List<Text> {
+  @start_or_resume(edit state, @sent_report(state, hour).reopen())
+}
+
+fn Session.start_or_resume(edit self, edit state: State, fresh: Draft) -> List<Text> {
+  key = (@station, fresh.hour)
+  name = if state.reports.has(key) { "correction of {key.1.label()}" } else { key.1.label() }
+  @open = fresh.hour
+  if state.drafts.has(key) { return ["= {name} resumed"] }
   if state.drafts.count_under(@station) >= max_drafts {
     fail Refusal("too many unfinished reports: finish or cancel one")
   }
 
-  state.drafts.insert((@station, hour), Draft(hour))
-  ["= {hour.label()} started"]
+  state.drafts.insert(key, fresh)
+  ["= {name} started"]
 }
 
 fn Session.answer(self, edit state: State, field: Field, text: Str) -> List<Text> {
@@ -115,6 +128,12 @@ fn Session.send(edit self, edit state: State) -> List<Text> {
   draft = @draft_as_prompted(state)
   report = draft.finish(@nearby(state, draft)) else fail Refusal("the report isn't ready to send")
   @close(edit state, report.hour)
+
+  // An observer who never saw the reply to a correction can safely enter it again.
+  if state.reports.get((@station, report.hour))?.reopen().summary() == draft.summary() {
+    return ["= nothing has changed, so nothing is reissued"]
+  }
+
   filing.file(edit state, @station, report, @codes)
 }
 

@@ -23,18 +23,35 @@ pub fn groups(
   synop.encode(station, hour, observation, trends, codes)
 }
 
-// Returns the lines of the bulletins that it issued.
+// The report may be on time, late or a correction. Returns the lines of the bulletins it caused.
 pub fn file(edit state: State, station: Station, report: Report, codes: CodeTable) -> List<Text> {
   hour = report.hour
   previous_latest = state.latest_hour(station) else hour
+  old_pressure = state.pressure(station, hour)
   state.reports.put((station, hour), report)
 
   coded = groups(state, station, hour, report.observation, codes)
   var issued: List<Text> = [state.bulletins.issue(station, :observation(hour), coded)]
+  if report.observation.pressure != old_pressure {
+    issued += update_trends(edit state, station, hour, codes)
+  }
 
   // This report may also be the first sign that an earlier day has ended.
   days = [min(previous_latest, hour), hour].map(each => rain.day_of(each))
   issued + update_totals(edit state, station, days, max(previous_latest, hour))
+}
+
+// Reissues the later reports whose pressure trends start from this hour.
+fn update_trends(edit state: State, station: Station, hour: Hour, codes: CodeTable) -> List<Text> {
+  var issued = List<Text>()
+  for later in [hour.plus(derived.short_span), hour.plus(derived.long_span)] {
+    report = state.reports.get((station, later)) else continue
+    if report.observation.pressure is none { continue }
+    coded = groups(state, station, later, report.observation, codes)
+    issued.push(state.bulletins.update(station, :observation(later), coded) else continue)
+  }
+
+  issued
 }
 
 // A total is first issued when the station has reported at or after its end.

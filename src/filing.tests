@@ -1,3 +1,4 @@
+import ./drafts
 import ./samples { draft_of }
 
 // Files a report that has just these answers, and returns the bulletins that it caused.
@@ -33,4 +34,74 @@ test "a late report reissues the totals that it changes, and no others" {
   expect send(edit state, "2027-01-31T18", "rain 1 6h").size == 1
   expect send(edit state, "2027-01-31T12", "rain 2 12h")[1..]
     == ["> 6 DAY 2027-01-31 COR1 91643 82000 00050=", "> 7 MONTH 2027-01 COR1 91643 82720 00050="]
+}
+
+test "a corrected pressure reissues the trends that start from it" {
+  var state = State {}
+  for time in ["2027-01-08T03", "2027-01-08T06", "2027-01-08T09", "2027-01-09T03"] {
+    _ = send(edit state, time, "pressure 1010")
+  }
+
+  expect send(edit state, "2027-01-08T03", "pressure 1010; dry 28").size == 1
+  expect send(edit state, "2027-01-08T03", "pressure 1011") == [
+    "> 7 OBS 2027-01-08T03 COR2 AAXX 08034 91643 43/// ///// 30110=",
+    "> 8 OBS 2027-01-08T06 COR1 AAXX 08064 91643 43/// ///// 30100 57010=",
+    "> 9 OBS 2027-01-09T03 COR1 AAXX 09034 91643 43/// ///// 30100 333 59010=",
+  ]
+}
+
+// Few values, around the end of a month, so that entries often affect each other.
+type Slot = Int where 0 <= it < 20
+type Choice = Int where 0 <= it < 4
+data Entry { slot: Slot, pressure: Choice, rain: Choice, is_whole_day: Bool }
+
+fn Entry.hour(self) -> Hour { samples.hour("2027-01-30T18").plus(3 * @slot) }
+
+// Returns none if the server wouldn't accept this entry.
+fn Entry.report(self, state: State) -> Report? {
+  var draft = drafts.Draft(@hour())
+  nearby = state.nearby("91643", @hour())
+  hours = if @is_whole_day { 6 * (nearby.rain_end else 1) } else { 6 }
+  while draft.step(nearby) is :ask(field) {
+    text = match field {
+      :pressure if @pressure > 0 => "101{@pressure}"
+      :rain if @rain > 0 => "{["0", "trace", "2.5"][@rain - 1]} {hours}"
+      else => "/"
+    }
+
+    draft.answer(field, text, nearby)
+  }
+
+  draft.finish(nearby)
+}
+
+// Splits a bulletin's line into its subject and its groups.
+fn split(line: Str) -> (Text, Text) {
+  words = line.words().list()
+  (words[2..4].join(" "), words[5..].join(" "))
+}
+
+test "after any corrections, the office has what it would have had without the mistakes" (
+  entries: List<Entry>,
+) {
+  var state = State {}, office = Map<Text, Text>()
+  for entry in entries {
+    report = entry.report(state) else continue
+    for at, line in file(edit state, "91643", report, CodeTable()) {
+      (subject, coded) = split(line)
+      if at > 0 { expect office.get(subject) != coded }  // Nothing is reissued needlessly.
+      office[subject] = coded
+    }
+  }
+
+  var clean = State {}, expected = Map<Text, Text>()
+  for report in state.reports.all().values() {
+    for line in file(edit clean, "91643", report, CodeTable()) {
+      (subject, coded) = split(line)
+      expect not expected.has(subject)
+      expected[subject] = coded
+    }
+  }
+
+  expect office == expected
 }

@@ -274,3 +274,52 @@ test "two reports whose rain conflicts can't both get through by being sent at o
     expect feed().size == 1
   })
 }
+
+fn send_last_of_february(connection: Str) {
+  _ = login(connection)
+  _ = say(connection, "obs 00; {fair}; min 24; rain 40 24h; send".replace(";", "\n"))
+}
+
+const corrections: List<Text> = [
+  "> 4 OBS 2027-03-01T00 COR1 AAXX 01004 91643 119// 00000 10280 20237 30100 60044 702// 333 20240=",
+  "> 5 DAY 2027-02-28 COR1 91643 82000 00040=",
+  "> 6 MONTH 2027-02 COR1 91643 82648 00040=",
+]
+
+test "a correction reissues the report and its totals, and leaves the originals" {
+  with_server(() => {
+    send_last_of_february("a")
+    originals = feed()
+    expect say("a", "obs 00").starts_with("! 2027-03-01T00 has been sent: SHOW or CORRECT it")
+    expect say("a", "correct 03").starts_with("! 2027-03-01T03 hasn't been sent")
+    expect say("a", "correct 00").starts_with("= correction of 2027-03-01T00 started\n= dry 28.0")
+    expect answer("a", "rain 4 24h; send") == "{corrections.join("\n")}\n? command"
+    expect feed() == originals + corrections
+    expect say("a", "show 00").contains(corrections[0])
+  })
+}
+
+test "a correction is checked like any report, and canceling it changes nothing" {
+  with_server(() => {
+    send_last_of_february("a")
+    expect answer("a", "correct 00; wet 29; send").starts_with("! the report isn't ready to send")
+    expect answer("a", "cancel; show 00").contains("wet 25.0")
+    expect feed().size == 3
+  })
+}
+
+test "whatever fails, a correction is issued with all of its totals or not at all, and only once" {
+  with_server(() => {
+    send_last_of_february("a")
+    _ = answer("a", "correct 00; rain 4 24h")
+    reply = simulate(() => say("a", "send"))
+    issued = feed()
+    expect issued[3..] == corrections or (issued.size == 3 and not reply.starts_with(">"))
+
+    _ = login("b")
+    _ = answer("b", "correct 00; rain 4 24h; send")
+    power_loss()
+    start([])
+    expect feed()[3..] == corrections
+  })
+}

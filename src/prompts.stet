@@ -10,7 +10,7 @@ import ./readings { Field }
 
 const commands: List<Text> = [
   "= OBS [hour] starts or resumes a report, SEND issues it, and CANCEL drops it",
-  "= SHOW hour repeats a report that was sent, and QUIT hangs up",
+  "= SHOW hour repeats a report that was sent, CORRECT hour reopens it, and QUIT hangs up",
   "= answer each question, or name any reading to give or change it, as in: dry 28.4",
   "= / means missing, and WITHHOLD keeps back a reading that you don't trust",
 ]

@@ -7,6 +7,7 @@ pub type Request =
   | repeat  // An empty line asks for the question again.
   | help
   | observe(Hour)
+  | correct(Hour)
   | show(Hour)
   | confirm
   | send
@@ -22,6 +23,7 @@ pub fn parse(line: Str, now: Moment) -> Request {
     ["help" | "?"] => :help
     ["obs"] => :observe(hours.latest(now))
     ["obs", hour] => :observe(parse_hour(hour, now))
+    ["correct", hour] => :correct(parse_hour(hour, now))
     ["show", hour] => :show(parse_hour(hour, now))
     ["confirm"] => :confirm
     ["send"] => :send

@@ -25,6 +25,12 @@ pub const database = saved_state.Database<State>.new()
 pub State is saved_state.Stored {
   fn rules(before: State, after: State, edit tx: saved_state.Tx) {
     tx.guard_rule("a bulletin is never changed", after.bulletins.keeps_all_of(before.bulletins))
+
+    rain_agrees = after.reports.all_changes(before.reports, ((station, hour), _, _) => {
+      rain.can_all_be_true(after.rain_periods(station, rain.day_of(hour)))
+    })
+
+    tx.guard_rule("a day's rain reports agree with each other", rain_agrees)
   }
 }
 
@@ -62,6 +68,6 @@ pub fn State.rain_periods(self, station: Station, day: time.Date) -> List<Period
   periods
 }
 
-fn State.pressure(self, station: Station, hour: Hour) -> Hectopascals? {
+pub fn State.pressure(self, station: Station, hour: Hour) -> Hectopascals? {
   (try @reports.get((station, hour))).observation.pressure
 }
