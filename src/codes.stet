@@ -1,19 +1,46 @@
 // The code table, which gives the figures for what an observer says in words.
+import json { Json }
 import ./derived { Tendency }
 import ./sky { Genus, Weather }
 
 pub type Digit = Int where 0 <= it <= 9
 pub type TwoDigits = Int where 0 <= it <= 99
 
-pub type CodeTable {}
+type WeatherName = Text where Weather.from_name(it) is not none, "isn't a kind of weather"
+type GenusName = Text where Genus.from_name(it) is not none, "isn't a type of cloud"
+type TendencyName = Text where Tendency.from_name(it) is not none, "isn't a tendency"
+
+// The office's own figures. Any that it leaves out are WMO's.
+pub type CodeTable {
+  weather: Map<WeatherName, TwoDigits> = Map(),
+  cloud: Map<GenusName, Digit> = Map(),
+  tendency: Map<TendencyName, Digit> = Map(),
+}
+
+pub CodeTable is Json
 
 pub fn CodeTable.new() -> CodeTable { CodeTable {} }
 
-pub fn CodeTable.for_weather(self, weather: Weather) -> TwoDigits { wmo_weather(weather) }
+pub fn CodeTable.for_weather(self, weather: Weather) -> TwoDigits {
+  @weather.get(weather.name) else wmo_weather(weather)
+}
 
-pub fn CodeTable.for_cloud(self, genus: Genus) -> Digit { wmo_cloud(genus) }
+pub fn CodeTable.for_cloud(self, genus: Genus) -> Digit {
+  @cloud.get(genus.name) else wmo_cloud(genus)
+}
 
-pub fn CodeTable.for_tendency(self, tendency: Tendency) -> Digit { wmo_tendency(tendency) }
+pub fn CodeTable.for_tendency(self, tendency: Tendency) -> Digit {
+  @tendency.get(tendency.name) else wmo_tendency(tendency)
+}
+
+// Returns whether two words share a figure, so that the office couldn't tell which was meant.
+pub fn CodeTable.is_ambiguous(self) -> Bool {
+  has_repeats(Weather.all.map(each => Int(@for_weather(each))))
+    or has_repeats(Genus.all.map(each => Int(@for_cloud(each))))
+    or has_repeats(Tendency.all.map(each => Int(@for_tendency(each))))
+}
+
+fn has_repeats(figures: [Int]) -> Bool { Set.of(figures).size < figures.size }
 
 // WMO code table 4677.
 table wmo_weather(weather: Weather) -> TwoDigits {

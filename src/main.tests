@@ -323,3 +323,41 @@ test "whatever fails, a correction is issued with all of its totals or not at al
     expect feed()[3..] == corrections
   })
 }
+
+fn with_code_table(table_text: Str, scenario: fn()) {
+  scenarios.run(
+    main,
+    autostart: false,
+    settings: ["--listen", "127.0.0.1:8090", "--codes", "codes.json", "TOKENS=91643:{funafuti}"],
+    files: [("codes.json", table_text)],
+    scenario,
+  )
+}
+
+test "the office's table replaces WMO's figures" {
+  with_code_table(
+    `{"weather": {"fine": 0}, "cloud": {"cu": 9, "cb": 8}, "tendency": {"steady": 0}}`,
+    () => {
+      start([])
+      _ = login("a")
+      _ = answer("a", "obs 03; {fair}; send")
+      expect answer("a", "obs 06; {fair}; rain /; cloud 2; 2 cu 600; send")
+        .contains(" 30100 50000 700// 333 82920=")
+    },
+  )
+}
+
+test "a faulty code table stops the server from starting" {
+  faulty = each(
+    `{"weather": {"fine": 5}}`,
+    `{"weather": {"fine": 100}}`,
+    `{"weather": {"snow": 71}}`,
+    `{"clouds": {}}`,
+    "",
+  )
+  with_code_table(faulty, () => {
+    since = checkpoint()
+    start([])
+    expect since.exit_codes() == [2]
+  })
+}
