@@ -84,6 +84,11 @@ fn size_of(change: Tenths) -> Text {
 
 // RRR, from WMO code table 3590.
 fn rain_figure(amount: Amount) -> Int {
+  // No amount of rain, however small or large, can be read as none or as a trace.
+  claim (result == 0) == (amount is :zero)
+  claim (result == 990) == (amount is :trace)
+  claim 0 <= result <= 999
+
   match amount {
     :zero => 0
     :trace => 990

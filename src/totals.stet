@@ -6,6 +6,9 @@ pub data Total { amount: Amount? = none, missing_hours: Size = 0 }
 
 // Adds the totals of two separate stretches of time. Traces never add up to a measured amount.
 pub fn Total.plus(self, other: Total) -> Total {
+  claim tenths(result.amount) == tenths(@amount) + tenths(other.amount)
+  claim result.missing_hours == @missing_hours + other.missing_hours
+
   amount: Amount? = match (@amount, other.amount) {
     (some(:measured(first)), some(:measured(second))) => :measured(first + second)
     (first, second) => if rank(first) >= rank(second) { first } else { second }
@@ -24,14 +27,71 @@ fn rank(amount: Amount?) -> Int {
   }
 }
 
-pub fn of_day(periods: [Period]) -> Total { until(periods, 4) }
+spec fn tenths(amount: Amount?) -> Int {
+  if amount is some(:measured(depth)) { depth.units } else { 0 }
+}
+
+// `fallen` is a rainfall that would give these reports: the tenths that had fallen by each
+// boundary.
+spec fn explains(fallen: [Int; 5], periods: [Period]) -> Bool {
+  fallen[0] == 0 <= fallen[1] <= fallen[2] <= fallen[3] <= fallen[4] and every period in periods {
+    fallen[period.end] - fallen[period.start] == tenths(period.amount)
+  }
+}
+
+// Zero, a trace or a measured amount appears in a total only if a report gave it.
+spec fn has_source(amount: Amount?, periods: [Period]) -> Bool {
+  match amount {
+    none => true
+    some(:zero) => any period in periods { period.amount is :zero }
+    some(:trace) => any period in periods { period.amount is :trace }
+    some(:measured(_)) => any period in periods { period.amount is :measured(_) }
+  }
+}
+
+pub fn of_day(periods: [Period]) -> Total {
+  // **No rain is counted twice.** A total is never more than really fell, and a complete one is
+  // exactly that.
+  claim every fallen: [Int; 5] {
+    if explains(fallen, periods) {
+      tenths(result.amount) <= fallen[4]
+        and (result.missing_hours > 0 or tenths(result.amount) == fallen[4])
+    }
+  }
+
+  // **No report is lost.** So a trace never becomes zero, and zero never becomes missing.
+  claim every period in periods { rank(result.amount) >= rank(period.amount) }
+  claim has_source(result.amount, periods)
+
+  until(periods, 4)
+}
 
 // Totals the day up to `end`, from the best choice of periods that don't overlap.
 fn until(periods: [Period], end: Boundary) -> Total {
+  claim every fallen: [Int; 5] {
+    if explains(fallen, periods) {
+      tenths(result.amount) <= fallen[end]
+        and (result.missing_hours > 0 or tenths(result.amount) == fallen[end])
+    }
+  }
+
+  claim every period in periods {
+    if period.end <= end { rank(result.amount) >= rank(period.amount) }
+  }
+
+  claim has_source(result.amount, periods)
+
   if end == 0 { return Total {} }
 
+  // allow(may-not-terminate): each call has an earlier `end`, and there are only five.
   var best = until(periods, end - 1).plus(uncounted_quarter(periods, end))
-  for period in periods {
+  for at, period in periods {
+    invariant every index, other in periods {
+      if other.end < end or (other.end == end and index < at) {
+        rank(best.amount) >= rank(other.amount)
+      }
+    }
+
     if period.end != end { continue }
     counted = until(periods, period.start).plus(Total { amount: period.amount })
     best = better(best, counted)
