@@ -40,6 +40,9 @@ pub fn Session.apply(edit self, edit state: State, request: Request) -> List<Tex
   }
 }
 
+// Leaves the open report unfinished. It stays saved.
+pub fn Session.set_aside(edit self) { @open = none }
+
 // ## Prompts
 
 // Returns the lines that end a reply. The last one is the question.

@@ -361,3 +361,37 @@ test "a faulty code table stops the server from starting" {
     expect since.exit_codes() == [2]
   })
 }
+
+test "answers that follow a refused OBS or CORRECT don't go into the report that was open" {
+  with_server(() => {
+    _ = login("a")
+    _ = answer("a", "obs 03; {fair}")
+    refused = each("obs 25", "obs 2027-03-02T00", "obs 06 utc", "correct 06", "correct")
+    expect say("a", "{refused}\ndry 29\nsend").ends_with("= unfinished: 2027-03-01T03\n? command")
+    expect answer("a", "obs 03; send") == "{fair_at_03}\n? command"
+  })
+}
+
+test "a station can have only so many unfinished reports" {
+  with_server(() => {
+    _ = login("a")
+    for at in 0..48 { _ = say("a", "obs 2027-02-0{1 + at / 24}T{at % 24}") }
+    expect say("a", "obs").starts_with("! too many unfinished reports")
+    expect answer("a", "obs 2027-02-01T00; cancel; obs").starts_with("= 2027-03-01T09 started")
+  })
+}
+
+test "on a full disk, an answer isn't accepted, and what was sent can still be read" {
+  with_server(() => {
+    _ = login("a")
+    _ = answer("a", "obs 03; {fair}; send; obs 06")
+    scenarios.set_disk_fault(:full)
+    expect say("a", "28\n25") == "! that may not have been saved: connect again and check"
+    _ = login("b")
+    expect say("b", "show 03").contains(fair_at_03)
+    expect feed() == [fair_at_03]
+
+    scenarios.set_disk_fault(:ok)
+    expect say("b", "obs 06") == "= 2027-03-01T06 resumed\n? dry (bulb, C)"
+  })
+}

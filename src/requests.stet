@@ -41,3 +41,8 @@ fn parse_hour(text: Str, now: Moment) -> Hour {
   if hour > hours.latest(now) { fail Refusal("{hour.label()} UTC hasn't come yet") }
   hour
 }
+
+// Returns whether the line asks for a report to be opened, even if its hour can't be read.
+pub fn opens_a_report(line: Str) -> Bool {
+  line.lower_ascii().words().first() is some("obs" | "correct")
+}

@@ -72,6 +72,8 @@ fn serve_observer(edit connection: listener.Connection, station: Station, codes:
 }
 
 fn respond(edit session: Session, line: Str) -> List<Text> {
+  // If this line is refused, the answers that were typed ahead mustn't go into the previous report.
+  if requests.opens_a_report(line) { session.set_aside() }
   request = requests.parse(line, Clock.now())
 
   // A change may be run again or discarded, so it works on a copy of the session.
