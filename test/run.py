@@ -1,0 +1,90 @@
+#!/usr/bin/env python3
+"""Runs the built server on real sockets: many stations report a month at once, it's killed, and
+one of them then corrects a report. Pass a number of stations to try a larger load."""
+import os
+import socket
+import subprocess
+import sys
+from concurrent.futures import ThreadPoolExecutor
+from datetime import datetime, timedelta
+
+PORT = int(os.environ["PORT"])
+COUNT = int(sys.argv[1]) if len(sys.argv) > 1 else 20
+STATIONS = [str(91000 + n) for n in range(COUNT)]
+READINGS = ["dry 28.4", "wet 25.1", "pressure 1009.6", "wind 18", "direction 80", "gust 27",
+            "cloud 6", "layers 3 cu 600, 5 ac 3000", "weather shower"]
+# These overlap, and make 7.5 mm a day.
+BY_HOUR = {6: ["rain 4 6h"], 12: ["max 31", "rain 5 12h"], 18: ["rain trace 6h"],
+           0: ["min 24", "rain 7.5 24h"]}
+
+
+def token(name):
+    return f"{name}-0123456789abcdef"
+
+
+def start():
+    tokens = ",".join(f"{name}:{token(name)}" for name in STATIONS + ["office"])
+    server = subprocess.Popen([os.environ["PROGRAM"], "--listen", f"127.0.0.1:{PORT}"],
+                              env={**os.environ, "TOKENS": tokens}, stdout=subprocess.PIPE)
+    assert server.stdout.readline().startswith(b"listening")
+    return server
+
+
+class Client:
+    def __init__(self, name):
+        self.socket = socket.create_connection(("127.0.0.1", PORT), timeout=60)
+        self.input = self.socket.makefile("r")
+        assert self.input.readline() == "? LOGIN token\n"
+        self.say([f"LOGIN {token(name)}"])
+
+    def say(self, lines):
+        """Sends the lines together, and returns the replies without their questions."""
+        self.socket.sendall("".join(f"{line}\r\n" for line in lines).encode())
+        replies = []
+        for _ in lines:
+            while not (line := self.input.readline()).startswith("?"):
+                assert line, replies
+                replies.append(line.rstrip())
+        return replies
+
+
+def report_january(station):
+    client = Client(station)
+    for quarter in range(1, 31 * 4 + 1):
+        time = datetime(2026, 1, 1) + timedelta(hours=6 * quarter)
+        replies = client.say([f"OBS {time:%Y-%m-%dT%H}", *READINGS, *BY_HOUR[time.hour], "SEND"])
+        assert not any(line.startswith("!") for line in replies), replies
+    assert replies[-1].endswith(f"MONTH 2026-01 NEW {station} 82000 02325="), replies
+
+
+def read_feed():
+    office, bulletins = Client("office"), []
+    while page := office.say([f"FEED {len(bulletins)}"])[:-1]:
+        bulletins += page
+    return bulletins
+
+
+server = start()
+try:
+    with ThreadPoolExecutor(COUNT) as pool:
+        list(pool.map(report_january, STATIONS))
+
+    server.kill()
+    server.wait()
+    server = start()
+    numbers = [int(line.split()[1]) for line in read_feed()]
+    assert numbers == list(range(1, COUNT * (31 * 4 + 31 + 1) + 1))
+
+    client = Client(STATIONS[0])
+    replies = client.say(["CORRECT 2026-01-10T00", "rain 17.5 24h", "SEND"])
+    assert replies[-2].endswith("DAY 2026-01-09 COR1 91000 82000 00175="), replies
+    assert replies[-1].endswith("MONTH 2026-01 COR1 91000 82000 02425="), replies
+
+    assert client.say(["x" * 512]) == ["! no report is open: try OBS or HELP"]
+    client.socket.sendall(b"x" * 600 + b"\n")
+    assert client.input.read() == "! line too long\n"
+
+    server.terminate()
+    assert server.wait(10) == 0
+finally:
+    server.kill()
