@@ -13,12 +13,13 @@ import ./retakes { Suspects }
 const gusty_wind = 15  // knots
 
 // Why a question has no reading. A withheld one was taken, but isn't to be trusted.
-pub type Gap = missing | withheld
+type GapKind = missing | withheld
+data Gap { field: Field, kind: GapKind }
 
 pub type Draft {
   pub readonly hour: Hour,
   pub readonly observation: Observation = Observation {},
-  gaps: Map<Field, Gap> = Map(),
+  gaps: List<Gap> = [],
   confirmed: List<Extreme> = [],
   retaken: List<Field> = [],
 }
@@ -78,7 +79,7 @@ pub fn Step.field(self) -> Field? {
 fn Draft.is_asked(self, field: Field) -> Bool {
   match field {
     :dry | :pressure | :wind | :cloud | :weather => true
-    :wet => not @gaps.has(:dry)
+    :wet => not @gaps.any(gap => gap.field is :dry)
     :max => @hour.of_day() == 12
     :min => @hour.of_day() == 0
     :direction => @observation.wind != 0
@@ -96,7 +97,7 @@ fn Draft.next_question(self) -> Field? {
 
 fn Draft.answer_to(self, field: Field) -> Text? {
   if @observation.get(field) is some(reading) { return answers.text(reading) }
-  @gaps.get(field)?.name
+  @gaps.first_where(gap => gap.field == field)?.kind.name
 }
 
 pub fn Draft.summary(self, fields: [Field] = Field.all) -> Text {
@@ -108,9 +109,9 @@ pub fn Draft.answer(edit self, field: Field, text: Str, nearby: Nearby) {
   if not @is_asked(field) { fail Refusal("{field.name} isn't asked for in this report") }
   is_retake = conflicts.find(@observation, nearby).any(conflict => conflict.suspects().has(field))
 
-  if parse_gap(text) is some(gap) {
-    @observation.clear(field)
-    @gaps[field] = gap
+  if parse_gap(text) is some(kind) {
+    @forget(field)
+    @gaps.push(Gap { field, kind })
   } else {
     reading = answers.parse(field, text)
       else fail Refusal("{field.name} takes {answers.expected(field)}; or / if missing")
@@ -118,8 +119,8 @@ pub fn Draft.answer(edit self, field: Field, text: Str, nearby: Nearby) {
       fail Refusal("a rain period can't reach back past 00 UTC")
     }
 
+    @forget(field)
     @observation.set(reading)
-    _ = @gaps.swap_remove(field)
   }
 
   if is_retake { @retaken.push_unique(field) }
@@ -141,7 +142,7 @@ pub fn Draft.confirm(edit self, nearby: Nearby) {
   }
 }
 
-fn parse_gap(text: Str) -> Gap? {
+fn parse_gap(text: Str) -> GapKind? {
   match text {
     "/" | "missing" => :missing
     "withhold" | "withheld" => :withheld
@@ -152,10 +153,13 @@ fn parse_gap(text: Str) -> Gap? {
 // A wind that's changed to calm, for example, mustn't keep its direction.
 fn Draft.drop_pointless_answers(edit self) {
   for field in Field.all {
-    if @is_asked(field) { continue }
-    @observation.clear(field)
-    _ = @gaps.swap_remove(field)
+    if not @is_asked(field) { @forget(field) }
   }
+}
+
+fn Draft.forget(edit self, field: Field) {
+  @observation.clear(field)
+  @gaps.retain(gap => gap.field != field)
 }
 
 // ## Finished reports
@@ -164,7 +168,7 @@ fn Draft.drop_pointless_answers(edit self) {
 pub type Report {
   pub readonly hour: Hour,
   pub readonly observation: Observation,
-  gaps: Map<Field, Gap>,
+  gaps: List<Gap>,
   confirmed: List<Extreme>,
 }
 
