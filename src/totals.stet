@@ -39,6 +39,14 @@ spec fn explains(fallen: [Int; 5], periods: [Period]) -> Bool {
   }
 }
 
+spec fn includes(total: Amount?, reported: Amount) -> Bool {
+  match reported {
+    :zero => total is not none
+    :trace => total is some(:trace | :measured(_))
+    :measured(depth) => tenths(total) >= depth.units
+  }
+}
+
 // Zero, a trace or a measured amount appears in a total only if a report gave it.
 spec fn has_source(amount: Amount?, periods: [Period]) -> Bool {
   match amount {
@@ -60,7 +68,7 @@ pub fn of_day(periods: [Period]) -> Total {
   }
 
   // **No report is lost.** So a trace never becomes zero, and zero never becomes missing.
-  claim every period in periods { rank(result.amount) >= rank(period.amount) }
+  claim every period in periods { includes(result.amount, period.amount) }
   claim has_source(result.amount, periods)
 
   until(periods, 4)
@@ -76,7 +84,7 @@ fn until(periods: [Period], end: Boundary) -> Total {
   }
 
   claim every period in periods {
-    if period.end <= end { rank(result.amount) >= rank(period.amount) }
+    if period.end <= end { includes(result.amount, period.amount) }
   }
 
   claim has_source(result.amount, periods)
@@ -88,7 +96,7 @@ fn until(periods: [Period], end: Boundary) -> Total {
   for at, period in periods {
     invariant every index, other in periods {
       if other.end < end or (other.end == end and index < at) {
-        rank(best.amount) >= rank(other.amount)
+        includes(best.amount, other.amount)
       }
     }
 
