@@ -13,3 +13,21 @@
 5. When I correct a report, every total and pressure trend that it changed is reissued, and nothing else is.
 6. What the server has accepted isn't lost or sent twice, even if the link drops or the power fails.
 7. Nobody but my station can report for it.
+
+## Other rules that a user would notice
+- All times are UTC. Any whole hour since 1900 can be reported, from 15 minutes before it.
+- Pressure is as read at the station, and isn't reduced to sea level. Visibility and past weather aren't asked for.
+- The wet bulb isn't asked for without a dry bulb, a direction in a calm, a gust in a wind under 15 knots, or layers under a clear or obscured sky. Changing an answer drops any that it makes pointless.
+- An answer outside what's possible at all, or with more decimal places than its reading has, is refused and never rounded.
+- The conflicts are listed in src/conflicts.stet, and the limits for extremes in src/extremes.stet. A report is compared with the station's others only for overlapping rain and for pressure changes.
+- A retaken reading is trusted while its conflict has another to try. After that, the observer is asked to correct or withhold one.
+- If new rain conflicts with a report that was sent, the new reading is the one queried. If the earlier one is at fault, `CORRECT` it and then resume.
+- Rain reports may differ by their rounding without conflicting. A total is then the largest sum of periods that don't overlap. Traces never add up to a measured amount.
+- A withheld reading is coded as missing, and its value isn't kept.
+- Humidity assumes an unventilated screen, and 1013.2 hPa if the pressure is missing.
+- A trend needs a report exactly 3 or 24 hours earlier. A change of 100 hPa or more is sent as its direction and `///`.
+- A day's or a month's total is first issued once the station has reported at or after its end. A day or a month with no report at all gets no bulletin.
+- A late report reissues totals and trends just as a correction does. A correction that changes no answer issues nothing.
+- A new code table applies to bulletins from then on, and reissues nothing.
+- A line that isn't a valid `LOGIN` closes the connection, as does one over 512 bytes or a failure to save. A caller has a minute to log in, and may then be silent for 30.
+- A station may have 48 unfinished reports, and 250,000 bulletins in all. Nothing that was sent is ever removed.
