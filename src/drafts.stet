@@ -8,7 +8,7 @@ import ./nearby { Nearby }
 import ./rain
 import ./readings { Celsius, Field, Observation }
 import ./refusal { Refusal }
-import ./retakes { Suspects }
+import ./retakes
 
 const gusty_wind = 15  // knots
 
@@ -33,16 +33,33 @@ pub fn Draft.new(hour: Hour) -> Draft { Draft { hour } }
 pub type Step =
   | ask(Field)
   | retake(found: List<Conflict>, fields: List<Field>)
-  // Everything in these conflicts has been retaken, so a reading probably has to be withheld.
+  // Everything in one of these conflicts has been retaken, so a reading probably has to be
+  // withheld. The fields that were retaken come first.
   | settle(found: List<Conflict>, fields: List<Field>)
   | confirm(Extreme)
   | ready
 
 pub fn Draft.step(self, nearby: Nearby) -> Step {
+  // **The observer is shown every conflict, and the fewest readings that would settle them all.**
+  claim if result is :retake(found, fields) | :settle(found, fields) {
+    found == conflicts.find(@observation, nearby)
+      and retakes.is_shortest(fields, found.map(conflict => conflict.suspects()), @retaken)
+  }
+
+  // No reading is retaken twice, and none is given up on before it has been retaken.
+  claim if result is :retake(_, fields) {
+    every field in fields { not @retaken.has(field) }
+  }
+
+  claim if result is :settle(_, fields) { fields.size > 0 and @retaken.has(fields[0]) }
+
   if @next_question() is some(field) { return :ask(field) }
 
   found = conflicts.find(@observation, nearby)
-  if not found.is_empty() { return @step_to_resolve(found) }
+  if not found.is_empty() {
+    fields = retakes.choose(found.map(conflict => conflict.suspects()), @retaken)
+    return if @has_retaken(fields[0]) { :settle(found, fields) } else { :retake(found, fields) }
+  }
 
   for extreme in extremes.find(@observation, nearby) {
     if not @confirmed.has(extreme) { return :confirm(extreme) }
@@ -51,18 +68,7 @@ pub fn Draft.step(self, nearby: Nearby) -> Step {
   :ready
 }
 
-// A reading that has been retaken is trusted for as long as there's another to try.
-fn Draft.step_to_resolve(self, found: List<Conflict>) -> Step {
-  untried = found.filter_map(conflict => {
-    Suspects.of(conflict.suspects().filter(field => not @retaken.has(field)))
-  })
-
-  if untried.is_empty() {
-    :settle(found, retakes.fewest(found.map(conflict => conflict.suspects())))
-  } else {
-    :retake(found, retakes.fewest(untried))
-  }
-}
+pub fn Draft.has_retaken(self, field: Field) -> Bool { @retaken.has(field) }
 
 // The reading that an answer without a name is for.
 pub fn Step.field(self) -> Field? {

@@ -146,6 +146,33 @@ test "the server names the conflicts, and asks again for the one reading that ex
   })
 }
 
+test "no more is retaken when a reading that has to change anyway would settle everything" {
+  with_server(() => {
+    _ = login("a")
+    expect answer("a", "obs 06; {fair}; weather rain; rain 0 6h").contains("= retake: weather\n")
+    expect say("a", "rain").contains("= retake: cloud, rain\n")
+    expect say("a", "0") == """
+      ! conflict: that weather needs cloud, but the sky is clear (cloud 0; weather rain)
+      ! conflict: rain is falling, so the gauge has at least a trace (rain 0 6h; weather rain)
+      = correct or withhold: weather
+      ? weather (a new reading, or WITHHOLD)
+      """
+    expect say("a", "fine").ends_with("? SEND, or change a reading")
+  })
+}
+
+test "a conflict that has run out of retakes is listed along with one that hasn't" {
+  with_server(() => {
+    _ = login("a")
+    _ = answer("a", "obs 03; {fair}; wind 20; direction 90; gust 15; weather rain")
+    expect answer("a", "cloud 0; weather rain").ends_with(
+      "= correct or withhold: cloud\n= retake: gust\n? cloud (a new reading, or WITHHOLD)"
+    )
+    expect say("a", "withhold").starts_with("? layers")
+    expect say("a", "/").ends_with("= retake: gust\n? gust again (highest, knots)")
+  })
+}
+
 // Returns the bulletins that the office can read.
 fn feed() -> List<Text> {
   _ = login("office", office)

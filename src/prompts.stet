@@ -33,14 +33,21 @@ pub fn for_draft(draft: Draft, nearby: Nearby, groups: Str) -> List<Text> {
         + ["= retake: {names(fields)}", "? {fields[0].name} again ({fields[0].hint})"]
     }
     :settle(found, fields) => {
-      describe(draft, found, nearby) + [
-        "= correct or withhold: {names(fields)}",
-        "? {fields[0].name} (a new reading, or WITHHOLD)",
-      ]
+      describe(draft, found, nearby)
+        + ways_to_settle(draft, fields)
+        + ["? {fields[0].name} (a new reading, or WITHHOLD)"]
     }
     :confirm(extreme) => ["! unusual: {extreme.describe()}", "? CONFIRM, or change a reading"]
     :ready => review(draft, derived.trends(draft.observation, nearby.earlier), groups)
   }
+}
+
+fn ways_to_settle(draft: Draft, fields: [Field]) -> List<Text> {
+  retaken = fields.filter(field => draft.has_retaken(field))
+  untried = fields.filter(field => not draft.has_retaken(field))
+  var lines: List<Text> = ["= correct or withhold: {names(retaken)}"]
+  if not untried.is_empty() { lines.push("= retake: {names(untried)}") }
+  lines
 }
 
 fn review(draft: Draft, trends: Trends, groups: Str) -> List<Text> {

@@ -17,3 +17,11 @@ test "the reading in the most conflicts isn't always worth retaking" {
 }
 
 test "no conflicts need no retakes" { expect fewest([]) == [] }
+
+test "a retaken reading is passed over until one of its conflicts has no other to try" {
+  conflicts: List<Suspects> = [[:cloud, :weather], [:rain, :weather], [:gust, :wind]]
+  expect choose(conflicts, []) == [:weather, :gust]
+  expect choose(conflicts, [:weather]) == [:cloud, :rain, :gust]
+  expect choose(conflicts, [:weather, :cloud]) == [:weather, :gust]
+  expect choose(conflicts, [:gust, :wind]) == [:gust, :weather]
+}
