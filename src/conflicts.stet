@@ -1,4 +1,5 @@
 // Readings that can't all be true. A report isn't sent while it has a conflict.
+import ./believable
 import ./derived
 import ./nearby { Nearby }
 import ./rain
@@ -47,7 +48,40 @@ pub fn Conflict.suspects(self) -> Suspects {
 }
 
 pub fn find(observation: Observation, nearby: Nearby) -> List<Conflict> {
+  // **Every contradiction is found,** and a believable observation is never queried.
+  claim result.is_empty() == believable.is_believable(observation, nearby)
+
+  claim every conflict: Conflict {
+    result.has(conflict) == (conflict.test(observation, nearby) == true)
+  }
+
   Conflict.all.filter(conflict => conflict.test(observation, nearby) == true)
+}
+
+// The suspects are the right ones to retake: a conflict stays for as long as they do. The pressure
+// has a small part in the humidity, but is never blamed for it.
+pub proof fn only_a_suspect_settles(
+  conflict: Conflict,
+  seen: Observation,
+  changed: Observation,
+  nearby: Nearby,
+) {
+  require every field in conflict.suspects() { changed.get(field) == seen.get(field) }
+  require conflict is not :no_moisture or changed.pressure == seen.pressure
+
+  claim if find(seen, nearby) returns before and find(changed, nearby) returns after {
+    after.has(conflict) == before.has(conflict)
+  }
+
+  prove conflict.test(changed, nearby) == conflict.test(seen, nearby) by { cases conflict }
+  prove Conflict.all.has(conflict)
+}
+
+// And any one of them is enough, since the observer can withhold it.
+pub proof fn any_suspect_settles(conflict: Conflict, seen: Observation, nearby: Nearby) {
+  require any field in conflict.suspects() { seen.get(field) is none }
+
+  claim not find(seen, nearby).has(conflict)
 }
 
 // Returns none if a reading that the test needs is missing.
@@ -76,9 +110,7 @@ fn Conflict.test(self, seen: Observation, nearby: Nearby) -> Bool? {
     }
     :obscured_but_fine => seen.cloud == :obscured and seen.weather == :fine
     :rain_with_dry_gauge => (try seen.weather).is_falling and (try seen.rain).amount is :zero
-    :rain_overlap => {
-      not rain.can_all_be_true(nearby.other_rain + [(try seen.rain).period(try nearby.rain_end)])
-    }
+    :rain_overlap => not rain.can_join(try seen.rain, try nearby.rain_end, nearby.other_rain)
   }
 }
 

@@ -1,12 +1,13 @@
 // An observation that's still being entered, and which questions it calls for.
 import server/store
 import ./answers
+import ./believable
 import ./conflicts { Conflict }
 import ./extremes { Extreme }
 import ./hours { Hour }
 import ./nearby { Nearby }
 import ./rain
-import ./readings { Celsius, Field, Observation }
+import ./readings { Field, Observation }
 import ./refusal { Refusal }
 import ./retakes
 
@@ -180,21 +181,6 @@ pub type Report {
 
 pub Report is store.Row
 
-// What no forecaster should ever receive, however the conflicts are defined.
-spec fn is_believable(seen: Observation) -> Bool {
-  is_in_order(seen.wet, seen.dry)
-    and is_in_order(seen.min, seen.dry)
-    and is_in_order(seen.dry, seen.max)
-    and (seen.wind is not some(wind) or seen.gust is not some(gust) or wind <= gust)
-    and (seen.weather is not some(weather)
-      or not weather.is_falling
-      or (seen.cloud is not some(:oktas(0)) and seen.rain?.amount is not some(:zero)))
-}
-
-spec fn is_in_order(low: Celsius?, high: Celsius?) -> Bool {
-  low is not some(lower) or high is not some(higher) or lower <= higher
-}
-
 pub fn Draft.finish(self, nearby: Nearby) -> Report? {
   // **The checks can't be skipped,** and nothing else holds up a report.
   spec is_confirmed = extremes.find(@observation, nearby).all(extreme => @confirmed.has(extreme))
@@ -204,7 +190,7 @@ pub fn Draft.finish(self, nearby: Nearby) -> Report? {
   claim if result is some(report) {
     report.hour == @hour
       and report.observation == @observation
-      and is_believable(report.observation)
+      and believable.is_believable(report.observation, nearby)
   }
 
   if @step(nearby) is not :ready { return none }

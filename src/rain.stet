@@ -72,22 +72,63 @@ fn Amount.limits(self) -> (Int, Int) {
   }
 }
 
+// How a gauge reads this many hundredths of a millimeter.
+spec fn is_read_as(hundredths: Int, amount: Amount) -> Bool {
+  match amount {
+    :zero => hundredths == 0
+    :trace => 0 < hundredths < 5
+    :measured(depth) => (hundredths + 5) / 10 == depth.units
+  }
+}
+
+// `fallen` is a rainfall that would give these reports: the hundredths of a millimeter that had
+// fallen by each boundary.
+pub spec fn explains(fallen: [Int; 5], periods: [Period]) -> Bool {
+  fallen[0] <= fallen[1] <= fallen[2] <= fallen[3] <= fallen[4] and every period in periods {
+    is_read_as(fallen[period.end] - fallen[period.start], period.amount)
+  }
+}
+
 // Returns whether some rainfall could have given all of one day's reports. This is Bellman-Ford:
 // it raises the rain that had fallen by each boundary until every report fits, which takes no more
 // rounds than there are boundaries unless the reports contradict each other.
 pub fn can_all_be_true(periods: [Period]) -> Bool {
+  claim if result {
+    any fallen: [Int; 5] { explains(fallen, periods) }
+  }
+
   var fallen = [0; 5]
   for _ in 0..fallen.size {
     before = copy fallen
-    for at in 1..fallen.size { fallen[at] = max(fallen[at], fallen[at - 1]) }
-    for period in periods {
+    for at in 1..fallen.size {
+      invariant every done in 1..at { fallen[done - 1] <= fallen[done] }
+
+      fallen[at] = max(fallen[at], fallen[at - 1])
+    }
+
+    for done, period in periods {
+      invariant every at in 0..5 { before[at] <= fallen[at] }
+      invariant if every at in 0..5 { fallen[at] == before[at] } {
+        explains(fallen, periods[..done])
+      }
+
       (least, most) = period.amount.limits()
       fallen[period.end] = max(fallen[period.end], fallen[period.start] + least)
       fallen[period.start] = max(fallen[period.start], fallen[period.end] - most)
     }
 
+    prove if fallen == before { explains(fallen, periods) }
     if fallen == before { return true }
   }
 
   false
+}
+
+// Returns whether a reading of the gauge at `end` fits the day's other reports.
+pub fn can_join(gauge: Gauge, end: Quarters, others: [Period]) -> Bool {
+  claim if result {
+    any fallen: [Int; 5] { explains(fallen, others + [gauge.period(end)]) }
+  }
+
+  can_all_be_true(others + [gauge.period(end)])
 }

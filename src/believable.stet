@@ -1,0 +1,75 @@
+// What a forecaster can rely on in any report. Only claims use this. It's written without the tests
+// in conflicts.stet or the columns in sky.stet, so that a slip in those breaks a proof.
+import ./derived
+import ./nearby { Nearby }
+import ./rain
+import ./readings { Celsius, Observation }
+import ./sky { Cover, Layer, Weather }
+
+pub spec fn is_believable(seen: Observation, nearby: Nearby) -> Bool {
+  temperatures_agree(seen)
+    and (seen.wind is not some(wind) or seen.gust is not some(gust) or wind <= gust)
+    and (seen.layers is not some(layers) or layers_agree(layers, seen.cloud))
+    and (seen.weather is not some(weather) or weather_agrees(weather, seen))
+    and rain_agrees(seen, nearby)
+}
+
+spec fn temperatures_agree(seen: Observation) -> Bool {
+  is_in_order(seen.wet, seen.dry)
+    and is_in_order(seen.min, seen.dry)
+    and is_in_order(seen.dry, seen.max)
+    and is_in_order(seen.wet, seen.max)
+    and (seen.dry is none
+      or seen.wet is none
+      or seen.wet == seen.dry
+      or derived.humidity(seen) is not none)
+}
+
+spec fn is_in_order(low: Celsius?, high: Celsius?) -> Bool {
+  low is not some(lower) or high is not some(higher) or lower <= higher
+}
+
+spec fn layers_agree(layers: [Layer], cloud: Cover?) -> Bool {
+  (every layer in layers { is_at_its_height(layer) })
+    and (every at in 1..layers.size { layers[at - 1].base <= layers[at].base })
+    and (cloud is not some(:oktas(total)) or make_up(layers, total))
+}
+
+// Layers may hide one another. If there are four, a fifth may have been left out.
+spec fn make_up(layers: [Layer], total: Int) -> Bool {
+  (every layer in layers { layer.oktas <= total })
+    and (layers.size == 4 or total <= layers.sum(layer => layer.oktas))
+}
+
+spec fn is_at_its_height(layer: Layer) -> Bool {
+  match layer.genus {
+    :ci | :cc | :cs => layer.base >= 3000
+    :ac | :as => 1500 <= layer.base <= 8000
+    :ns | :cu | :cb => layer.base <= 4000
+    :sc => layer.base <= 3000
+    :st => layer.base <= 2000
+  }
+}
+
+spec fn weather_agrees(weather: Weather, seen: Observation) -> Bool {
+  is_clear = seen.cloud is some(:oktas(0))
+  match weather {
+    :fine => seen.cloud is not some(:obscured)
+    :smoke | :haze | :mist | :lightning | :squall => true
+    :fog => seen.dry is not some(dry) or seen.wet is not some(wet) or dry.units - wet.units <= 20
+    :thunder => not is_clear
+    :drizzle | :light_rain | :rain | :heavy_rain | :shower | :heavy_shower | :thunderstorm => {
+      not is_clear and seen.rain?.amount is not some(:zero) and could_rain(seen)
+    }
+  }
+}
+
+spec fn could_rain(seen: Observation) -> Bool {
+  seen.layers is not some(layers) or any layer in layers { layer.genus is not :ci | :cc | :cs }
+}
+
+spec fn rain_agrees(seen: Observation, nearby: Nearby) -> Bool {
+  seen.rain is not some(gauge)
+    or nearby.rain_end is not some(end)
+    or rain.can_join(gauge, end, nearby.other_rain)
+}
