@@ -7,6 +7,7 @@ import ./extremes { Extreme }
 import ./hours { Hour }
 import ./nearby { Nearby }
 import ./rain
+import ./rare
 import ./readings { Field, Observation }
 import ./refusal { Refusal }
 import ./retakes
@@ -24,10 +25,16 @@ pub type Draft {
   confirmed: List<Extreme> = [],
   retaken: List<Field> = [],
 }
+  // Nothing but CONFIRM confirms a reading.
+  claim every method except [confirm] { @confirmed == old @confirmed }
 
 pub Draft is store.Row
 
-pub fn Draft.new(hour: Hour) -> Draft { Draft { hour } }
+pub fn Draft.new(hour: Hour) -> Draft {
+  claim result.confirmed.is_empty()
+
+  Draft { hour }
+}
 
 // ## What comes next
 
@@ -136,6 +143,13 @@ pub fn Draft.answer(edit self, field: Field, text: Str, nearby: Nearby) {
 
 // Confirms the extreme that's being asked about.
 pub fn Draft.confirm(edit self, nearby: Nearby) {
+  claim every extreme in @confirmed {
+    (old @confirmed).has(extreme) or (old self).step(nearby) == :confirm(extreme)
+  }
+
+  claim if (old self).step(nearby) is :confirm(asked) { succeeds and @confirmed.has(asked) }
+  claim @observation == old @observation
+
   match @step(nearby) {
     :confirm(extreme) => {
       current = extremes.find(@observation, nearby)
@@ -183,14 +197,14 @@ pub Report is store.Row
 
 pub fn Draft.finish(self, nearby: Nearby) -> Report? {
   // **The checks can't be skipped,** and nothing else holds up a report.
-  spec is_confirmed = extremes.find(@observation, nearby).all(extreme => @confirmed.has(extreme))
-  spec has_no_conflict = conflicts.find(@observation, nearby).is_empty()
-  claim (result is not none) == (@next_question() is none and has_no_conflict and is_confirmed)
+  spec is_believable = believable.is_believable(@observation, nearby)
+  spec is_confirmed = every extreme: Extreme {
+    if rare.is_in(extreme, @observation, nearby) { @confirmed.has(extreme) }
+  }
 
+  claim (result is not none) == (@next_question() is none and is_believable and is_confirmed)
   claim if result is some(report) {
-    report.hour == @hour
-      and report.observation == @observation
-      and believable.is_believable(report.observation, nearby)
+    report.hour == @hour and report.observation == @observation and report.confirmed == @confirmed
   }
 
   if @step(nearby) is not :ready { return none }

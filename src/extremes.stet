@@ -2,6 +2,7 @@
 import ./answers
 import ./derived
 import ./nearby { Nearby }
+import ./rare
 import ./readings { Celsius, Field, Hectopascals, Observation, Reading }
 import ./sky { Layers, Meters }
 
@@ -14,6 +15,11 @@ pub type Extreme =
   | pressure_change(from: Hectopascals, to: Hectopascals, hours: Int)
 
 pub fn find(observation: Observation, nearby: Nearby) -> List<Extreme> {
+  // **Every extreme is found,** with its own values, and nothing else has to be confirmed.
+  claim every extreme: Extreme {
+    result.has(extreme) == rare.is_in(extreme, observation, nearby)
+  }
+
   var found = List<Extreme>()
   for field in Field.all {
     if observation.get(field) is some(reading) and not is_usual(reading) {
