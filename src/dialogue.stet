@@ -1,7 +1,7 @@
 // The dialogue with an observer, one line at a time. Nothing here waits.
 import ./callers { Station }
 import ./codes { CodeTable }
-import ./drafts { Draft, Report }
+import ./drafts { Draft, Report, Step }
 import ./filing
 import ./hours { Hour }
 import ./nearby { Nearby }
@@ -19,6 +19,7 @@ pub type Session {
   codes: CodeTable,
   open: Hour? = none,
   last_prompt: List<Text> = [],
+  last_step: Step? = none,  // Two extremes with different values may have the same prompt.
 }
 
 pub fn Session.new(station: Station, codes: CodeTable) -> Session { Session { station, codes } }
@@ -47,6 +48,7 @@ pub fn Session.set_aside(edit self) { @open = none }
 
 // Returns the lines that end a reply. The last one is the question.
 pub fn Session.prompt(edit self, state: State) -> List<Text> {
+  @last_step = @current_step(state)
   @last_prompt = @current_prompt(state)
   @last_prompt
 }
@@ -57,9 +59,11 @@ fn Session.current_prompt(self, state: State) -> List<Text> {
   prompts.for_draft(draft, @nearby(state, draft), groups)
 }
 
-fn Session.help(self, state: State) -> List<Text> {
-  prompts.help(@find_draft(state).map(draft => draft.step(@nearby(state, draft)))?.field())
+fn Session.current_step(self, state: State) -> Step? {
+  @find_draft(state).map(draft => draft.step(@nearby(state, draft)))
 }
+
+fn Session.help(self, state: State) -> List<Text> { prompts.help(@current_step(state)?.field()) }
 
 // ## The open report
 
@@ -75,7 +79,7 @@ fn Session.nearby(self, state: State, draft: Draft) -> Nearby { state.nearby(@st
 // taken for a reply to one that this observer hasn't seen.
 fn Session.draft_as_prompted(self, state: State) -> Draft {
   draft = @draft(state)
-  if @current_prompt(state) != @last_prompt {
+  if @current_prompt(state) != @last_prompt or @current_step(state) != @last_step {
     fail Refusal("the report was changed on another connection")
   }
 

@@ -275,6 +275,16 @@ test "a cyclone's readings can be confirmed one by one, but a conflict can't" {
   })
 }
 
+test "CONFIRM isn't taken for values that another connection has changed since the question" {
+  with_server(() => {
+    for connection in ["a", "b"] { _ = login(connection) }
+    asked = answer("a", "obs 03; {fair}; cloud 8; layers 8 ns 300; weather thunder")
+    expect answer("b", "obs 03; layers 8 st 200") == asked
+    expect say("a", "confirm") == "! the report was changed on another connection\n{asked}"
+    expect say("a", "confirm").ends_with("? SEND, or change a reading")
+  })
+}
+
 test "rain has to fit the reports that it overlaps, whichever was sent first" {
   with_server(() => {
     _ = login("a")
