@@ -1,4 +1,6 @@
 // Rain totals, which count each stretch of time once however the reports overlap.
+part proofs/totals
+
 import ./rain { Amount, Boundary, Millimeters, Period }
 
 // `amount` is none if there was no report to count. If any hours are missing, more may have fallen.
@@ -31,12 +33,36 @@ spec fn tenths(amount: Amount?) -> Int {
   if amount is some(:measured(depth)) { depth.units } else { 0 }
 }
 
-// `fallen` is a rainfall that would give these reports: the tenths that had fallen by each
-// boundary.
-spec fn explains(fallen: [Int; 5], periods: [Period]) -> Bool {
+// `fallen` is a rainfall that would give these reports with no rounding: the tenths that had fallen
+// by each boundary.
+spec fn gives_exactly(fallen: [Int; 5], periods: [Period]) -> Bool {
   fallen[0] == 0 <= fallen[1] <= fallen[2] <= fallen[3] <= fallen[4] and every period in periods {
     fallen[period.end] - fallen[period.start] == tenths(period.amount)
   }
+}
+
+// Whether the total, up to `end`, is the rain of just the `counted` quarters, and calls the others
+// missing. Rounding may add 0.05 mm for each quarter, or lose 0.04.
+spec fn is_rain_of(counted: [Bool; 4], total: Total, periods: [Period], end: Int) -> Bool {
+  (every quarter in 0..4 { quarter < end or not counted[quarter] })
+    and total.missing_hours == 6 * (end - sum_in(counted, [0, 1, 2, 3, 4]))
+    and every fallen: [Int; 5] {
+      if rain.explains(fallen, periods) {
+        -4 * end <= 10 * tenths(total.amount) - sum_in(counted, fallen) <= 5 * end
+      }
+    }
+}
+
+// How much a running count rises in the counted quarters.
+spec fn sum_in(counted: [Bool; 4], running: [Int; 5]) -> Int {
+  (if counted[0] { running[1] - running[0] } else { 0 })
+    + (if counted[1] { running[2] - running[1] } else { 0 })
+    + (if counted[2] { running[3] - running[2] } else { 0 })
+    + (if counted[3] { running[4] - running[3] } else { 0 })
+}
+
+spec fn is_true_to_rain(total: Total, periods: [Period], end: Int) -> Bool {
+  any counted: [Bool; 4] { is_rain_of(counted, total, periods, end) }
 }
 
 spec fn includes(total: Amount?, reported: Amount) -> Bool {
@@ -61,11 +87,14 @@ pub fn of_day(periods: [Period]) -> Total {
   // **No rain is counted twice.** A total is never more than really fell, and a complete one is
   // exactly that.
   claim every fallen: [Int; 5] {
-    if explains(fallen, periods) {
+    if gives_exactly(fallen, periods) {
       tenths(result.amount) <= fallen[4]
         and (result.missing_hours > 0 or tenths(result.amount) == fallen[4])
     }
   }
+
+  // **However the reports were rounded,** it's the rain of all but the missing hours, to 0.2 mm.
+  claim is_true_to_rain(result, periods, 4)
 
   // **No report is lost.** So a trace never becomes zero, and zero never becomes missing.
   claim every period in periods { includes(result.amount, period.amount) }
@@ -77,12 +106,13 @@ pub fn of_day(periods: [Period]) -> Total {
 // Totals the day up to `end`, from the best choice of periods that don't overlap.
 fn until(periods: [Period], end: Boundary) -> Total {
   claim every fallen: [Int; 5] {
-    if explains(fallen, periods) {
+    if gives_exactly(fallen, periods) {
       tenths(result.amount) <= fallen[end]
         and (result.missing_hours > 0 or tenths(result.amount) == fallen[end])
     }
   }
 
+  claim is_true_to_rain(result, periods, end)
   claim every period in periods {
     if period.end <= end { includes(result.amount, period.amount) }
   }
@@ -92,8 +122,11 @@ fn until(periods: [Period], end: Boundary) -> Total {
   if end == 0 { return Total {} }
 
   // allow(may-not-terminate): each call has an earlier `end`, and there are only five.
-  var best = until(periods, end - 1).plus(uncounted_quarter(periods, end))
+  earlier = until(periods, end - 1)
+  var best = earlier.plus(uncounted_quarter(periods, end))
+  proof add_quarter(earlier, best, periods, end)
   for at, period in periods {
+    invariant is_true_to_rain(best, periods, end)
     invariant every index, other in periods {
       if other.end < end or (other.end == end and index < at) {
         includes(best.amount, other.amount)
@@ -101,7 +134,10 @@ fn until(periods: [Period], end: Boundary) -> Total {
     }
 
     if period.end != end { continue }
-    counted = until(periods, period.start).plus(Total { amount: period.amount })
+    before = until(periods, period.start)
+    counted = before.plus(Total { amount: period.amount })
+    proof add_period(before, counted, periods, period)
+    proof better_is_true(best, counted, periods, end)
     best = better(best, counted)
   }
 
