@@ -1,5 +1,5 @@
 // Rain totals, which count each stretch of time once however the reports overlap.
-part proofs/totals
+part totals_terms, proofs/totals
 
 import ./rain { Amount, Boundary, Millimeters, Period }
 
@@ -29,60 +29,6 @@ fn rank(amount: Amount?) -> Int {
   }
 }
 
-spec fn tenths(amount: Amount?) -> Int {
-  if amount is some(:measured(depth)) { depth.units } else { 0 }
-}
-
-// `fallen` is a rainfall that would give these reports with no rounding: the tenths that had fallen
-// by each boundary.
-spec fn gives_exactly(fallen: [Int; 5], periods: [Period]) -> Bool {
-  fallen[0] == 0 <= fallen[1] <= fallen[2] <= fallen[3] <= fallen[4] and every period in periods {
-    fallen[period.end] - fallen[period.start] == tenths(period.amount)
-  }
-}
-
-// Whether the total, up to `end`, is the rain of just the `counted` quarters, and calls the others
-// missing. Rounding may add 0.05 mm for each quarter, or lose 0.04.
-spec fn is_rain_of(counted: [Bool; 4], total: Total, periods: [Period], end: Int) -> Bool {
-  (every quarter in 0..4 { quarter < end or not counted[quarter] })
-    and total.missing_hours == 6 * (end - sum_in(counted, [0, 1, 2, 3, 4]))
-    and every fallen: [Int; 5] {
-      if rain.explains(fallen, periods) {
-        -4 * end <= 10 * tenths(total.amount) - sum_in(counted, fallen) <= 5 * end
-      }
-    }
-}
-
-// How much a running count rises in the counted quarters.
-spec fn sum_in(counted: [Bool; 4], running: [Int; 5]) -> Int {
-  (if counted[0] { running[1] - running[0] } else { 0 })
-    + (if counted[1] { running[2] - running[1] } else { 0 })
-    + (if counted[2] { running[3] - running[2] } else { 0 })
-    + (if counted[3] { running[4] - running[3] } else { 0 })
-}
-
-spec fn is_true_to_rain(total: Total, periods: [Period], end: Int) -> Bool {
-  any counted: [Bool; 4] { is_rain_of(counted, total, periods, end) }
-}
-
-spec fn includes(total: Amount?, reported: Amount) -> Bool {
-  match reported {
-    :zero => total is not none
-    :trace => total is some(:trace | :measured(_))
-    :measured(depth) => tenths(total) >= depth.units
-  }
-}
-
-// Zero, a trace or a measured amount appears in a total only if a report gave it.
-spec fn has_source(amount: Amount?, periods: [Period]) -> Bool {
-  match amount {
-    none => true
-    some(:zero) => any period in periods { period.amount is :zero }
-    some(:trace) => any period in periods { period.amount is :trace }
-    some(:measured(_)) => any period in periods { period.amount is :measured(_) }
-  }
-}
-
 pub fn of_day(periods: [Period]) -> Total {
   // **No rain is counted twice.** A total is never more than really fell, and a complete one is
   // exactly that.
@@ -95,6 +41,9 @@ pub fn of_day(periods: [Period]) -> Total {
 
   // **However the reports were rounded,** it's the rain of all but the missing hours, to 0.2 mm.
   claim is_true_to_rain(result, periods, 4)
+
+  // **It's the largest sum of reports that don't overlap,** and no hours are missing needlessly.
+  claim is_a_sum(result, periods, 4) and is_best(result, periods, 4)
 
   // **No report is lost.** So a trace never becomes zero, and zero never becomes missing.
   claim every period in periods { includes(result.amount, period.amount) }
@@ -113,20 +62,28 @@ fn until(periods: [Period], end: Boundary) -> Total {
   }
 
   claim is_true_to_rain(result, periods, end)
+  claim is_a_sum(result, periods, end)
+  claim is_best(result, periods, end)
   claim every period in periods {
     if period.end <= end { includes(result.amount, period.amount) }
   }
 
   claim has_source(result.amount, periods)
 
-  if end == 0 { return Total {} }
+  if end == 0 {
+    prove is_choice([], periods, 0) and depth_of([]) == 0
+    return Total {}
+  }
 
   // allow(may-not-terminate): each call has an earlier `end`, and there are only five.
   earlier = until(periods, end - 1)
   var best = earlier.plus(uncounted_quarter(periods, end))
   proof add_quarter(earlier, best, periods, end)
+  proof choose_no_period(earlier, best, periods, end)
   for at, period in periods {
     invariant is_true_to_rain(best, periods, end)
+    invariant is_a_sum(best, periods, end)
+    invariant is_best_so_far(best, periods, end, at)
     invariant every index, other in periods {
       if other.end < end or (other.end == end and index < at) {
         includes(best.amount, other.amount)
@@ -138,6 +95,7 @@ fn until(periods: [Period], end: Boundary) -> Total {
     counted = before.plus(Total { amount: period.amount })
     proof add_period(before, counted, periods, period)
     proof better_is_true(best, counted, periods, end)
+    proof choose_period(before, counted, best, periods, at)
     best = better(best, counted)
   }
 
@@ -156,13 +114,14 @@ fn uncounted_quarter(periods: [Period], end: Boundary) -> Total {
 // Of two totals for the same time, the larger is nearer the truth. Rounding can make an incomplete
 // one the larger, so nothing is missing if either is complete.
 fn better(first: Total, second: Total) -> Total {
-  if first.amount == second.amount {
-    return Total { ..first, missing_hours: min(first.missing_hours, second.missing_hours) }
-  }
-
   larger = if rank(first.amount) > rank(second.amount) { first } else { second }
-  is_complete = first.missing_hours == 0 or second.missing_hours == 0
-  if is_complete { Total { ..larger, missing_hours: 0 } } else { larger }
+  fewest_missing = min(first.missing_hours, second.missing_hours)
+  is_tie = max(rank(first.amount), 0) == max(rank(second.amount), 0)
+  if is_tie or fewest_missing == 0 {
+    Total { ..larger, missing_hours: fewest_missing }
+  } else {
+    larger
+  }
 }
 
 // Codes a total as 8khhh, where k is its kind and hhh the missing hours. A measured amount follows,

@@ -60,7 +60,7 @@ proof fn better_is_true(first: Total, second: Total, periods: [Period], end: Bou
       if is_rain_of(one, first, periods, end) and is_rain_of(other, second, periods, end) {
         is_rain_of(
           if best.missing_hours == first.missing_hours
-              and (first.missing_hours == 0 or best.amount == first.amount) {
+              and (first.missing_hours == 0 or tenths(best.amount) == tenths(first.amount)) {
             one
           } else {
             other
@@ -70,6 +70,65 @@ proof fn better_is_true(first: Total, second: Total, periods: [Period], end: Bou
           end,
         )
       }
+    }
+  }
+}
+
+// Like `is_best`, but leaves out the choices that finish at `end` with a report from `done` on.
+spec fn is_best_so_far(total: Total, periods: [Period], end: Int, done: Int) -> Bool {
+  every chosen: List<Period> {
+    if is_choice(chosen, periods, end)
+        and (chosen.last() is not some(last)
+          or last.end < end
+          or any at, period in periods { at < done and period == last }) {
+      is_no_better(chosen, total, periods, end)
+    }
+  }
+}
+
+proof fn choose_no_period(before: Total, after: Total, periods: [Period], end: Boundary) {
+  require end > 0 and is_a_sum(before, periods, end - 1) and is_best(before, periods, end - 1)
+  require tenths(after.amount) == tenths(before.amount)
+  require after.missing_hours
+    == before.missing_hours + uncounted_quarter(periods, end).missing_hours
+
+  claim is_a_sum(after, periods, end)
+  claim is_best_so_far(after, periods, end, 0)
+
+  prove every chosen: List<Period> {
+    is_choice(chosen, periods, end - 1)
+      == (is_choice(chosen, periods, end) and (chosen.last() is not some(last) or last.end < end))
+  }
+}
+
+proof fn choose_period(before: Total, after: Total, best: Total, periods: [Period], at: Size) {
+  require at < periods.size
+  require is_a_sum(before, periods, periods[at].start)
+    and is_best(before, periods, periods[at].start)
+  require is_best_so_far(best, periods, periods[at].end, at)
+  require tenths(after.amount) == tenths(before.amount) + tenths(periods[at].amount)
+  require after.missing_hours == before.missing_hours
+
+  claim is_a_sum(after, periods, periods[at].end)
+  claim is_best_so_far(better(best, after), periods, periods[at].end, at + 1)
+
+  spec period = periods[at]
+  prove every chosen: List<Period> {
+    if is_choice(chosen, periods, period.start) {
+      is_choice(chosen + [period], periods, period.end)
+        and depth_of(chosen + [period]) == depth_of(chosen) + tenths(period.amount)
+    }
+  }
+
+  prove every chosen: List<Period> {
+    if is_choice(chosen, periods, period.end) and chosen.last() == period {
+      is_no_better(chosen, after, periods, period.end)
+    }
+  } by {
+    if chosen.last() == period and is_choice(chosen, periods, period.end) {
+      spec rest = chosen[..chosen.size - 1]
+      prove is_no_better(rest, before, periods, period.start)
+      prove depth_of(chosen) == depth_of(rest) + tenths(period.amount)
     }
   }
 }
