@@ -87,10 +87,6 @@ fn day_total(state: State, station: Station, day: time.Date) -> Total {
 
 // No rain period crosses from one day into the next, so the days' totals don't overlap.
 fn month_total(state: State, station: Station, month: time.YearMonth) -> Total {
-  var total = Total {}
-  for day in month.first_day().through(month.last_day()) {
-    total = total.plus(day_total(state, station, day))
-  }
-
-  total
+  days = month.first_day().through(month.last_day())
+  totals.of_days(days.map(day => day_total(state, station, day)))
 }

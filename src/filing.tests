@@ -20,6 +20,29 @@ test "a day's total is issued when the day ends, and a month's when the month do
   expect send(edit state, "2027-03-01T03", "").size == 1
 }
 
+// Gives the same answer for each whole day of the month, and returns the month's bulletin.
+fn month_of(month: Str, answer: Str) -> Text {
+  days = time.YearMonth.parse(month) else panic("that's a month")
+  var state = State {}, issued = List<Text>()
+  for day in days.first_day().through(days.last_day()) {
+    issued = send(edit state, rain.hour_at(day, 4).label(), "rain {answer}")
+  }
+
+  split(issued[2]).1
+}
+
+test month_of {
+  "2027-02", "/"         => "91643 8/672="
+  "2027-02", "withhold"  => "91643 8/672="
+  "2027-02", "0 24h"     => "91643 80000="
+  "2027-02", "trace 24h" => "91643 81000="
+  "2027-02", "trace 6h"  => "91643 81504="
+  "2027-02", "0.1 24h"   => "91643 82000 00028="
+  "2028-02", "0.1 24h"   => "91643 82000 00029="
+  "1900-02", "0.1 24h"   => "91643 82000 00028="
+  "1969-12", "0.1 24h"   => "91643 82000 00031="
+}
+
 test "if a day's last report is missed, the next one closes it" {
   var state = State {}
   _ = send(edit state, "2026-12-31T06", "rain 0 6h")

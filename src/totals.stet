@@ -7,7 +7,7 @@ import ./rain { Amount, Boundary, Millimeters, Period }
 pub data Total { amount: Amount? = none, missing_hours: Size = 0 }
 
 // Adds the totals of two separate stretches of time. Traces never add up to a measured amount.
-pub fn Total.plus(self, other: Total) -> Total {
+fn Total.plus(self, other: Total) -> Total {
   claim tenths(result.amount) == tenths(@amount) + tenths(other.amount)
   claim result.missing_hours == @missing_hours + other.missing_hours
 
@@ -124,9 +124,31 @@ fn better(first: Total, second: Total) -> Total {
   }
 }
 
+// Adds up the totals of separate days.
+pub fn of_days(days: [Total]) -> Total {
+  // **Each day is counted once.**
+  claim tenths(result.amount) == days.sum(day => tenths(day.amount))
+  claim result.missing_hours == days.sum(day => day.missing_hours)
+
+  // **Missing, zero and a trace stay apart,** however many days there are of each.
+  claim is_kind_of_sum(result.amount, days)
+
+  var total = Total {}
+  for at, day in days {
+    invariant is_kind_of_sum(total.amount, days[..at])
+
+    total = total.plus(day)
+  }
+
+  total
+}
+
 // Codes a total as 8khhh, where k is its kind and hhh the missing hours. A measured amount follows,
 // in tenths of a millimeter.
 pub fn Total.groups(self) -> Text {
+  // The office reads back the same kind, hours and amount. No month has a thousand hours.
+  claim if @missing_hours < 1000 { reads_as(result, self) }
+
   hours = @missing_hours.zero_pad(3)
   match @amount {
     none => "8/{hours}"

@@ -22,6 +22,11 @@ test "missing, zero and a trace stay apart" {
   expect coded("0-2 trace, 2-4 0.1") == "82000 00001"
 }
 
+test "the wettest month keeps all of its digits" {
+  day = of_day(periods("0-1 2500, 1-2 2500, 2-3 2500, 3-4 2500"))
+  expect of_days(List.filled(31, day)).groups() == "82000 3100000"
+}
+
 test "rounding never makes a total less than one of its reports" {
   expect coded("0-1 trace, 0-2 0.1, 1-3 trace") == "82006 00001"
   expect coded("0-2 1, 1-3 2.1, 2-4 1") == "82000 00021"

@@ -100,3 +100,32 @@ spec fn has_source(amount: Amount?, periods: [Period]) -> Bool {
     some(:measured(_)) => any period in periods { period.amount is :measured(_) }
   }
 }
+
+spec fn is_kind_of_sum(amount: Amount?, days: [Total]) -> Bool {
+  has_zero = any day in days { day.amount is some(:zero) }
+  has_trace = any day in days { day.amount is some(:trace) }
+  has_measured = any day in days { day.amount is some(:measured(_)) }
+  match amount {
+    none => not has_zero and not has_trace and not has_measured
+    some(:zero) => has_zero and not has_trace and not has_measured
+    some(:trace) => has_trace and not has_measured
+    some(:measured(_)) => has_measured
+  }
+}
+
+// How README.md tells the office to read a total's groups.
+spec fn reads_as(groups: [u8], total: Total) -> Bool {
+  groups.size >= 5
+    and groups[0] == '8'
+    and parsed_int(groups[2..5]) == total.missing_hours
+    and match groups[1] {
+      '/' => total.amount is none and groups.size == 5
+      '0' => total.amount is some(:zero) and groups.size == 5
+      '1' => total.amount is some(:trace) and groups.size == 5
+      '2' => total.amount is some(:measured(depth))
+        and groups.size >= 11
+        and groups[5] == ' '
+        and parsed_int(groups[6..]) == depth.units
+      else => false
+    }
+}
