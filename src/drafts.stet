@@ -25,6 +25,7 @@ pub type Draft {
   confirmed: List<Extreme> = [],
   retaken: List<Field> = [],
 }
+  claim rain.fits_its_day(@observation.rain, @hour)
   // Nothing but CONFIRM confirms a reading.
   claim every method except [confirm] { @confirmed == old @confirmed }
 
@@ -129,7 +130,7 @@ pub fn Draft.answer(edit self, field: Field, text: Str, nearby: Nearby) {
   } else {
     reading = answers.parse(field, text)
       else fail Refusal("{field.name} takes {answers.expected(field)}; or / if missing")
-    if reading is :rain(gauge) and gauge.quarters > (rain.quarters_until(@hour) else 0) {
+    if reading is :rain(gauge) and not rain.fits_its_day(gauge, @hour) {
       fail Refusal("a rain period can't reach back past 00 UTC")
     }
 
@@ -192,6 +193,8 @@ pub type Report {
   gaps: List<Gap>,
   confirmed: List<Extreme>,
 }
+  // So its rain is in one day's total, and can't overlap another day's.
+  claim rain.fits_its_day(@observation.rain, @hour)
 
 pub Report is store.Row
 

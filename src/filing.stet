@@ -63,12 +63,12 @@ fn update_totals(
 ) -> List<Text> {
   var due = List<(Subject, Total)>()
   for day in days {
-    if rain.hour_at(day, 4) <= latest { due.push((:day(day), day_total(state, station, day))) }
+    if rain.hour_at(day, 4) <= latest { due.push((:day(day), state.day_total(station, day))) }
   }
 
   for month in days.map(day => day.year_month()) {
     if rain.hour_at(month.last_day(), 4) <= latest {
-      due.push((:month(month), month_total(state, station, month)))
+      due.push((:month(month), state.month_total(station, month)))
     }
   }
 
@@ -79,14 +79,4 @@ fn update_totals(
   }
 
   issued
-}
-
-fn day_total(state: State, station: Station, day: time.Date) -> Total {
-  totals.of_day(state.rain_periods(station, day))
-}
-
-// No rain period crosses from one day into the next, so the days' totals don't overlap.
-fn month_total(state: State, station: Station, month: time.YearMonth) -> Total {
-  days = month.first_day().through(month.last_day())
-  totals.of_days(days.map(day => day_total(state, station, day)))
 }

@@ -49,7 +49,22 @@ pub fn quarters_until(hour: Hour) -> Quarters? {
 pub type Boundary = Int where 0 <= it <= 4
 
 pub fn hour_at(day: time.Date, boundary: Boundary) -> Hour {
+  claim Int(result) == 24 * day.day_number() + 6 * boundary
+
   hours.containing(day.start_of_day()).plus(boundary * hours_per_quarter)
+}
+
+// Every reading of the gauge belongs to just one rain day, which is the one that `day_of` gives.
+pub proof fn gauge_hours_tile_the_days(day: time.Date, end: Quarters, hour: Hour) {
+  require 24 * -719_528 < Int(hour) <= 24 * 2_932_897  // the years 0 to 9999
+
+  claim (hour_at(day, end) == hour) == (day_of(hour) == day and quarters_until(hour) == end)
+}
+
+// Whether a report for this hour may have this rain: the gauge is read then, and the period lies
+// inside the rain day.
+pub fn fits_its_day(gauge: Gauge?, hour: Hour) -> Bool {
+  gauge is not some(given) or given.quarters <= (quarters_until(hour) else 0)
 }
 
 pub data Period { start: Boundary, end: Boundary, amount: Amount } where start < end

@@ -10,6 +10,7 @@ import ./hours { Hour }
 import ./nearby { Nearby }
 import ./rain { Period }
 import ./readings { Hectopascals }
+import ./totals { Total }
 
 pub type State {
   // Every answer is saved here, so that a dropped link loses nothing.
@@ -43,6 +44,17 @@ pub fn State.latest_hour(self, station: Station) -> Hour? {
 }
 
 pub fn State.nearby(self, station: Station, hour: Hour) -> Nearby {
+  // A report is checked against the station's own pressures, and all the other rain of its day.
+  claim result.earlier.short == @pressure_at(station, hour.plus(-3))
+  claim result.earlier.long == @pressure_at(station, hour.plus(-24))
+  claim result.later.short == @pressure_at(station, hour.plus(3))
+  claim result.later.long == @pressure_at(station, hour.plus(24))
+  claim result.rain_end == rain.quarters_until(hour)
+  claim every period: Period {
+    result.other_rain.has(period)
+      == (@has_reported(station, rain.day_of(hour), period) and period.end != result.rain_end)
+  }
+
   rain_end = rain.quarters_until(hour)
   Nearby {
     earlier: Pressures {
@@ -58,7 +70,21 @@ pub fn State.nearby(self, station: Station, hour: Hour) -> Nearby {
   }
 }
 
+spec fn State.pressure_at(self, station: Station, hour: Hour) -> Hectopascals? {
+  @reports.row((station, hour))?.observation.pressure
+}
+
+spec fn State.has_reported(self, station: Station, day: time.Date, period: Period) -> Bool {
+  @reports.row((station, rain.hour_at(day, period.end))) is some(report)
+    and report.observation.rain is some(gauge)
+    and gauge.amount == period.amount
+    and gauge.quarters == period.end - period.start
+}
+
 pub fn State.rain_periods(self, station: Station, day: time.Date) -> List<Period> {
+  // **A day has the rain of the station's own reports for it,** all of them and no others.
+  claim every period: Period { result.has(period) == @has_reported(station, day, period) }
+
   var periods = List<Period>()
   for end in 1..=4 {
     report = @reports.get((station, rain.hour_at(day, end))) else continue
@@ -66,6 +92,33 @@ pub fn State.rain_periods(self, station: Station, day: time.Date) -> List<Period
   }
 
   periods
+}
+
+pub fn State.day_total(self, station: Station, day: time.Date) -> Total {
+  spec periods = @rain_periods(station, day)
+  claim totals.is_total_of(result, periods)
+
+  totals.of_day(@rain_periods(station, day))
+}
+
+// No rain period crosses from one day into the next, so the days' totals don't overlap.
+pub fn State.month_total(self, station: Station, month: time.YearMonth) -> Total {
+  claim totals.is_sum_of(result, days_of(month).map(day => @day_total(station, day)))
+
+  totals.of_days(days_of(month).map(day => @day_total(station, day)))
+}
+
+fn days_of(month: time.YearMonth) -> List<time.Date> {
+  // Each of the month's days is here once, and no other is.
+  claim every day: time.Date {
+    result.has(day) == (day.year == month.year and day.month == month.month)
+  }
+
+  claim every later in 0..result.size {
+    every at in 0..later { result[at] != result[later] }
+  }
+
+  month.first_day().through(month.last_day())
 }
 
 pub fn State.pressure(self, station: Station, hour: Hour) -> Hectopascals? {

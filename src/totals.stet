@@ -29,9 +29,21 @@ fn rank(amount: Amount?) -> Int {
   }
 }
 
+// What's proved of any day's total, however its reports overlap and were rounded.
+pub spec fn is_total_of(total: Total, periods: [Period]) -> Bool {
+  // **It's the rain of all but the missing hours,** to within 0.2 mm.
+  is_true_to_rain(total, periods, 4)
+    // **It's the largest sum of reports that don't overlap,** and no hours are missing needlessly.
+    and is_a_sum(total, periods, 4)
+    and is_best(total, periods, 4)
+    // **No report is lost.** So a trace never becomes zero, and zero never becomes missing.
+    and (every period in periods { includes(total.amount, period.amount) })
+    and has_source(total.amount, periods)
+}
+
 pub fn of_day(periods: [Period]) -> Total {
-  // **No rain is counted twice.** A total is never more than really fell, and a complete one is
-  // exactly that.
+  // **No rain is counted twice.** If the reports are exact, a total is never more than really fell,
+  // and a complete one is exactly that.
   claim every fallen: [Int; 5] {
     if gives_exactly(fallen, periods) {
       tenths(result.amount) <= fallen[4]
@@ -39,15 +51,7 @@ pub fn of_day(periods: [Period]) -> Total {
     }
   }
 
-  // **However the reports were rounded,** it's the rain of all but the missing hours, to 0.2 mm.
-  claim is_true_to_rain(result, periods, 4)
-
-  // **It's the largest sum of reports that don't overlap,** and no hours are missing needlessly.
-  claim is_a_sum(result, periods, 4) and is_best(result, periods, 4)
-
-  // **No report is lost.** So a trace never becomes zero, and zero never becomes missing.
-  claim every period in periods { includes(result.amount, period.amount) }
-  claim has_source(result.amount, periods)
+  claim is_total_of(result, periods)
 
   until(periods, 4)
 }
@@ -124,14 +128,16 @@ fn better(first: Total, second: Total) -> Total {
   }
 }
 
+// **Each day is counted once,** and missing, zero and a trace stay apart however many there are.
+pub spec fn is_sum_of(total: Total, days: [Total]) -> Bool {
+  tenths(total.amount) == days.sum(day => tenths(day.amount))
+    and total.missing_hours == days.sum(day => day.missing_hours)
+    and is_kind_of_sum(total.amount, days)
+}
+
 // Adds up the totals of separate days.
 pub fn of_days(days: [Total]) -> Total {
-  // **Each day is counted once.**
-  claim tenths(result.amount) == days.sum(day => tenths(day.amount))
-  claim result.missing_hours == days.sum(day => day.missing_hours)
-
-  // **Missing, zero and a trace stay apart,** however many days there are of each.
-  claim is_kind_of_sum(result.amount, days)
+  claim is_sum_of(result, days)
 
   var total = Total {}
   for at, day in days {
