@@ -67,3 +67,28 @@ test "every group has five digits or slashes" (
     expect group == "333" or (group.size == 5 and group.bytes.all(c => c is '0'..='9' | '/'))
   }
 }
+
+test "whatever else a report has, its rain reads back as missing, none, a trace or an amount" (
+  observation: Observation,
+  earlier: derived.Pressures,
+) {
+  trends = derived.trends(observation, earlier)
+  all = encode("91643", Hour(0), observation, trends, CodeTable()).trim_suffix("=").words().list()
+  indicator = all[3][0]
+  rain_groups = all[5..all.find("333") else all.size].filter(group => group[0] == '6')
+  gauge = observation.rain else {
+    expect indicator == '4' and rain_groups == []
+    return
+  }
+
+  expect indicator == '1' and rain_groups.size == 1
+  expect rain_groups[0][4..].to_int() == gauge.hours() / 6
+  figure = rain_groups[0][1..4].to_int() else panic("it's a number")
+  match figure {
+    0 => expect gauge.amount is :zero
+    990 => expect gauge.amount is :trace
+    991..=999 => expect gauge.amount is :measured(depth) and depth.units == figure - 990
+    989 => expect gauge.amount is :measured(depth) and depth >= 988.5
+    else => expect gauge.amount is :measured(depth) and -5 <= depth.units - 10 * figure < 5
+  }
+}
