@@ -27,28 +27,43 @@ pub fn groups(
 pub fn file(edit state: State, station: Station, report: Report, codes: CodeTable) -> List<Text> {
   hour = report.hour
   previous_latest = state.latest_hour(station) else hour
-  old_pressure = state.pressure(station, hour)
+  followers = trend_followers(state, station, hour, codes)
   state.reports.put((station, hour), report)
 
   coded = groups(state, station, hour, report.observation, codes)
   var issued: List<Text> = [state.bulletins.issue(station, :observation(hour), coded)]
-  if report.observation.pressure != old_pressure {
-    issued += update_trends(edit state, station, hour, codes)
-  }
+  issued += update_trends(edit state, station, followers, codes)
 
   // This report may also be the first sign that an earlier day has ended.
   days = [min(previous_latest, hour), hour].map(each => rain.day_of(each))
   issued + update_totals(edit state, station, days, max(previous_latest, hour))
 }
 
-// Reissues the later reports whose pressure trends start from this hour.
-fn update_trends(edit state: State, station: Station, hour: Hour, codes: CodeTable) -> List<Text> {
+// A later report whose pressure trend starts from the one being filed, with its groups before that.
+data Follower { report: Report, groups: Text }
+
+fn trend_followers(state: State, station: Station, hour: Hour, codes: CodeTable) -> List<Follower> {
+  [hour.plus(derived.short_span), hour.plus(derived.long_span)].filter_map(later => {
+    report = try state.reports.get((station, later))
+    Follower { report, groups: groups(state, station, later, report.observation, codes) }
+  })
+}
+
+// The latest edition can't show whether a trend has changed, since it may be in an older code
+// table.
+fn update_trends(
+  edit state: State,
+  station: Station,
+  followers: [Follower],
+  codes: CodeTable,
+) -> List<Text> {
   var issued = List<Text>()
-  for later in [hour.plus(derived.short_span), hour.plus(derived.long_span)] {
-    report = state.reports.get((station, later)) else continue
-    if report.observation.pressure is none { continue }
-    coded = groups(state, station, later, report.observation, codes)
-    issued.push(state.bulletins.update(station, :observation(later), coded) else continue)
+  for follower in followers {
+    later = follower.report
+    coded = groups(state, station, later.hour, later.observation, codes)
+    if coded != follower.groups {
+      issued.push(state.bulletins.issue(station, :observation(later.hour), coded))
+    }
   }
 
   issued

@@ -1,12 +1,14 @@
+import json
 import ./drafts
 import ./samples { draft_of }
 
 // Files a report that has just these answers, and returns the bulletins that it caused.
-fn send(edit state: State, time: Str, answers: Str) -> List<Text> {
+fn send(edit state: State, time: Str, answers: Str, codes: CodeTable = CodeTable()) -> List<Text> {
   var draft = draft_of(time, answers)
   nearby = state.nearby("91643", draft.hour)
   while draft.step(nearby) is :ask(field) { draft.answer(field, "/", nearby) }
-  file(edit state, "91643", draft.finish(nearby) else panic("it's ready"), CodeTable())
+  while draft.step(nearby) is :confirm(_) { draft.confirm(nearby) }
+  file(edit state, "91643", draft.finish(nearby) else panic("it's ready"), codes)
 }
 
 test "a day's total is issued when the day ends, and a month's when the month does" {
@@ -71,6 +73,23 @@ test "a corrected pressure reissues the trends that start from it" {
     "> 8 OBS 2027-01-08T06 COR1 AAXX 08064 91643 43/// ///// 30100 57010=",
     "> 9 OBS 2027-01-09T03 COR1 AAXX 09034 91643 43/// ///// 30100 333 59010=",
   ]
+}
+
+test "a trend that a correction turns around is reissued, even if a new table gives its old figure" {
+  var state = State {}
+  _ = send(edit state, "2027-01-08T03", "pressure 1009")
+  expect send(edit state, "2027-01-08T06", "pressure 1010")[0].ends_with(" 52010=")
+  swapped = json.decode<CodeTable>(`{"tendency": {"rising": 7, "falling": 2}}`)
+  expect send(edit state, "2027-01-08T03", "pressure 1011", swapped)[1..]
+    == ["> 4 OBS 2027-01-08T06 COR1 AAXX 08064 91643 43/// ///// 30100 52010="]
+}
+
+test "a new table doesn't reissue a report whose trend is written as before" {
+  var state = State {}
+  _ = send(edit state, "2027-01-08T03", "pressure 900")
+  expect send(edit state, "2027-01-08T06", "pressure 1010; weather fine")[0].contains(" 52/// ")
+  codes = json.decode<CodeTable>(`{"weather": {"fine": 0}}`)
+  expect send(edit state, "2027-01-08T03", "pressure 901", codes).size == 1
 }
 
 // Few values, around the end of a month, so that entries often affect each other.

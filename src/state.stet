@@ -121,6 +121,6 @@ fn days_of(month: time.YearMonth) -> List<time.Date> {
   month.first_day().through(month.last_day())
 }
 
-pub fn State.pressure(self, station: Station, hour: Hour) -> Hectopascals? {
+fn State.pressure(self, station: Station, hour: Hour) -> Hectopascals? {
   (try @reports.get((station, hour))).observation.pressure
 }
