@@ -47,7 +47,7 @@ pub fn Bulletins.issue(edit self, station: Station, subject: Subject, groups: St
     fail Refusal("this station has no room for more reports: tell the office")
   }
 
-  corrections = @issued.count_by(it => it.subject, (station, subject.label()))
+  corrections = @editions(station, subject)
   number = @issued.size() + 1
   bulletin = Bulletin { station, subject, corrections, groups }
   @issued.insert(number, bulletin)
@@ -56,13 +56,21 @@ pub fn Bulletins.issue(edit self, station: Station, subject: Subject, groups: St
 
 // Issues nothing if the latest edition already has these groups.
 pub fn Bulletins.update(edit self, station: Station, subject: Subject, groups: Str) -> Text? {
-  if @latest(station, subject) is some((_, bulletin)) and bulletin.groups == groups { return none }
+  if @latest_groups(station, subject) == groups { return none }
   @issue(station, subject, groups)
+}
+
+pub fn Bulletins.editions(self, station: Station, subject: Subject) -> Int {
+  @issued.count_by(it => it.subject, (station, subject.label()))
 }
 
 fn Bulletins.latest(self, station: Station, subject: Subject) -> (Int, Bulletin)? {
   editions = @issued.all_with_key(it => it.subject, (station, subject.label()))
   editions.reversed().limit(1).to_list().first()
+}
+
+pub fn Bulletins.latest_groups(self, station: Station, subject: Subject) -> Text? {
+  @latest(station, subject)?.1.groups
 }
 
 pub fn Bulletins.latest_line(self, station: Station, subject: Subject) -> Text? {
@@ -78,4 +86,11 @@ pub fn Bulletins.count(self) -> Size { @issued.size() }
 
 pub fn Bulletins.keeps_all_of(self, before: Bulletins) -> Bool {
   @issued.all_old_rows(before.issued, _ => false)
+}
+
+pub fn Bulletins.all_issued_since(self, before: Bulletins, rule: fn(Bulletin) -> Bool) -> Bool {
+  @issued.all_changes(
+    before.issued,
+    (_, _, issued) => issued is not some(bulletin) or rule(bulletin),
+  )
 }

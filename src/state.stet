@@ -2,6 +2,7 @@
 import time
 import server/saved_state
 import server/store
+import ./audit
 import ./bulletins { Bulletins }
 import ./callers { Station }
 import ./derived { Pressures }
@@ -32,6 +33,13 @@ pub State is saved_state.Stored {
     })
 
     tx.guard_rule("a day's rain reports agree with each other", rain_agrees)
+
+    tx.guard_rule(
+      "a bulletin says what the reports give",
+      audit.says_what_reports_give(before, after),
+    )
+    tx.guard_rule("whatever has changed is issued", audit.issues_what_changed(before, after))
+    tx.guard_rule("nothing else is issued", audit.issues_nothing_else(before, after))
   }
 }
 

@@ -1,29 +1,122 @@
 // These tests break the rules in `State.rules` on purpose, which the dialogue never does.
+import ./bulletins { Subject }
+import ./codes { CodeTable }
+import ./filing
 import ./samples { draft_of, hour }
 
-fn is_allowed(before: State, after: State) -> Bool {
+// Returns the name of the first rule that the change breaks, or else "".
+fn broken_rule(before: State, after: State) -> Text {
   var tx = saved_state.fake_tx("", Moment.epoch())
   saved_state.run_rules(before, after, edit tx)
-  tx.broken_rule is none
+  tx.broken_rule?.text() else ""
 }
 
-// Adds a report that was checked as if the station had no others.
-fn with_rain(state: State, time: Str, gauge: Str) -> State {
-  var draft = draft_of(time, "rain {gauge}"), changed = copy state
+// Makes a report that was checked as if the station had no others.
+fn report(time: Str, answers: Str) -> Report {
+  var draft = draft_of(time, answers)
   while draft.step(Nearby {}) is :ask(field) { draft.answer(field, "/", Nearby {}) }
-  changed.reports.put(("91643", draft.hour), draft.finish(Nearby {}) else panic("it's ready"))
+  draft.finish(Nearby {}) else panic("it's ready")
+}
+
+fn filed(state: State, time: Str, answers: Str) -> State {
+  var changed = copy state
+  _ = filing.file(edit changed, "91643", report(time, answers), CodeTable())
   changed
 }
 
 test "rain reports that contradict each other can't be saved" {
-  before = with_rain(State {}, "2027-01-08T06", "4 6h")
-  expect is_allowed(before, with_rain(before, "2027-01-08T12", "5 12h"))
-  expect not is_allowed(before, with_rain(before, "2027-01-08T12", "3 12h"))
+  before = filed(State {}, "2027-01-08T06", "rain 4 6h")
+  expect broken_rule(before, filed(before, "2027-01-08T12", "rain 5 12h")) == ""
+  expect broken_rule(before, filed(before, "2027-01-08T12", "rain 3 12h"))
+    == "a day's rain reports agree with each other"
 }
 
-test "a bulletin can't be removed" {
-  var issued = State {}
-  _ = issued.bulletins.issue("91643", :observation(hour("2027-01-08T06")), "x=")
-  expect is_allowed(State {}, issued)
-  expect not is_allowed(issued, State {})
+test "a bulletin can't be removed, and nor can its report" {
+  issued = filed(State {}, "2027-01-08T06", "")
+  expect broken_rule(State {}, issued) == ""
+  expect broken_rule(issued, State {}) == "a bulletin is never changed"
+
+  var removed = copy issued
+  removed.reports.remove(("91643", hour("2027-01-08T06")))
+  expect broken_rule(issued, removed) == "whatever has changed is issued"
+}
+
+// ## What's issued
+
+fn day(text: Str) -> Subject { :day(time.Date.parse(text) else panic("that's a day")) }
+
+fn month(text: Str) -> Subject {
+  :month(time.YearMonth.parse(text) else panic("that's a month"))
+}
+
+fn end_of_january() -> State {
+  var state = filed(State {}, "2027-01-31T06", "pressure 1010; rain 4 6h")
+  for time in ["2027-01-31T09", "2027-01-31T12", "2027-02-01T06"] {
+    state = filed(state, time, "pressure 1010")
+  }
+
+  state
+}
+
+// Files a report, but issues only these of the bulletins that it causes.
+fn filed_with_only(before: State, time: Str, answers: Str, subjects: [Subject]) -> State {
+  whole = filed(before, time, answers)
+  var after = copy before
+  after.reports.put(("91643", hour(time)), report(time, answers))
+  for subject in subjects {
+    groups = whole.bulletins.latest_groups("91643", subject) else panic("it was issued")
+    _ = after.bulletins.issue("91643", subject, groups)
+  }
+
+  after
+}
+
+// Returns the rule that's broken if a correction of the first report issues these bulletins.
+fn correction_breaks(subjects: [Subject]) -> Text {
+  before = end_of_january()
+  broken_rule(
+    before,
+    filed_with_only(before, "2027-01-31T06", "pressure 1011; rain 5 6h", subjects),
+  )
+}
+
+test "a correction can't leave out a bulletin that it changes, or add one that it doesn't" {
+  changed: List<Subject> = [
+    :observation(hour("2027-01-31T06")),
+    :observation(hour("2027-01-31T09")),
+    :observation(hour("2027-02-01T06")),
+    day("2027-01-31"),
+    month("2027-01"),
+  ]
+  expect correction_breaks(changed) == ""
+  expect correction_breaks(changed + [:observation(hour("2027-01-31T12"))])
+    == "nothing else is issued"
+  for one in changed {
+    expect correction_breaks(changed.filter(it => it != one)) == "whatever has changed is issued"
+    expect correction_breaks(changed + [one]) == "nothing else is issued"
+  }
+}
+
+test "a report can't leave out the totals that it closes" {
+  before = end_of_january()
+  own = Subject.observation(hour("2027-03-05T03"))
+  one_total = each(day("2027-02-01"), month("2027-02"))
+  expect broken_rule(before, filed(before, "2027-03-05T03", "")) == ""
+  expect broken_rule(before, filed_with_only(before, "2027-03-05T03", "", [own, one_total]))
+    == "whatever has changed is issued"
+}
+
+test "a bulletin can't differ from the reports, come early, or be for a time that has none" {
+  before = end_of_january()
+  (subject, groups) = each(
+    (day("2027-01-31"), "91643 82018 00041="),
+    (month("2027-01"), "91643 82738 00041="),
+    (day("2027-02-01"), "91643 8/024="),
+    (day("2027-01-30"), "91643 8/024="),
+    (Subject.observation(hour("2027-01-31T09")), "AAXX 31094 91643 43/// ///// 30100 54001="),
+    (Subject.observation(hour("2027-01-31T10")), "AAXX 31104 91643 43/// /////="),
+  )
+  var after = copy before
+  _ = after.bulletins.issue("91643", subject, groups)
+  expect broken_rule(before, after) == "a bulletin says what the reports give"
 }

@@ -24,6 +24,24 @@ pub fn encode(
   "{groups.join(" ")}="
 }
 
+// Blanks out the figures that come from the code table, so that what's left is the same under any.
+pub fn without_table_figures(report: Str) -> Text {
+  groups = report.words().list()
+  regional = groups.find("333") else groups.size
+  var kept = List<Text>()
+  for at, group in groups {
+    in_section_1 = 5 <= at < regional  // The groups before these have no indicator figure.
+    kept.push(match group[0] {
+      '5' if in_section_1 => "5x{group[2..]}"
+      '7' if in_section_1 => "7xx{group[3..]}"
+      '8' if at > regional => "{group[..2]}x{group[3..]}"
+      else => group
+    })
+  }
+
+  kept.join(" ")
+}
+
 // The first two groups are always there, with slashes for what's unknown. Any other is left out if
 // it has nothing to say.
 fn section_1(observation: Observation, trends: Trends, codes: CodeTable) -> List<Text> {

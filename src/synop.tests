@@ -92,3 +92,19 @@ test "whatever else a report has, its rain reads back as missing, none, a trace 
     else => expect gauge.amount is :measured(depth) and -5 <= depth.units - 10 * figure < 5
   }
 }
+
+test "only the code table's figures are blanked out" {
+  expect without_table_figures(
+    "AAXX 08124 71643 115// 50818 10284 57012 60132 780// 333 58004 83820 85360="
+  ) == "AAXX 08124 71643 115// 50818 10284 5x012 60132 7xx// 333 58004 83x20 85x60="
+}
+
+test "what's left is the same under any table" (
+  observation: Observation,
+  earlier: derived.Pressures,
+  codes: CodeTable,
+) {
+  trends = derived.trends(observation, earlier)
+  expect without_table_figures(encode("91643", Hour(0), observation, trends, codes))
+    == without_table_figures(encode("91643", Hour(0), observation, trends, CodeTable()))
+}

@@ -1,0 +1,91 @@
+// Checks, on every save, that the office still holds what the saved reports give. This works out
+// what's due from the saved data alone, so it doesn't share a mistake in filing.stet.
+import time
+import ./bulletins { Bulletin, Subject }
+import ./callers { Station }
+import ./codes { CodeTable }
+import ./derived
+import ./hours { Hour }
+import ./rain
+import ./state { State }
+import ./synop
+
+pub fn says_what_reports_give(before: State, after: State) -> Bool {
+  after.bulletins.all_issued_since(before.bulletins, bulletin => is_right(bulletin, after))
+}
+
+pub fn issues_what_changed(before: State, after: State) -> Bool {
+  after.reports.all_changes(before.reports, ((station, hour), _, _) => {
+    affected_by(hour, before.latest_hour(station)).all(subject => {
+      new_editions(before, after, station, subject) > 0
+        or not is_outdated(before, after, station, subject)
+    })
+  })
+}
+
+pub fn issues_nothing_else(before: State, after: State) -> Bool {
+  after.bulletins.all_issued_since(before.bulletins, bulletin => {
+    new_editions(before, after, bulletin.station, bulletin.subject) == 1
+      and is_outdated(before, after, bulletin.station, bulletin.subject)
+  })
+}
+
+// A report may also show that the day and month of the station's latest one have ended.
+fn affected_by(hour: Hour, latest: Hour?) -> List<Subject> {
+  var subjects: List<Subject> = [0, 3, 24].map(later => Subject.observation(hour.plus(later)))
+  for day in [rain.day_of(hour), rain.day_of(latest else hour)] {
+    subjects.push_unique(:day(day))
+    subjects.push_unique(:month(day.year_month()))
+  }
+
+  subjects
+}
+
+fn new_editions(before: State, after: State, station: Station, subject: Subject) -> Int {
+  after.bulletins.editions(station, subject) - before.bulletins.editions(station, subject)
+}
+
+// Whether the change calls for a new edition. An observation's last one may be in an older code
+// table, so it's worked out again.
+fn is_outdated(before: State, after: State, station: Station, subject: Subject) -> Bool {
+  due = due_groups(after, station, subject)
+  :observation(hour) = subject else return due != before.bulletins.latest_groups(station, subject)
+  after.reports.get((station, hour)) != before.reports.get((station, hour))
+    or due != due_groups(before, station, subject)
+}
+
+// The office's code table isn't saved, so its figures can't be checked here.
+fn is_right(bulletin: Bulletin, state: State) -> Bool {
+  due = due_groups(state, bulletin.station, bulletin.subject) else return false
+  if bulletin.subject is not :observation(_) { return bulletin.groups == due }
+  synop.without_table_figures(bulletin.groups) == synop.without_table_figures(due)
+}
+
+// What the saved reports give, with WMO's figures, or none if the subject isn't due a bulletin.
+fn due_groups(state: State, station: Station, subject: Subject) -> Text? {
+  match subject {
+    :observation(hour) => {
+      seen = (try state.reports.get((station, hour))).observation
+      trends = derived.trends(seen, state.nearby(station, hour).earlier)
+      synop.encode(station, hour, seen, trends, CodeTable())
+    }
+    :day(day) if is_closed(state, station, day, day) =>
+      "{station} {state.day_total(station, day).groups()}="
+    :month(month) if is_closed(state, station, month.first_day(), month.last_day()) => {
+      "{station} {state.month_total(station, month).groups()}="
+    }
+    :day(_) | :month(_) => none
+  }
+}
+
+// Whether the station has reported during these days, and at or after their end.
+fn is_closed(state: State, station: Station, first: time.Date, last: time.Date) -> Bool {
+  (start, end) = (rain.hour_at(first, 0), rain.hour_at(last, 4))
+  first_report_from(state, station, end) is not none
+    and first_report_from(state, station, start.plus(1)) is some(hour)
+    and hour <= end
+}
+
+fn first_report_from(state: State, station: Station, hour: Hour) -> Hour? {
+  state.reports.all().under(station).from((station, hour)).limit(1).keys().first()?.1
+}
