@@ -5,3 +5,6 @@ limits src/main.stet
   may listen on $--listen
   may read $BACKUP_SENT, $--codes
   may edit $--data, data
+  // Every change is made for a caller who gave a token, and no rule's proof is skipped.
+  only src/callers may use rules.verified_user
+  nobody may use saved_state.Tx.skip_proof

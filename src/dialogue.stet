@@ -15,7 +15,7 @@ const max_drafts = 48  // for each station
 
 // What a connection remembers between lines.
 pub type Session {
-  station: Station,
+  pub readonly station: Station,
   codes: CodeTable,
   open: Hour? = none,
   last_prompt: List<Text> = [],

@@ -221,6 +221,14 @@ test "a station can't see or use another's reports, and the office can't report"
   })
 }
 
+test "a second LOGIN doesn't change whose reports a connection writes" {
+  with_server(() => {
+    _ = login("a")
+    expect say("a", "LOGIN {tarawa}").starts_with("! no report is open")
+    expect answer("a", "obs 03; {fair}; send") == "{fair_at_03}\n? command"
+  })
+}
+
 test "SEND doesn't send a reading that another connection has changed since the review" {
   with_server(() => {
     for connection in ["a", "b"] { _ = login(connection) }

@@ -26,7 +26,18 @@ pub const database = saved_state.Database<State>.new()
 
 pub State is saved_state.Stored {
   fn rules(before: State, after: State, edit tx: saved_state.Tx) {
-    tx.guard_rule("a bulletin is never changed", after.bulletins.keeps_all_of(before.bulletins))
+    only_own = after.drafts.all_changes(before.drafts, (key, _, _) => key.0 == tx.user_id)
+      and after.reports.all_changes(before.reports, (key, _, _) => key.0 == tx.user_id)
+      and after.bulletins.all_issued_since(
+        before.bulletins,
+        bulletin => bulletin.station == tx.user_id,
+      )
+    kept_only_own = tx.keeps_rule("a change touches only its caller's station", only_own)
+    proved require kept_only_own
+
+    kept_bulletins =
+      tx.keeps_rule("a bulletin is never changed", after.bulletins.keeps_all_of(before.bulletins))
+    proved require kept_bulletins
 
     rain_agrees = after.reports.all_changes(before.reports, ((station, hour), _, _) => {
       rain.can_all_be_true(after.rain_periods(station, rain.day_of(hour)))

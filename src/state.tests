@@ -5,8 +5,8 @@ import ./filing
 import ./samples { draft_of, hour }
 
 // Returns the name of the first rule that the change breaks, or else "".
-fn broken_rule(before: State, after: State) -> Text {
-  var tx = saved_state.fake_tx("", Moment.epoch())
+fn broken_rule(before: State, after: State, caller: Str = "91643") -> Text {
+  var tx = saved_state.fake_tx(caller, Moment.epoch())
   saved_state.run_rules(before, after, edit tx)
   tx.broken_rule?.text() else ""
 }
@@ -39,6 +39,23 @@ test "a bulletin can't be removed, and nor can its report" {
   var removed = copy issued
   removed.reports.remove(("91643", hour("2027-01-08T06")))
   expect broken_rule(issued, removed) == "whatever has changed is issued"
+}
+
+test "nobody but the station can add or remove its drafts, reports or bulletins" {
+  key: (Station, Hour) = ("91643", hour("2027-01-08T06"))
+  var with_draft = State {}, with_report = State {}, with_bulletin = State {}
+  with_draft.drafts.put(key, Draft(key.1))
+  with_report.reports.put(key, report("2027-01-08T06", ""))
+  _ = with_bulletin.bulletins.issue(key.0, :observation(key.1), "x=")
+  expect broken_rule(State {}, with_draft) == ""
+
+  stranger = each("91610", "office", "")
+  refused = "a change touches only its caller's station"
+  expect broken_rule(State {}, with_draft, stranger) == refused
+  expect broken_rule(with_draft, State {}, stranger) == refused
+  expect broken_rule(State {}, with_report, stranger) == refused
+  expect broken_rule(with_report, State {}, stranger) == refused
+  expect broken_rule(State {}, with_bulletin, stranger) == refused
 }
 
 // ## What's issued

@@ -30,7 +30,7 @@ pub fn handle_connection(
 
   connection.idle_timeout = signed_in_timeout
   match caller {
-    :observer(station) => serve_observer(edit connection, station, codes)
+    :observer(station, author) => serve_observer(edit connection, station, author, codes)
     :office => serve_office(edit connection)
   }
 }
@@ -53,12 +53,17 @@ fn serve_office(edit connection: listener.Connection) {
   }
 }
 
-fn serve_observer(edit connection: listener.Connection, station: Station, codes: CodeTable) {
+fn serve_observer(
+  edit connection: listener.Connection,
+  station: Station,
+  author: rules.Actor<Text>,
+  codes: CodeTable,
+) {
   var session = Session(station, codes)
   var reply: List<Text> = ["= station {station}"]
   loop {
     line = ask(edit connection, reply + session.prompt(database.state())) else return
-    reply = respond(edit session, line) catch e {
+    reply = respond(edit session, author, line) catch e {
       match e {
         Refusal(refusal) => ["! {refusal.reason}"]
         error.Error(failure) => {
@@ -71,13 +76,14 @@ fn serve_observer(edit connection: listener.Connection, station: Station, codes:
   }
 }
 
-fn respond(edit session: Session, line: Str) -> List<Text> {
+fn respond(edit session: Session, author: rules.Actor<Text>, line: Str) -> List<Text> {
   // If this line is refused, the answers that were typed ahead mustn't go into the previous report.
   if requests.opens_a_report(line) { session.set_aside() }
   request = requests.parse(line, Clock.now())
 
   // A change may be run again or discarded, so it works on a copy of the session.
-  (next, reply) = database.change(rules.no_caller(), (state, _) => {
+  (next, reply) = database.change(author, (state, tx) => {
+    if tx.user_id != session.station { panic("a session is for the station that signed in") }
     var next = copy session
     reply = next.apply(edit state, request)
     (next, reply)
