@@ -69,9 +69,11 @@ test "every group has five digits or slashes" (
 }
 
 test "whatever else a report has, its rain reads back as missing, none, a trace or an amount" (
-  observation: Observation,
+  drawn: Observation,
   earlier: derived.Pressures,
 ) {
+  flood = rain.Gauge { amount: :measured(990.0), quarters: 4 }  // Few drawn amounts are so large.
+  observation = each(drawn, Observation { ..drawn, rain: flood })
   trends = derived.trends(observation, earlier)
   all = encode("91643", Hour(0), observation, trends, CodeTable()).trim_suffix("=").words().list()
   indicator = all[3][0]
