@@ -45,6 +45,17 @@ pub State is saved_state.Stored {
 
     tx.guard_rule("a day's rain reports agree with each other", rain_agrees)
 
+    // A draft that was finished against the wrong neighbors would break this.
+    is_checked = after.reports.all_changes(before.reports, ((station, hour), _, saved) => {
+      saved is not some(report)
+        or (report.hour == hour
+          and report.reopen().finish(before.nearby(station, hour)) is not none)
+    })
+
+    kept_is_checked =
+      tx.keeps_rule("a report passes its checks against the station's others", is_checked)
+    proved require kept_is_checked
+
     tx.guard_rule(
       "a bulletin says what the reports give",
       audit.says_what_reports_give(before, after),

@@ -31,6 +31,19 @@ test "rain reports that contradict each other can't be saved" {
     == "a day's rain reports agree with each other"
 }
 
+test "a report can't be saved with an extreme that's only seen beside the station's others" {
+  before = filed(State {}, "2027-01-08T03", "pressure 1010")
+  expect broken_rule(before, filed(before, "2027-01-08T06", "pressure 1005.1")) == ""
+  expect broken_rule(before, filed(before, "2027-01-08T06", "pressure 1005"))
+    == "a report passes its checks against the station's others"
+}
+
+test "a report can't be saved under another hour" {
+  var after = State {}
+  after.reports.put(("91643", hour("2027-01-08T03")), report("2027-01-08T06", ""))
+  expect broken_rule(State {}, after) == "a report passes its checks against the station's others"
+}
+
 test "a bulletin can't be removed, and nor can its report" {
   issued = filed(State {}, "2027-01-08T06", "")
   expect broken_rule(State {}, issued) == ""
