@@ -41,6 +41,42 @@ fn affected_by(hour: Hour, latest: Hour?) -> List<Subject> {
   subjects
 }
 
+// `affected_by` misses no trend: a report has no part in the pressures that any other starts from.
+pub proof fn other_trends_stay(
+  before: State,
+  after: State,
+  station: Station,
+  hour: Hour,
+  other: Hour,
+) {
+  require after.reports.differs_only_at(before.reports, (station, hour))
+
+  claim if affected_by(hour, none) returns affected
+      and before.nearby(station, other) returns was
+      and after.nearby(station, other) returns now {
+    affected.has(:observation(other)) or now.earlier == was.earlier
+  }
+}
+
+// Nor a total: a report adds no rain to any other day, and takes none from it.
+pub proof fn other_days_stay(
+  before: State,
+  after: State,
+  station: Station,
+  hour: Hour,
+  day: time.Date,
+  period: rain.Period,
+) {
+  require after.reports.differs_only_at(before.reports, (station, hour))
+
+  claim if affected_by(hour, none) returns affected
+      and before.rain_periods(station, day) returns was
+      and after.rain_periods(station, day) returns now {
+    (affected.has(:day(day)) and affected.has(:month(day.year_month())))
+      or now.has(period) == was.has(period)
+  }
+}
+
 fn new_editions(before: State, after: State, station: Station, subject: Subject) -> Int {
   after.bulletins.editions(station, subject) - before.bulletins.editions(station, subject)
 }
