@@ -440,3 +440,125 @@ test "on a full disk, an answer isn't accepted, and what was sent can still be r
     expect say("b", "obs 06") == "= 2027-03-01T06 resumed\n? dry (bulb, C)"
   })
 }
+
+// ## Against a model
+
+// The model uses none of the server's code. Its reports are three hours apart, from 2027-01-31T00
+// and over the end of the month. It has no overlapping rain, which totals.stet proves.
+type Slot = Int where 0 <= it < 18
+type ModelRain = missing | zero | trace | wet
+type ExtraHectopascals = Int where 0 <= it <= 2
+
+data Entry { pressure: ExtraHectopascals?, rain: ModelRain }
+type Action = send(is_tarawa: Bool, slot: Slot, entry: Entry) | lose_power
+type Actions = List<Action> where it.size <= 12
+
+// The rain days that those hours reach, each with the slot that ends it.
+const model_days: List<(Text, Int)> = [("2027-01-30", 0), ("2027-01-31", 8), ("2027-02-01", 16)]
+
+fn model_hour(slot: Slot) -> Text {
+  "{["2027-01-31", "2027-02-01", "2027-02-02"][slot / 8]}T{(slot % 8 * 3).zero_pad(2)}"
+}
+
+table model_rain(rain: ModelRain) -> (Str, Str) {
+  :missing => ("/", "")
+  :zero    => ("0 6h", " 60001")
+  :trace   => ("trace 6h", " 69901")
+  :wet     => ("2 6h", " 60021")
+}
+
+fn model_report(station: Str, sent: Map<Int, Entry>, slot: Slot) -> Text {
+  entry = sent[slot]
+  time = model_hour(slot)
+  var groups = "AAXX {time[8..10]}{time[11..]}4 {station} {if entry.rain is :missing { 4 } else { 1 }}3/// /////"
+  now = entry.pressure else return "{groups}{model_rain(entry.rain).1}="
+  groups.add(" 301{now}0")
+  if sent.get(slot - 1)?.pressure is some(then) {
+    groups.add(" 5{[7, 4, 2][(now - then).sign() + 1]}0{(now - then).abs()}0")
+  }
+
+  groups.add(model_rain(entry.rain).1)
+  if sent.get(slot - 8)?.pressure is some(then) {
+    groups.add(" 333 {if now < then { 59 } else { 58 }}0{(now - then).abs()}0")
+  }
+
+  "{groups}="
+}
+
+// Returns none unless the time has a report, and has ended.
+fn model_total(station: Str, sent: Map<Int, Entry>, end: Int, hours: Int) -> Text? {
+  rains = sent.filter((slot, _) => end - hours / 3 < slot <= end).map((_, entry) => entry.rain)
+  if rains.is_empty() or sent.all((slot, _) => slot < end) { return none }
+  missing = (hours - 6 * rains.count(rain => rain is not :missing)).zero_pad(3)
+  tenths = 20 * rains.count(rain => rain is :wet)
+  if tenths > 0 { return "{station} 82{missing} {tenths.zero_pad(5)}=" }
+  kind = if rains.has(:trace) { "1" } else if rains.has(:zero) { "0" } else { "/" }
+  "{station} 8{kind}{missing}="
+}
+
+// The groups that the office should hold, by their subject.
+fn model_office(station: Str, sent: Map<Int, Entry>) -> Map<Text, Text> {
+  var held = Map<Text, Text>()
+  for slot, _ in sent {
+    held["OBS {model_hour(slot)}"] = model_report(station, sent, slot)
+  }
+
+  for (day, end) in model_days {
+    held["DAY {day}"] = model_total(station, sent, end, 24) else continue
+  }
+
+  if model_total(station, sent, 8, 31 * 24) is some(total) { held["MONTH 2027-01"] = total }
+  held
+}
+
+data ModelStation { sent: Map<Int, Entry> = Map(), editions: Map<Text, Int> = Map() }
+
+// Returns the bulletins that the entry should cause, without their numbers.
+fn ModelStation.send(edit self, station: Str, slot: Slot, entry: Entry) -> List<Text> {
+  held = model_office(station, @sent)
+  @sent[slot] = entry
+  var issued = List<Text>()
+  for subject, groups in model_office(station, @sent) {
+    if held.get(subject) == groups { continue }
+    earlier = @editions.get(subject) else 0
+    @editions[subject] = earlier + 1
+    issued.push("{subject} {if earlier == 0 { "NEW" } else { "COR{earlier}" }} {groups}")
+  }
+
+  issued
+}
+
+// Sends a report or a correction that has just a pressure and rain, and returns its bulletins.
+fn send_entry(connection: Str, command: Str, slot: Slot, entry: Entry) -> List<Text> {
+  unknown = "dry wind direction gust cloud layers weather max min".words().map(name => "{name} /\n")
+  pressure = entry.pressure.map(extra => "101{extra}") else "/"
+  known = "pressure {pressure}\nrain {model_rain(entry.rain).0}"
+  reply = say(connection, "{command} {model_hour(slot)}\n{unknown.join("")}{known}\nsend")
+  expect reply.ends_with("? command")
+  reply.lines().filter(line => line.starts_with(">")).map(line => copy line)
+}
+
+test "two stations' reports and corrections issue just what the model does" (actions: Actions) {
+  with_server(() => {
+    var stations = [ModelStation {}, ModelStation {}], issued = List<Text>()
+    for action in actions {
+      :send(is_tarawa, slot, drawn) = action else {
+        power_loss()
+        start([])
+        continue
+      }
+
+      (station, token) = if is_tarawa { ("91610", tarawa) } else { ("91643", funafuti) }
+      entry = if slot % 2 == 0 { drawn } else { Entry { ..drawn, rain: :missing } }
+      edit model = stations[Int(is_tarawa)]
+      _ = login("a", token)
+      lines = send_entry("a", if model.sent.has(slot) { "correct" } else { "obs" }, slot, entry)
+      scenarios.close("a")
+      expect lines.map(line => line.words().list()[2..].join(" ")).sorted()
+        == model.send(station, slot, entry).sorted()
+      issued += lines
+    }
+
+    expect feed() == issued
+  })
+}
