@@ -266,6 +266,46 @@ test "whatever fails during SEND, trying again leaves exactly one bulletin" {
   })
 }
 
+test "nobody is shown a bulletin before it's safely on disk" {
+  with_server(() => {
+    _ = login("a")
+    _ = answer("a", "obs 03; {fair}")
+    scenarios.set_disk_fault(:slow(5s))
+    expect write_bytes("a", "send\r\n", 1s).bytes().is_empty()
+    expect feed() == []
+    wait(10s)
+    expect feed() == [fair_at_03]
+  })
+}
+
+test "whatever fails, an answer that got the next question has been saved" {
+  with_server(() => {
+    _ = login("a")
+    _ = say("a", "obs 03")
+    reply = simulate(() => say("a", "28"))
+    power_loss()
+    start([])
+    _ = login("b")
+    resumed = say("b", "obs 03").trim_prefix("= 2027-03-01T03 resumed\n")
+    expect resumed == "? wet (bulb, C)"
+      or (resumed == "? dry (bulb, C)" and reply != "? wet (bulb, C)")
+  })
+}
+
+test "two stations that send at once each get their own bulletin, under its own number" {
+  with_server(() => {
+    for (connection, token) in [("a", funafuti), ("b", tarawa)] {
+      _ = login(connection, token)
+      _ = answer(connection, "obs 03; {fair}")
+    }
+
+    replies = simulate(only: [], () => tasks.map(["a", "b"], connection => say(connection, "send")))
+    expect replies[0].contains(" 91643 ") and replies[1].contains(" 91610 ")
+    expect feed() == replies.map(reply => copy reply.trim_suffix("\n? command")).sorted()
+    expect feed().map(line => line[2]) == ['1', '2']
+  })
+}
+
 test "a cyclone's readings can be confirmed one by one, but a conflict can't" {
   with_server(() => {
     _ = login("a")
@@ -366,6 +406,22 @@ test "whatever fails, a correction is issued with all of its totals or not at al
     power_loss()
     start([])
     expect feed()[3..] == corrections
+  })
+}
+
+test "two corrections of one day that are sent at once leave a total that has both" {
+  with_server(() => {
+    send_last_of_february("a")
+    _ = answer("a", "correct 00; rain 4 6h; send; obs 2027-02-28T06; {fair}; rain 1 6h; send")
+    _ = login("b")
+    _ = answer("a", "correct 00; rain 5 6h")
+    _ = answer("b", "correct 2027-02-28T06; rain 3 6h")
+    replies = simulate(only: [], () => tasks.map(["a", "b"], connection => say(connection, "send")))
+    expect replies.all(reply => reply.starts_with(">"))
+    expect feed().last_items(2) == [
+      "> 14 DAY 2027-02-28 COR4 91643 82012 00080=",
+      "> 15 MONTH 2027-02 COR4 91643 82660 00080=",
+    ]
   })
 }
 

@@ -1,4 +1,5 @@
 // These tests break the rules in `State.rules` on purpose, which the dialogue never does.
+import json
 import ./bulletins { Subject }
 import ./codes { CodeTable }
 import ./filing
@@ -18,9 +19,9 @@ fn report(time: Str, answers: Str) -> Report {
   draft.finish(Nearby {}) else panic("it's ready")
 }
 
-fn filed(state: State, time: Str, answers: Str) -> State {
+fn filed(state: State, time: Str, answers: Str, codes: CodeTable = CodeTable()) -> State {
   var changed = copy state
-  _ = filing.file(edit changed, "91643", report(time, answers), CodeTable())
+  _ = filing.file(edit changed, "91643", report(time, answers), codes)
   changed
 }
 
@@ -149,4 +150,12 @@ test "a bulletin can't differ from the reports, come early, or be for a time tha
   var after = copy before
   _ = after.bulletins.issue("91643", subject, groups)
   expect broken_rule(before, after) == "a bulletin says what the reports give"
+}
+
+test "a correction is allowed after the code table has changed" {
+  before = end_of_january()
+  codes =
+    json.decode<CodeTable>(`{"weather": {"fine": 0}, "tendency": {"steady": 7, "falling": 4}}`)
+  answers = "pressure {each(1010, 1011)}; weather fine; rain 4 6h"
+  expect broken_rule(before, filed(before, "2027-01-31T06", answers, codes)) == ""
 }
