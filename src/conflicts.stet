@@ -73,8 +73,7 @@ pub proof fn only_a_suspect_settles(
     after.has(conflict) == before.has(conflict)
   }
 
-  prove conflict.test(changed, nearby) == conflict.test(seen, nearby) by { cases conflict }
-  prove Conflict.all.has(conflict)
+  prove conflict.test(changed, nearby) == conflict.test(seen, nearby)
 }
 
 // And any one of them is enough, since the observer can withhold it.

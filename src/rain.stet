@@ -132,7 +132,6 @@ pub fn can_all_be_true(periods: [Period]) -> Bool {
       fallen[period.start] = max(fallen[period.start], fallen[period.end] - most)
     }
 
-    prove if fallen == before { explains(fallen, periods) }
     if fallen == before { return true }
   }
 

@@ -83,10 +83,9 @@ fn until(periods: [Period], end: Boundary) -> Total {
   earlier = until(periods, end - 1)
   var best = earlier.plus(uncounted_quarter(periods, end))
   proof add_quarter(earlier, best, periods, end)
-  proof choose_no_period(earlier, best, periods, end)
   for at, period in periods {
-    invariant is_true_to_rain(best, periods, end)
-    invariant is_a_sum(best, periods, end)
+    // Whichever candidate is ahead is itself a true total, made of reports that don't overlap.
+    invariant is_true_to_rain(best, periods, end) and is_a_sum(best, periods, end)
     invariant is_best_so_far(best, periods, end, at)
     invariant every index, other in periods {
       if other.end < end or (other.end == end and index < at) {
@@ -140,11 +139,7 @@ pub fn of_days(days: [Total]) -> Total {
   claim is_sum_of(result, days)
 
   var total = Total {}
-  for at, day in days {
-    invariant is_kind_of_sum(total.amount, days[..at])
-
-    total = total.plus(day)
-  }
+  for day in days { total = total.plus(day) }
 
   total
 }

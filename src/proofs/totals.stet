@@ -33,18 +33,10 @@ proof fn add_quarter(before: Total, after: Total, periods: [Period], end: Bounda
   claim is_true_to_rain(after, periods, end)
 
   if after.missing_hours == before.missing_hours {
-    prove every fallen: [Int; 5] {
-      if rain.explains(fallen, periods) { fallen[end] == fallen[end - 1] }
-    }
-
     prove every counted: [Bool; 4] {
       if is_rain_of(counted, before, periods, end - 1) {
         is_rain_of(with_quarters(counted, end - 1, end), after, periods, end)
       }
-    }
-  } else {
-    prove every counted: [Bool; 4] {
-      if is_rain_of(counted, before, periods, end - 1) { is_rain_of(counted, after, periods, end) }
     }
   }
 }
@@ -53,25 +45,6 @@ proof fn better_is_true(first: Total, second: Total, periods: [Period], end: Bou
   require is_true_to_rain(first, periods, end) and is_true_to_rain(second, periods, end)
 
   claim is_true_to_rain(better(first, second), periods, end)
-
-  spec best = better(first, second)
-  prove every one: [Bool; 4] {
-    every other: [Bool; 4] {
-      if is_rain_of(one, first, periods, end) and is_rain_of(other, second, periods, end) {
-        is_rain_of(
-          if best.missing_hours == first.missing_hours
-              and (first.missing_hours == 0 or tenths(best.amount) == tenths(first.amount)) {
-            one
-          } else {
-            other
-          },
-          best,
-          periods,
-          end,
-        )
-      }
-    }
-  }
 }
 
 // Like `is_best`, but leaves out the choices that finish at `end` with a report from `done` on.
@@ -83,21 +56,6 @@ spec fn is_best_so_far(total: Total, periods: [Period], end: Int, done: Int) -> 
           or any at, period in periods { at < done and period == last }) {
       is_no_better(chosen, total, periods, end)
     }
-  }
-}
-
-proof fn choose_no_period(before: Total, after: Total, periods: [Period], end: Boundary) {
-  require end > 0 and is_a_sum(before, periods, end - 1) and is_best(before, periods, end - 1)
-  require tenths(after.amount) == tenths(before.amount)
-  require after.missing_hours
-    == before.missing_hours + uncounted_quarter(periods, end).missing_hours
-
-  claim is_a_sum(after, periods, end)
-  claim is_best_so_far(after, periods, end, 0)
-
-  prove every chosen: List<Period> {
-    is_choice(chosen, periods, end - 1)
-      == (is_choice(chosen, periods, end) and (chosen.last() is not some(last) or last.end < end))
   }
 }
 
@@ -117,18 +75,6 @@ proof fn choose_period(before: Total, after: Total, best: Total, periods: [Perio
     if is_choice(chosen, periods, period.start) {
       is_choice(chosen + [period], periods, period.end)
         and depth_of(chosen + [period]) == depth_of(chosen) + tenths(period.amount)
-    }
-  }
-
-  prove every chosen: List<Period> {
-    if is_choice(chosen, periods, period.end) and chosen.last() == period {
-      is_no_better(chosen, after, periods, period.end)
-    }
-  } by {
-    if chosen.last() == period and is_choice(chosen, periods, period.end) {
-      spec rest = chosen[..chosen.size - 1]
-      prove is_no_better(rest, before, periods, period.start)
-      prove depth_of(chosen) == depth_of(rest) + tenths(period.amount)
     }
   }
 }
