@@ -26,7 +26,7 @@ fn login(connection: Str, token: Str = funafuti) -> Text {
 
 test "nothing is done without a valid token" {
   with_server(() => {
-    first_line = each("LOGIN wrong", "OBS", "LOGIN", "")
+    first_line = each("LOGIN wrong", "OBS", "LOGIN", "", "LOGIN 91643", "OBS {funafuti}")
     reply = write_bytes("stranger", "{first_line}\nOBS\n", 1s)
     expect reply.bytes() == "? LOGIN token\r\n! not signed in\r\n"
     expect reply.is_closed()
@@ -320,6 +320,16 @@ test "a cyclone's readings can be confirmed one by one, but a conflict can't" {
     expect say("a", "send").starts_with("! the report isn't ready to send\n")
     expect answer("a", "confirm; send")
       .contains(" 90499 00110 10250 20250 39352 57748 765// 333 91099 00150=")
+  })
+}
+
+test "CONFIRM does nothing before it's asked for, and a withheld extreme isn't sent" {
+  with_server(() => {
+    _ = login("a")
+    expect answer("a", "obs 03; pressure 950; confirm")
+      .starts_with("! there is nothing to confirm now")
+    expect answer("a", "{fair}; pressure 950").starts_with("! unusual: pressure 950.0\n")
+    expect answer("a", "withhold pressure; send").contains(" 10280 20237 702//=")
   })
 }
 
