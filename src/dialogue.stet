@@ -13,13 +13,15 @@ import ./state { State }
 
 const max_drafts = 48  // for each station
 
+// The step is kept too, since two extremes with different values may have the same lines.
+data Prompt { lines: List<Text> = [], step: Step? = none }
+
 // What a connection remembers between lines.
 pub type Session {
   pub readonly station: Station,
   codes: CodeTable,
   open: Hour? = none,
-  last_prompt: List<Text> = [],
-  last_step: Step? = none,  // Two extremes with different values may have the same prompt.
+  last_prompt: Prompt = Prompt {},
 }
 
 pub fn Session.new(station: Station, codes: CodeTable) -> Session { Session { station, codes } }
@@ -48,22 +50,28 @@ pub fn Session.set_aside(edit self) { @open = none }
 
 // Returns the lines that end a reply. The last one is the question.
 pub fn Session.prompt(edit self, state: State) -> List<Text> {
-  @last_step = @current_step(state)
   @last_prompt = @current_prompt(state)
-  @last_prompt
+  @last_prompt.lines
 }
 
-fn Session.current_prompt(self, state: State) -> List<Text> {
-  draft = @find_draft(state) else return prompts.idle(state.unfinished(@station))
-  groups = filing.groups(state, @station, draft.hour, draft.observation, @codes)
-  prompts.for_draft(draft, @nearby(state, draft), groups)
+fn Session.current_prompt(self, state: State) -> Prompt {
+  draft = @find_draft(state) else return Prompt { lines: prompts.idle(state.unfinished(@station)) }
+  nearby = @nearby(state, draft)
+  step = draft.step(nearby)
+
+  // Only the review shows the groups.
+  groups = if step is :ready {
+    filing.groups(state, @station, draft.hour, draft.observation, @codes)
+  } else {
+    ""
+  }
+
+  Prompt { lines: prompts.for_draft(draft, step, nearby, groups), step }
 }
 
-fn Session.current_step(self, state: State) -> Step? {
-  @find_draft(state).map(draft => draft.step(@nearby(state, draft)))
+fn Session.help(self, state: State) -> List<Text> {
+  prompts.help(@current_prompt(state).step?.field())
 }
-
-fn Session.help(self, state: State) -> List<Text> { prompts.help(@current_step(state)?.field()) }
 
 // ## The open report
 
@@ -79,7 +87,7 @@ fn Session.nearby(self, state: State, draft: Draft) -> Nearby { state.nearby(@st
 // taken for a reply to one that this observer hasn't seen.
 fn Session.draft_as_prompted(self, state: State) -> Draft {
   draft = @draft(state)
-  if @current_prompt(state) != @last_prompt or @current_step(state) != @last_step {
+  if @current_prompt(state) != @last_prompt {
     fail Refusal("the report was changed on another connection")
   }
 

@@ -3,7 +3,7 @@
 import ./answers
 import ./conflicts { Conflict }
 import ./derived { Trends }
-import ./drafts { Draft }
+import ./drafts { Draft, Step }
 import ./hours { Hour }
 import ./nearby { Nearby }
 import ./readings { Field }
@@ -25,8 +25,8 @@ pub fn idle(unfinished: [Hour]) -> List<Text> {
   ["= unfinished: {unfinished.map(hour => hour.label()).join(" ")}", "? command"]
 }
 
-pub fn for_draft(draft: Draft, nearby: Nearby, groups: Str) -> List<Text> {
-  match draft.step(nearby) {
+pub fn for_draft(draft: Draft, step: Step, nearby: Nearby, groups: Str) -> List<Text> {
+  match step {
     :ask(field) => ["? {field.name} ({field.hint})"]
     :retake(found, fields) => {
       describe(draft, found, nearby)
