@@ -4,6 +4,7 @@
 - **Which code does the office use?** The spec doesn't give its table. Reports follow WMO's SYNOP (FM 12), with Region V's hours for the maximum and the minimum. SYNOP has no message for a rain total, so that one is our own.
 - **Are the limits right for these stations?** What counts as impossible, extreme or contradictory was chosen for tropical stations near sea level. A station on a hill would have to confirm its pressure in every report.
 - **When does the rain day begin?** It runs from 00 to 00 UTC at every station, and no rain period may cross that hour. So if a gauge wasn't read at 00 UTC, what it collected over that hour has to be given as missing.
+- **How far is a retaken reading trusted?** If it stands, the observer is sent to the other suspects, even where that takes two retakes and changing it would take one. So rule 4 counts only the readings that are still in doubt.
 
 ## Rules that must always hold
 1. Missing rain, no rain and a trace are never mistaken for one another.
@@ -29,5 +30,6 @@
 - A day's or a month's total is first issued once the station has reported at or after its end. A day or a month with no report at all gets no bulletin.
 - A late report reissues totals and trends just as a correction does. A correction that changes no answer issues nothing.
 - A new code table applies to bulletins from then on, and reissues nothing.
+- Bulletins are numbered across all stations, so an observer can tell how many the others have had.
 - A line that isn't a valid `LOGIN` closes the connection, as does one over 512 bytes or a failure to save. A caller has a minute to log in, and may then be silent for 30.
 - A station may have 48 unfinished reports, and 250,000 bulletins in all. Nothing that was sent is ever removed.
