@@ -210,8 +210,20 @@ pub fn Draft.finish(self, nearby: Nearby) -> Report? {
     report.hour == @hour and report.observation == @observation and report.confirmed == @confirmed
   }
 
+  claim if result is some(report) { report.passes_checks(nearby) }
+
   if @step(nearby) is not :ready { return none }
   Report { hour: @hour, observation: @observation, gaps: @gaps, confirmed: @confirmed }
+}
+
+pub fn Report.passes_checks(self, nearby: Nearby) -> Bool {
+  claim result
+    == (believable.is_believable(@observation, nearby) and every extreme: Extreme {
+      if rare.is_in(extreme, @observation, nearby) { @confirmed.has(extreme) }
+    })
+
+  conflicts.find(@observation, nearby).is_empty()
+    and extremes.find(@observation, nearby).all(extreme => @confirmed.has(extreme))
 }
 
 pub fn Report.reopen(self) -> Draft {

@@ -25,6 +25,11 @@ pub fn groups(
 
 // The report may be on time, late or a correction. Returns the lines of the bulletins it caused.
 pub fn file(edit state: State, station: Station, report: Report, codes: CodeTable) -> List<Text> {
+  claim state.reports.differs_only_at(old state.reports, (station, report.hour))
+  claim if succeeds {
+    state.reports.row((station, report.hour)) is some(saved) and identical(saved, report)
+  }
+
   hour = report.hour
   previous_latest = state.latest_hour(station) else hour
   followers = trend_followers(state, station, hour, codes)

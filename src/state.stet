@@ -48,8 +48,7 @@ pub State is saved_state.Stored {
     // A draft that was finished against the wrong neighbors would break this.
     is_checked = after.reports.all_changes(before.reports, ((station, hour), _, saved) => {
       saved is not some(report)
-        or (report.hour == hour
-          and report.reopen().finish(before.nearby(station, hour)) is not none)
+        or (report.hour == hour and report.passes_checks(before.nearby(station, hour)))
     })
 
     kept_is_checked =
