@@ -173,6 +173,18 @@ test "a conflict that has run out of retakes is listed along with one that hasn'
   })
 }
 
+test "an answer that's sent again after a dropped link isn't taken for a retake" {
+  with_server(() => {
+    _ = login("a")
+    _ = answer("a", "obs 12; dry 28; wet 35")
+    scenarios.close("a")
+    _ = login("b")
+    rest = "max 31; pressure 1010; wind 0; cloud 0; weather fine; rain 0 6h"
+    expect answer("b", "obs 12; {each("wet 35", "dry 28; wet 35")}; {rest}")
+      .ends_with("= retake: wet\n? wet again (bulb, C)")
+  })
+}
+
 // Returns the bulletins that the office can read.
 fn feed() -> List<Text> {
   _ = login("office", office)
