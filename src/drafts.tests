@@ -65,6 +65,44 @@ test "faults that have nothing in common take a retake each" {
   expect draft.step(alone) is :retake([_, _, _], [:max, :weather])
 }
 
+// Few answers, so that they're often repeated, and often conflict.
+const noon_answers: List<(Field, Text)> = [
+  (:dry, "28"),
+  (:dry, "22"),
+  (:dry, "/"),
+  (:wet, "25"),
+  (:wet, "35"),
+  (:wet, "withhold"),
+  (:max, "27"),
+  (:cloud, "0"),
+  (:cloud, "4"),
+  (:layers, "5 ci 300"),
+  (:weather, "rain"),
+  (:rain, "0 6h"),
+]
+
+type NoonAnswer = Int where 0 <= it < 12
+
+fn with_the_rest_missing(take draft: Draft) -> Draft {
+  var finished = draft
+  while finished.next_question() is some(field) { finished.answer(field, "/", alone) }
+  finished
+}
+
+test "the first list of retakes depends on the readings, and not on how they were entered" (
+  typed: List<NoonAnswer>,
+) {
+  var draft = Draft(hour("2027-01-08T12"))
+  for at in typed {
+    (field, text) = noon_answers[at]
+    if draft.is_asked(field) { draft.answer(field, text, alone) }
+  }
+
+  // The pressure is never given, so no conflict has been shown yet.
+  entered_once = draft_of("2027-01-08T12", draft.summary())
+  expect with_the_rest_missing(draft).step(alone) == with_the_rest_missing(entered_once).step(alone)
+}
+
 test "doing as the server asks always ends in a report" (observation: Observation, is_noon: Bool) {
   var draft = Draft(hour(if is_noon { "2027-01-08T12" } else { "2027-01-08T00" }))
   for _ in 0..50 {
