@@ -21,6 +21,7 @@
 - The wet bulb isn't asked for without a dry bulb, a direction in a calm, a gust in a wind under 15 knots, or layers under a clear or obscured sky. Changing an answer drops any that it makes pointless.
 - An answer outside what's possible at all, or with more decimal places than its reading has, is refused and never rounded.
 - The conflicts are listed in src/conflicts.stet, and the limits for extremes in src/extremes.stet. A report is compared with the station's others only for overlapping rain and for pressure changes.
+- Conflicts are shown once every question is answered. An answer counts as a retake only while a conflict that it's in is being shown.
 - A retaken reading is trusted, even if changing it would be the shorter way, until it's in a conflict with no other left to try. The observer is then asked to correct or withhold one, before any more retakes.
 - If new rain conflicts with a report that was sent, the new reading is the one queried. If the earlier one is at fault, `CORRECT` it and then resume.
 - Rain reports may differ by their rounding without conflicting. A total is then the largest sum of periods that don't overlap. Traces never add up to a measured amount.

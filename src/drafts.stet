@@ -122,7 +122,10 @@ pub fn Draft.summary(self, fields: [Field] = Field.all) -> Text {
 // Gives or replaces the answer to one question.
 pub fn Draft.answer(edit self, field: Field, text: Str, nearby: Nearby) {
   if not @is_asked(field) { fail Refusal("{field.name} isn't asked for in this report") }
-  is_retake = conflicts.find(@observation, nearby).any(conflict => conflict.suspects().has(field))
+
+  // Until its conflict is shown, a reading may just have been sent again after a dropped link.
+  is_retake = @step(nearby) is :retake(found, _) | :settle(found, _)
+    and found.any(conflict => conflict.suspects().has(field))
 
   if parse_gap(text) is some(kind) {
     @forget(field)
