@@ -345,6 +345,24 @@ test "CONFIRM does nothing before it's asked for, and a withheld extreme isn't s
   })
 }
 
+test "an extreme that was confirmed and then withheld has to be confirmed if it's given again" {
+  with_server(() => {
+    _ = login("a")
+    _ = answer("a", "obs 03; {fair}; pressure 950; confirm; withhold pressure; send")
+    expect answer("a", "correct 03; pressure 950").starts_with("! unusual: pressure 950.0\n")
+  })
+}
+
+test "confirming a fall in pressure before a report doesn't confirm one after it" {
+  with_server(() => {
+    _ = login("a")
+    _ = answer("a", "obs 03; {fair}; send; obs 09; {fair}; pressure 1000; send")
+    _ = answer("a", "obs 06; {fair}; rain /; pressure 1000; confirm; send")
+    expect answer("a", "correct 06; pressure 1010")
+      .starts_with("! unusual: pressure from 1010.0 to 1000.0 in 3 h\n")
+  })
+}
+
 test "CONFIRM isn't taken for values that another connection has changed since the question" {
   with_server(() => {
     for connection in ["a", "b"] { _ = login(connection) }
