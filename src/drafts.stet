@@ -121,6 +121,17 @@ pub fn Draft.summary(self, fields: [Field] = Field.all) -> Text {
 
 // Gives or replaces the answer to one question.
 pub fn Draft.answer(edit self, field: Field, text: Str, nearby: Nearby) {
+  // **A confirmation doesn't outlive its readings.** It stands only if the answer makes no
+  // difference to its extreme, whatever the station's other reports say.
+  claim every extreme in @confirmed {
+    every others: Nearby {
+      rare.is_in(extreme, @observation, others) == rare.is_in(extreme, old @observation, others)
+    }
+  }
+
+  // An answer that's just sent again takes none away.
+  claim if @observation == old @observation { @confirmed == old @confirmed }
+
   if not @is_asked(field) { fail Refusal("{field.name} isn't asked for in this report") }
 
   // Until its conflict is shown, a reading may just have been sent again after a dropped link.
