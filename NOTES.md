@@ -25,6 +25,7 @@
 - A retaken reading is trusted, even if changing it would be the shorter way, until it's in a conflict with no other left to try. The observer is then asked to correct or withhold one, before any more retakes.
 - If new rain conflicts with a report that was sent, the new reading is the one queried. If the earlier one is at fault, `CORRECT` it and then resume.
 - Rain reports may differ by their rounding without conflicting. A total is then the largest sum of periods that don't overlap. Traces never add up to a measured amount.
+- Changing or withholding a reading takes back each confirmation that it had a part in. Giving the same value again doesn't.
 - A withheld reading is coded as missing, and its value isn't kept.
 - Humidity assumes an unventilated screen, and 1013.2 hPa if the pressure is missing.
 - A trend needs a report exactly 3 or 24 hours earlier. A change of 100 hPa or more is sent as its direction and `///`.

@@ -27,7 +27,9 @@ pub type Draft {
 }
   claim rain.fits_its_day(@observation.rain, @hour)
   // Nothing but CONFIRM confirms a reading.
-  claim every method except [confirm] { @confirmed == old @confirmed }
+  claim every method except [confirm] {
+    every extreme in @confirmed { (old @confirmed).has(extreme) }
+  }
 
 pub Draft is store.Row
 
@@ -138,6 +140,7 @@ pub fn Draft.answer(edit self, field: Field, text: Str, nearby: Nearby) {
   is_retake = @step(nearby) is :retake(found, _) | :settle(found, _)
     and found.any(conflict => conflict.suspects().has(field))
 
+  before = copy @observation
   if parse_gap(text) is some(kind) {
     @forget(field)
     @gaps.push(Gap { field, kind })
@@ -154,6 +157,7 @@ pub fn Draft.answer(edit self, field: Field, text: Str, nearby: Nearby) {
 
   if is_retake { @retaken.push_unique(field) }
   @drop_pointless_answers()
+  @confirmed.retain(extreme => extreme.has_same_readings(before, @observation))
 }
 
 // Confirms the extreme that's being asked about.

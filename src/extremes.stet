@@ -78,6 +78,19 @@ fn pressure_change(from: Hectopascals?, to: Hectopascals?, hours: Int) -> Extrem
   if is_large { :pressure_change(first, second, hours) } else { none }
 }
 
+// Whether two observations agree on every reading that has a part in this extreme.
+pub fn Extreme.has_same_readings(self, first: Observation, second: Observation) -> Bool {
+  fields: List<Field> = match self {
+    :reading(field, _) => [field]
+    :dry_air(_, _) => [:dry, :wet, :pressure]
+    :low_cloud_in_dry_air(_, _, _) => [:layers, :dry, :wet]
+    :thunder_without_cb(_) => [:layers, :weather]
+    :pressure_change(_, _, _) => [:pressure]
+  }
+
+  fields.all(field => first.get(field) == second.get(field))
+}
+
 pub fn Extreme.describe(self) -> Text {
   match self {
     :reading(field, reading) => "{field.name} {answers.text(reading)}"
