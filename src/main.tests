@@ -252,6 +252,28 @@ test "SEND doesn't send a reading that another connection has changed since the 
   })
 }
 
+test "CANCEL doesn't drop a correction that another connection has begun since the review" {
+  with_server(() => {
+    for connection in ["a", "b"] { _ = login(connection) }
+    _ = answer("a", "obs 03; {fair}")
+    _ = answer("b", "obs 03; send; correct 03; dry 29")
+    expect say("a", "cancel").starts_with("! the report was changed on another connection\n")
+    expect say("b", "send").starts_with("> 2 OBS 2027-03-01T03 COR1 ")
+  })
+}
+
+test "a connection that was asked for a command has no report open" {
+  with_server(() => {
+    for connection in ["a", "b"] { _ = login(connection) }
+    _ = answer("a", "obs 03; {fair}")
+    _ = answer("b", "obs 03; send")
+    expect say("a", "") == "? command"
+    _ = answer("b", "correct 03; dry 29")
+    expect say("a", each("dry 27", "cancel")).starts_with("! no report is open")
+    expect say("b", "send").contains(" 10290 ")
+  })
+}
+
 test "two connections that send at once issue one bulletin" {
   with_server(() => {
     for connection in ["a", "b"] {
