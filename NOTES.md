@@ -33,5 +33,6 @@
 - A late report reissues totals and trends just as a correction does. A correction that changes no answer issues nothing.
 - A new code table applies to bulletins from then on, and reissues nothing.
 - Bulletins are numbered across all stations, so an observer can tell how many the others have had.
+- If another connection has changed the report since the last prompt, `CONFIRM`, `SEND`, `CANCEL` or an answer without a name is refused, and the prompt is given afresh. A named answer is taken.
 - A line that isn't a valid `LOGIN` closes the connection, as does one over 512 bytes or a failure to save. A caller has a minute to log in, and may then be silent for 30.
 - A station may have 48 unfinished reports, and 250,000 bulletins in all. Nothing that was sent is ever removed.

@@ -13,8 +13,8 @@ import ./state { State }
 
 const max_drafts = 48  // for each station
 
-// The step is kept too, since two extremes with different values may have the same lines.
-data Prompt { lines: List<Text> = [], step: Step? = none }
+// The draft is kept too, since two with different readings may have the same lines.
+data Prompt { lines: List<Text> = [], step: Step? = none, draft: Draft? = none }
 
 // What a connection remembers between lines.
 pub type Session {
@@ -51,6 +51,9 @@ pub fn Session.set_aside(edit self) { @open = none }
 // Returns the lines that end a reply. The last one is the question.
 pub fn Session.prompt(edit self, state: State) -> List<Text> {
   @last_prompt = @current_prompt(state)
+
+  // Another connection may have closed the report, and may yet open a new draft for its hour.
+  if @last_prompt.draft is none { @open = none }
   @last_prompt.lines
 }
 
@@ -66,7 +69,7 @@ fn Session.current_prompt(self, state: State) -> Prompt {
     ""
   }
 
-  Prompt { lines: prompts.for_draft(draft, step, nearby, groups), step }
+  Prompt { lines: prompts.for_draft(draft, step, nearby, groups), step, draft }
 }
 
 fn Session.help(self, state: State) -> List<Text> {
@@ -153,7 +156,7 @@ fn Session.send(edit self, edit state: State) -> List<Text> {
 }
 
 fn Session.cancel(edit self, edit state: State) -> List<Text> {
-  hour = @draft(state).hour
+  hour = @draft_as_prompted(state).hour
   @close(edit state, hour)
   ["= {hour.label()} canceled"]
 }

@@ -274,6 +274,15 @@ test "a connection that was asked for a command has no report open" {
   })
 }
 
+test "two connections that start a report at once both have it open, even on a slow disk" {
+  with_server(() => {
+    for connection in ["a", "b"] { _ = login(connection) }
+    scenarios.set_disk_fault(:slow(2s))
+    replies = simulate(only: [], () => tasks.map(["a", "b"], connection => say(connection, "obs")))
+    expect replies.all(reply => reply.ends_with("? dry (bulb, C)"))
+  })
+}
+
 test "two connections that send at once issue one bulletin" {
   with_server(() => {
     for connection in ["a", "b"] {
