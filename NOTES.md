@@ -5,6 +5,10 @@
 - **Are the limits right for these stations?** What counts as impossible, extreme or contradictory was chosen for tropical stations near sea level. A station on a hill would have to confirm its pressure in every report.
 - **When does the rain day begin?** It runs from 00 to 00 UTC at every station, and no rain period may cross that hour. So if a gauge wasn't read at 00 UTC, what it collected over that hour has to be given as missing.
 - **How far is a retaken reading trusted?** If it stands, the observer is sent to the other suspects, even where that takes two retakes and changing it would take one. So rule 4 counts only the readings that are still in doubt.
+- **Should a retake need a word of its own?** Today it's any answer to a conflict that's being shown. So if a whole report arrives, the link drops, and the observer sends it all again, its suspects count as retaken, and the server says "correct or withhold" straight away.
+- **Should a gust be taken in a light wind?** Under 15 knots it isn't, so a squall that gusts to 55 in a mean wind of 12 can't be reported. If the gust is given before the wind, it's dropped with no warning.
+- **Should a report be checked against the sky and the temperatures of earlier ones?** It isn't. After `heavy rain` and `dry 36` at 03 UTC, the 12 UTC report may give `rain 0 12h` and `max 29`, and the day's total can go out as zero.
+- **Should a report be able to be withdrawn?** One that's sent for the wrong hour can only be corrected to all missing, and its day and month keep their bulletins.
 
 ## Rules that must always hold
 1. Missing rain, no rain and a trace are never mistaken for one another.
@@ -31,6 +35,7 @@
 - A trend needs a report exactly 3 or 24 hours earlier. A change of 100 hPa or more is sent as its direction and `///`.
 - A day's or a month's total is first issued once the station has reported at or after its end. A day or a month with no report at all gets no bulletin.
 - A late report reissues totals and trends just as a correction does. A correction that changes no answer issues nothing.
+- The server won't start with a code table that gives two words the same figure.
 - A new code table applies to bulletins from then on, and reissues nothing.
 - Bulletins are numbered across all stations, so an observer can tell how many the others have had.
 - If another connection has changed the report since the last prompt, `CONFIRM`, `SEND`, `CANCEL` or an answer without a name is refused, and the prompt is given afresh. A named answer is taken.
