@@ -568,6 +568,109 @@ test "on a full disk, an answer isn't accepted, and what was sent can still be r
   })
 }
 
+// ## Periods and the reports that they cover
+
+// An hour refuses those of the first three that it doesn't ask for.
+const usual = "max /; min /; rain /; dry 28; wet 23; pressure 1009; wind 10; direction 90; "
+  + "cloud 6; layers 6 cb 600; weather fine"
+
+// Opens the report for a time in March 2026, such as "02T03", and names each reading once: first
+// the usual ones, and then those that are given in their place. Returns the last reply.
+fn enter(connection: Str, time: Str, given: Str = "") -> Text {
+  names = given.split(';').filter_map(line => line.words().first())
+  rest = usual.split(';').filter(line => not names.any(name => line.words().first() == name))
+  answer(connection, "obs 2026-03-{time}; {rest.join(";")}; {given}")
+}
+
+fn send_report(connection: Str, time: Str, given: Str = "") {
+  expect is_review(enter(connection, time, given))
+  expect say(connection, "send").starts_with(">")
+}
+
+fn is_review(reply: Str) -> Bool {
+  reply.ends_with("? SEND, or change a reading") and not reply.contains("!")
+}
+
+test "a period in which rain was seen to fall can't be sent as dry" {
+  with_server(() => {
+    _ = login("a")
+    send_report("a", "02T03", "weather heavy rain")
+    asked = enter("a", "02T12", "rain 0 12h")
+    expect asked == """
+      ! conflict: the gauge is dry, but rain fell in its period (rain 0 12h; 2026-03-02T03 weather heavy_rain)
+      = retake: rain
+      ? rain again (mm or trace, then hours)
+      """
+    expect say("a", "confirm")
+      == "! a conflict can't be confirmed: correct or withhold a reading\n{asked}"
+    expect say("a", "send") == "! the report isn't ready to send\n{asked}"
+    expect is_review(say("a", each("rain 0 6h", "rain trace 12h", "WITHHOLD rain")))
+  })
+}
+
+test "a maximum and a minimum have to take in the dry bulbs of their periods" {
+  with_server(() => {
+    _ = login("a")
+    send_report("a", "02T03", "dry 32.5")
+    send_report("a", "02T18", "dry 24")
+    expect enter("a", "02T12", "max 32.4") == """
+      ! conflict: the maximum is below a dry bulb in its period (max 32.4; 2026-03-02T03 dry 32.5)
+      = retake: max
+      ? max again (in 24 h, C)
+      """
+    expect is_review(say("a", "max 32.5"))
+    expect enter("a", "03T00", "min 24.1") == """
+      ! conflict: the minimum is above a dry bulb in its period (min 24.1; 2026-03-02T18 dry 24.0)
+      = retake: min
+      ? min again (in 24 h, C)
+      """
+    expect is_review(say("a", "min 24"))
+  })
+}
+
+test "a late report has to fit the periods that cover it, which leave out their first hour" {
+  with_server(() => {
+    _ = login("a")
+    send_report("a", "02T12", "max 30; rain 0 12h")
+    expect enter("a", "02T03", "dry 32.5; weather shower") == """
+      ! conflict: the dry bulb is above its period's maximum (dry 32.5; 2026-03-02T12 max 30.0)
+      ! conflict: rain is falling, but its period was sent as dry (weather shower; 2026-03-02T12 rain 0 12h)
+      = retake: dry, weather
+      ? dry again (bulb, C)
+      """
+    expect enter("a", "01T13", "dry 32.5").contains("\n= retake: dry\n")
+    send_report("a", "01T12", "dry 32.5")
+    send_report("a", "02T00", "weather shower")
+  })
+}
+
+test "correcting the sent report ends a conflict, and a later correction can't bring it back" {
+  with_server(() => {
+    _ = login("a")
+    send_report("a", "02T03", "dry 32.5")
+    expect enter("a", "02T12", "max 30").starts_with("! conflict: ")
+    [issued, "? command"] = answer("a", "correct 2026-03-02T03; dry 29.5; send").lines()
+      else panic("one bulletin is issued")
+    expect issued.starts_with("> 2 OBS 2026-03-02T03 COR1 ")
+    expect is_review(say("a", "obs 2026-03-02T12"))
+    expect say("a", "send").starts_with("> 3 OBS 2026-03-02T12 NEW ")
+    expect answer("a", "correct 2026-03-02T03; dry 30.1").contains("\n= retake: dry\n")
+  })
+}
+
+test "a period and a report that contradicts it can't both get through by being sent at once" {
+  with_server(() => {
+    for connection in ["a", "b"] { _ = login(connection) }
+    (seen, period) = each(("dry 32.5", "max 28"), ("weather heavy rain", "rain 0 12h"))
+    expect is_review(enter("a", "02T03", seen)) and is_review(enter("b", "02T12", period))
+    replies = simulate(only: [], () => tasks.map(["a", "b"], connection => say(connection, "send")))
+    expect feed().size == 1
+    (refused, sent) = if replies[0].starts_with(">") { (1, "02T03") } else { (0, "02T12") }
+    expect replies[refused].contains("; 2026-03-{sent} ")
+      and replies[refused].contains("= retake: ")
+  })
+}
+
 // ## Against a model
 
 // The model uses none of the server's code. Its reports are three hours apart, from 2027-01-31T00
