@@ -73,3 +73,17 @@ spec fn rain_agrees(seen: Observation, nearby: Nearby) -> Bool {
     or nearby.rain_end is not some(end)
     or rain.can_join(gauge, end, nearby.other_rain)
 }
+
+// Whether the periods that end at one report allow what was seen this many hours before it.
+pub spec fn periods_allow(ending: Observation, hours_before: Int, seen: Observation) -> Bool {
+  is_in_day = 0 < hours_before < 24
+  is_in_dry_spell =
+    ending.rain is some(gauge) and gauge.amount is :zero and 0 < hours_before < 6 * gauge.quarters
+  (not is_in_day or (is_in_order(ending.min, seen.dry) and is_in_order(seen.dry, ending.max)))
+    and not (is_in_dry_spell and is_raining(seen))
+}
+
+spec fn is_raining(seen: Observation) -> Bool {
+  seen.weather
+    is some(:drizzle | :light_rain | :rain | :heavy_rain | :shower | :heavy_shower | :thunderstorm)
+}

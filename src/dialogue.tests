@@ -1,4 +1,4 @@
-import ./samples { hour }
+import ./samples { filed, hour }
 
 type Line = obs | correct | readings | named | extreme | unnamed | confirm | send | cancel | empty
 
@@ -54,5 +54,93 @@ test "a connection acts only on a report that it has open, and as it was at its 
     }
 
     if may_act and line is :cancel { expect not state.drafts.has(key) }
+  }
+}
+
+// Carries out lines that are written as "obs; dry 28", and returns the reply to the last one.
+fn Session.reply(edit self, edit state: State, lines: Str) -> Text {
+  var reply = List<Text>()
+  for line in lines.split(';') {
+    request = requests.parse(line, Moment.from_seconds(Int(key.1) * 3600))
+    reply = @apply(edit state, request) catch Refusal(refusal) { ["! {refusal.reason}"] }
+    reply += @prompt(state)
+  }
+
+  reply.join("\n")
+}
+
+// ## Periods and the reports that they cover
+
+// Hours from a midnight. They're at the ends of periods, just inside them and just outside.
+const slots: [Int; 12] = [0, 1, 6, 7, 11, 12, 13, 18, 23, 24, 35, 36]
+
+type Slot = Int where 0 <= it < 12
+type Degrees = Int where 27 <= it <= 29
+type Quarters = Int where 1 <= it <= 4
+type Sky = missing | withheld | thunder | shower
+
+// An old report was sent before reports were compared with each other.
+type Fate = sent | unfinished | old
+
+data Entry { slot: Slot, dry: Degrees?, extreme: Degrees?, sky: Sky, no_rain: Quarters? }
+
+fn Entry.at(self) -> Int { slots[@slot] }
+
+fn Entry.time(self) -> Text { hour("2026-03-02T00").plus(@at()).label() }
+
+// The hours for which its rain is 0.
+fn Entry.dry_hours(self) -> Int? {
+  if @at() % 6 != 0 { return none }
+  min(6 * try @no_rain, (@at() + 23) % 24 + 1)
+}
+
+fn Entry.answers(self) -> Text {
+  var given = "dry {@dry.map(it => "{it}") else "/"}; weather {@sky.name}"
+  extreme = @extreme.map(it => "{it}") else "/"
+  if @at() % 24 == 12 { given.add("; max {extreme}") }
+  if @at() % 24 == 0 { given.add("; min {extreme}") }
+  if @at() % 6 == 0 {
+    given.add("; rain {@dry_hours().map(it => "0 {it}h") else "/"}")
+  }
+
+  given
+}
+
+// Whether one of this entry's periods rules out what the other saw, which may be the same entry.
+fn Entry.rules_out(self, other: Entry) -> Bool {
+  age = @at() - other.at()
+  if @dry_hours() is some(hours) and 0 <= age < hours and other.sky is :shower { return true }
+  (some(extreme), some(dry)) = (@extreme, other.dry) else return false
+  0 <= age < 24 and ((@at() % 24 == 12 and extreme < dry) or (@at() % 24 == 0 and extreme > dry))
+}
+
+test "in any order, a report or a correction is held up by just the sent ones that it contradicts" (
+  entries: List<(Entry, Fate)>,
+) {
+  var state = State {}, session = Session("91643", CodeTable()), sent = Map<Int, Entry>()
+  for (entry, fate) in entries {
+    if entry.rules_out(entry) { continue }
+    if fate is :old {
+      state = filed(state, entry.time(), entry.answers())
+      sent[entry.at()] = entry
+      continue
+    }
+
+    command = if sent.has(entry.at()) { "correct" } else { "obs" }
+    unknown = "wet pressure wind direction gust cloud layers".words().map(name => "{name} /")
+    reply =
+      session.reply(edit state, "{command} {entry.time()}; {entry.answers()}; {unknown.join(";")}")
+
+    var agrees = true
+    for at, other in sent {
+      if at == entry.at() { continue }
+      is_contradicted = entry.rules_out(other) or other.rules_out(entry)
+      expect reply.contains(other.time()) == is_contradicted
+      if is_contradicted { agrees = false }
+    }
+
+    if fate is :unfinished { continue }
+    expect session.reply(edit state, "send").starts_with("!") == not agrees
+    if agrees { sent[entry.at()] = entry }
   }
 }

@@ -1,9 +1,12 @@
-// Short ways for tests to write hours and observations.
-import ./drafts { Draft }
+// Short ways for tests to write hours, observations and reports.
+import ./codes { CodeTable }
+import ./drafts { Draft, Report }
+import ./filing
 import ./hours { Hour }
 import ./nearby { Nearby }
 import ./rain { Amount, Millimeters, Period }
 import ./readings { Field }
+import ./state { State }
 
 pub fn hour(text: Str) -> Hour {
   hours.parse(text, Moment.epoch()) else panic("that's an hour")
@@ -18,6 +21,19 @@ pub fn draft_of(time: Str, answers: Str) -> Draft {
   }
 
   draft
+}
+
+// Makes a report that was checked as if the station had no others.
+pub fn report(time: Str, answers: Str) -> Report {
+  var draft = draft_of(time, answers)
+  while draft.step(Nearby {}) is :ask(field) { draft.answer(field, "/", Nearby {}) }
+  draft.finish(Nearby {}) else panic("it's ready")
+}
+
+pub fn filed(state: State, time: Str, answers: Str, codes: CodeTable = CodeTable()) -> State {
+  var changed = copy state
+  _ = filing.file(edit changed, "91643", report(time, answers), codes)
+  changed
 }
 
 // `text` is written as "0-1 4.2, 0-4 trace", with the times in quarters.

@@ -3,6 +3,7 @@ import time
 import server/saved_state
 import server/store
 import ./audit
+import ./believable
 import ./bulletins { Bulletins }
 import ./callers { Station }
 import ./derived { Pressures }
@@ -96,6 +97,18 @@ pub fn State.nearby(self, station: Station, hour: Hour) -> Nearby {
     },
     rain_end,
     other_rain: @rain_periods(station, rain.day_of(hour)).filter(period => period.end != rain_end),
+  }
+}
+
+// **A report that may be saved contradicts none that its station has sent,** whichever of the two
+// is for the earlier hour, and however far apart they are.
+pub proof fn sent_reports_agree(state: State, station: Station, report: Report, other: Hour) {
+  spec hours_later = Int(other) - Int(report.hour)
+  claim if state.nearby(station, report.hour) returns nearby
+      and report.passes_checks(nearby)
+      and state.reports.row((station, other)) is some(sent) {
+    believable.periods_allow(sent.observation, hours_later, report.observation)
+      and believable.periods_allow(report.observation, -hours_later, sent.observation)
   }
 }
 

@@ -2,27 +2,13 @@
 import json
 import ./bulletins { Subject }
 import ./codes { CodeTable }
-import ./filing
-import ./samples { draft_of, hour }
+import ./samples { filed, hour, report }
 
 // Returns the name of the first rule that the change breaks, or else "".
 fn broken_rule(before: State, after: State, caller: Str = "91643") -> Text {
   var tx = saved_state.fake_tx(caller, Moment.epoch())
   saved_state.run_rules(before, after, edit tx)
   tx.broken_rule?.text() else ""
-}
-
-// Makes a report that was checked as if the station had no others.
-fn report(time: Str, answers: Str) -> Report {
-  var draft = draft_of(time, answers)
-  while draft.step(Nearby {}) is :ask(field) { draft.answer(field, "/", Nearby {}) }
-  draft.finish(Nearby {}) else panic("it's ready")
-}
-
-fn filed(state: State, time: Str, answers: Str, codes: CodeTable = CodeTable()) -> State {
-  var changed = copy state
-  _ = filing.file(edit changed, "91643", report(time, answers), codes)
-  changed
 }
 
 test "rain reports that contradict each other can't be saved" {
