@@ -7,7 +7,6 @@
 - **How far is a retaken reading trusted?** If it stands, the observer is sent to the other suspects, even where that takes two retakes and changing it would take one. So rule 4 counts only the readings that are still in doubt.
 - **Should a retake need a word of its own?** Today it's any answer to a conflict that's being shown. So if a whole report arrives, the link drops, and the observer sends it all again, its suspects count as retaken, and the server says "correct or withhold" straight away.
 - **Should a gust be taken in a light wind?** Under 15 knots it isn't, so a squall that gusts to 55 in a mean wind of 12 can't be reported. If the gust is given before the wind, it's dropped with no warning.
-- **Should a report be checked against the sky and the temperatures of earlier ones?** It isn't. After `heavy rain` and `dry 36` at 03 UTC, the 12 UTC report may give `rain 0 12h` and `max 29`, and the day's total can go out as zero.
 - **Should a report be able to be withdrawn?** One that's sent for the wrong hour can only be corrected to all missing, and its day and month keep their bulletins.
 
 ## Rules that must always hold
@@ -18,16 +17,18 @@
 5. When I correct a report, every total and pressure trend that it changed is reissued, and nothing else is.
 6. What the server has accepted isn't lost or sent twice, even if the link drops or the power fails.
 7. Nobody but my station can report for it.
+8. No report is sent whose maximum, minimum or zero rain contradicts a sent report of my station's that its period covers, or that contradicts such a period, in whatever order I send or correct them.
 
 ## Other rules that a user would notice
 - All times are UTC. Any whole hour since 1900 can be reported, from 15 minutes before it.
 - Pressure is as read at the station, and isn't reduced to sea level. Visibility and past weather aren't asked for.
 - The wet bulb isn't asked for without a dry bulb, a direction in a calm, a gust in a wind under 15 knots, or layers under a clear or obscured sky. Changing an answer drops any that it makes pointless.
 - An answer outside what's possible at all, or with more decimal places than its reading has, is refused and never rounded.
-- The conflicts are listed in src/conflicts.stet, and the limits for extremes in src/extremes.stet. A report is compared with the station's others only for overlapping rain and for pressure changes.
+- The conflicts are listed in src/conflicts.stet, and the limits for extremes in src/extremes.stet. A report is compared with the station's others only for overlapping rain, for pressure changes and for rule 8.
 - Conflicts are shown once every question is answered. An answer counts as a retake only while a conflict that it's in is being shown.
 - A retaken reading is trusted, even if changing it would be the shorter way, until it's in a conflict with no other left to try. The observer is then asked to correct or withhold one, before any more retakes.
-- If new rain conflicts with a report that was sent, the new reading is the one queried. If the earlier one is at fault, `CORRECT` it and then resume.
+- If a reading conflicts with a report that was sent, the reading being entered is the only suspect.
+- Reports that were sent before rule 8 stay as they are, even if they conflict, and are still reissued when their trends change. They hold up no report that agrees with them, but a correction of one has to settle its conflicts.
 - Rain reports may differ by their rounding without conflicting. A total is then the largest sum of periods that don't overlap. Traces never add up to a measured amount.
 - Changing or withholding a reading takes back each confirmation that it had a part in. Giving the same value again doesn't.
 - A withheld reading is coded as missing, and its value isn't kept.

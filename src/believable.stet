@@ -1,7 +1,7 @@
 // What a forecaster can rely on in any report. Only claims use this. It's written without the tests
 // in conflicts.stet or the columns in sky.stet, so that a slip in those breaks a proof.
 import ./derived
-import ./nearby { Nearby }
+import ./nearby { Nearby, Neighbor }
 import ./rain
 import ./readings { Celsius, Observation }
 import ./sky { Cover, Layer, Weather }
@@ -12,6 +12,7 @@ pub spec fn is_believable(seen: Observation, nearby: Nearby) -> Bool {
     and (seen.layers is not some(layers) or layers_agree(layers, seen.cloud))
     and (seen.weather is not some(weather) or weather_agrees(weather, seen))
     and rain_agrees(seen, nearby)
+    and every other in nearby.neighbors { neighbor_agrees(seen, other) }
 }
 
 spec fn temperatures_agree(seen: Observation) -> Bool {
@@ -72,6 +73,11 @@ spec fn rain_agrees(seen: Observation, nearby: Nearby) -> Bool {
   seen.rain is not some(gauge)
     or nearby.rain_end is not some(end)
     or rain.can_join(gauge, end, nearby.other_rain)
+}
+
+pub spec fn neighbor_agrees(seen: Observation, other: Neighbor) -> Bool {
+  periods_allow(other.observation, other.hours_later, seen)
+    and periods_allow(seen, -other.hours_later, other.observation)
 }
 
 // Whether the periods that end at one report allow what was seen this many hours before it.

@@ -1,11 +1,11 @@
 // Readings that can't all be true. A report isn't sent while it has a conflict.
 import ./believable
 import ./derived
-import ./nearby { Nearby }
-import ./rain
-import ./readings { Observation, Tenths }
+import ./nearby { Nearby, Neighbor }
+import ./rain { Gauge }
+import ./readings { Field, Observation, Tenths, max_min_hours }
 import ./retakes { Suspects }
-import ./sky { Layers }
+import ./sky { Layers, Weather }
 
 // Fog needs air that's close to saturated. This is about 85% in the tropics.
 const widest_spread_in_fog: Tenths = 2.0
@@ -27,6 +27,12 @@ pub table Conflict      | text: Str {
   obscured_but_fine     | "the sky is obscured, but the weather is fine"
   rain_with_dry_gauge   | "rain is falling, so the gauge has at least a trace"
   rain_overlap          | "the rain doesn't fit the reports that it overlaps"
+  max_below_sent_dry    | "the maximum is below a dry bulb in its period"
+  min_above_sent_dry    | "the minimum is above a dry bulb in its period"
+  dry_above_sent_max    | "the dry bulb is above its period's maximum"
+  dry_below_sent_min    | "the dry bulb is below its period's minimum"
+  rain_in_sent_zero     | "rain is falling, but its period was sent as dry"
+  zero_over_sent_rain   | "the gauge is dry, but rain fell in its period"
 }
 
 // The readings of which at least one is wrong, with the likeliest first.
@@ -43,7 +49,11 @@ pub fn Conflict.suspects(self) -> Suspects {
     :weather_without_cloud | :obscured_but_fine => [:cloud, :weather]
     :rain_from_high_cloud => [:layers, :weather]
     :rain_with_dry_gauge => [:rain, :weather]
-    :rain_overlap => [:rain]
+    :rain_overlap | :zero_over_sent_rain => [:rain]
+    :max_below_sent_dry => [:max]
+    :min_above_sent_dry => [:min]
+    :dry_above_sent_max | :dry_below_sent_min => [:dry]
+    :rain_in_sent_zero => [:weather]
   }
 }
 
@@ -53,6 +63,11 @@ pub fn find(observation: Observation, nearby: Nearby) -> List<Conflict> {
 
   claim every conflict: Conflict {
     result.has(conflict) == (conflict.test(observation, nearby) == true)
+  }
+
+  prove every other in nearby.neighbors {
+    believable.neighbor_agrees(observation, other)
+      == Conflict.all.all(conflict => conflict.sent_field(observation, other) is none)
   }
 
   Conflict.all.filter(conflict => conflict.test(observation, nearby) == true)
@@ -71,6 +86,10 @@ pub proof fn only_a_suspect_settles(
 
   claim if find(seen, nearby) returns before and find(changed, nearby) returns after {
     after.has(conflict) == before.has(conflict)
+  }
+
+  prove every other in nearby.neighbors {
+    conflict.sent_field(changed, other) == conflict.sent_field(seen, other)
   }
 
   prove conflict.test(changed, nearby) == conflict.test(seen, nearby)
@@ -110,7 +129,33 @@ fn Conflict.test(self, seen: Observation, nearby: Nearby) -> Bool? {
     :obscured_but_fine => seen.cloud == :obscured and seen.weather == :fine
     :rain_with_dry_gauge => (try seen.weather).is_falling and (try seen.rain).amount is :zero
     :rain_overlap => not rain.can_join(try seen.rain, try nearby.rain_end, nearby.other_rain)
+    :max_below_sent_dry | :min_above_sent_dry | :dry_above_sent_max | :dry_below_sent_min
+        | :rain_in_sent_zero | :zero_over_sent_rain => {
+      nearby.neighbors.any(other => @sent_field(seen, other) is not none)
+    }
   }
+}
+
+// If the observation has this conflict with a report that was sent, returns which of that report's
+// readings is in it.
+pub fn Conflict.sent_field(self, seen: Observation, other: Neighbor) -> Field? {
+  (sent, later) = (other.observation, other.hours_later)
+  match self {
+    :max_below_sent_dry if covers(max_min_hours, -later) and try seen.max < try sent.dry => :dry
+    :min_above_sent_dry if covers(max_min_hours, -later) and try seen.min > try sent.dry => :dry
+    :dry_above_sent_max if covers(max_min_hours, later) and try seen.dry > try sent.max => :max
+    :dry_below_sent_min if covers(max_min_hours, later) and try seen.dry < try sent.min => :min
+    :rain_in_sent_zero if denies_rain(try sent.rain, later, try seen.weather) => :rain
+    :zero_over_sent_rain if denies_rain(try seen.rain, -later, try sent.weather) => :weather
+    else => none
+  }
+}
+
+// A period covers the reports that are after its start and before its end.
+fn covers(period_hours: Int, hours_before_end: Int) -> Bool { 0 < hours_before_end < period_hours }
+
+fn denies_rain(gauge: Gauge, hours_before_end: Int, weather: Weather) -> Bool {
+  gauge.amount is :zero and weather.is_falling and covers(gauge.hours(), hours_before_end)
 }
 
 // The most oktas that the sky could have. A full list may have had to leave out some layers.

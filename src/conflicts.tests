@@ -39,6 +39,24 @@ test "the sky against the instruments" {
   expect found("weather drizzle; rain {each("trace 6h", "/")}") == []
 }
 
+// The conflicts of a report with one that was sent for this many hours later.
+fn found_beside(answers: Str, hours_later: Int, sent: Str) -> List<Conflict> {
+  other = Neighbor { hours_later, observation: draft_of("2027-01-09T00", sent).observation }
+  find(draft_of("2027-01-08T00", answers).observation, Nearby { neighbors: [other] })
+}
+
+test "a period against a report that it covers, whichever was sent" {
+  hours = each(1, 23)
+  expect found_beside("min 24", -hours, "dry 23.9") == [:min_above_sent_dry]
+  expect found_beside("dry 23.9", hours, "min 24") == [:dry_below_sent_min]
+  expect found_beside("rain 0 24h", -hours, "weather drizzle") == [:zero_over_sent_rain]
+  expect found_beside("weather drizzle", hours, "rain 0 24h") == [:rain_in_sent_zero]
+
+  period = each("min 24; rain trace 24h", "min /; rain /", "min withhold; rain withhold")
+  expect found_beside(period, -hours, "dry 24; weather drizzle") == []
+  expect found_beside("dry 24; weather drizzle", hours, period) == []
+}
+
 test "withholding any suspect settles its conflict, and starts no other" (
   observation: Observation,
 ) {

@@ -144,3 +144,21 @@ test "in any order, a report or a correction is held up by just the sent ones th
     if agrees { sent[entry.at()] = entry }
   }
 }
+
+test "reports that were sent in conflict stay, and hold up nothing but their own correction" {
+  var state = filed(State {}, "2026-03-02T03", "dry 32.5; pressure 1009")
+  state = filed(state, "2026-03-02T12", "dry 28; max 28")
+  issued = state.bulletins.lines_after(0, 100)
+
+  var session = Session("91643", CodeTable())
+  expect session.reply(edit state, "show 2026-03-02T03").contains(issued[0])
+  expect session.reply(edit state, "show 2026-03-02T12").contains(issued[1])
+
+  usual = "dry 28; wet 23; pressure 1009; wind 0; cloud 0; weather fine"
+  expect session.reply(edit state, "obs 2026-03-02T15; {usual}; send").starts_with("> 3 OBS ")
+  expect session.reply(edit state, "obs 2026-03-02T00; {usual}; min /; rain /; send")
+    .contains("\n> 5 OBS 2026-03-02T03 COR1 AAXX 02034 91643 43/// ///// 10325 30090 54000=\n")
+  expect session.reply(edit state, "correct 2026-03-02T12").contains("\n= retake: max\n")
+  expect session.reply(edit state, "send").starts_with("! the report isn't ready to send\n")
+  expect state.bulletins.lines_after(0, 2) == issued
+}

@@ -649,12 +649,21 @@ test "correcting the sent report ends a conflict, and a later correction can't b
     _ = login("a")
     send_report("a", "02T03", "dry 32.5")
     expect enter("a", "02T12", "max 30").starts_with("! conflict: ")
-    [issued, "? command"] = answer("a", "correct 2026-03-02T03; dry 29.5; send").lines()
-      else panic("one bulletin is issued")
-    expect issued.starts_with("> 2 OBS 2026-03-02T03 COR1 ")
+    reply = answer("a", "correct 2026-03-02T03; dry 29.5; send").lines().map(line => copy line)
+    expect reply[0].starts_with("> 2 OBS 2026-03-02T03 COR1 ")
+    expect reply[1..] == ["= unfinished: 2026-03-02T12", "? command"]
     expect is_review(say("a", "obs 2026-03-02T12"))
     expect say("a", "send").starts_with("> 3 OBS 2026-03-02T12 NEW ")
     expect answer("a", "correct 2026-03-02T03; dry 30.1").contains("\n= retake: dry\n")
+  })
+}
+
+test "a period is checked against no other station's reports" {
+  with_server(() => {
+    _ = login("a")
+    _ = login("b", tarawa)
+    send_report("a", "02T03", "dry 32.5; weather heavy rain")
+    send_report("b", "02T12", "max 28; rain 0 12h")
   })
 }
 

@@ -58,11 +58,22 @@ fn review(draft: Draft, trends: Trends, groups: Str) -> List<Text> {
 }
 
 fn describe(draft: Draft, found: [Conflict], nearby: Nearby) -> List<Text> {
-  lines = found.map(each => "! conflict: {each.text} ({draft.summary(each.suspects())})")
+  lines = found.map(each => "! conflict: {each.text} ({readings_in(each, draft, nearby)})")
   if not found.has(:rain_overlap) { return lines }
 
   // The fault may be in one of these.
   lines + ["= rain already sent: {nearby.other_rain.map(period => period.label()).join("; ")}"]
+}
+
+// The draft's suspects, and then the hour and the reading of each sent report in the conflict.
+fn readings_in(conflict: Conflict, draft: Draft, nearby: Nearby) -> Text {
+  sent = nearby.neighbors.filter_map(other => {
+    field = try conflict.sent_field(draft.observation, other)
+    reading = other.observation.get(field) else panic("a missing reading is in no conflict")
+    "{draft.hour.plus(other.hours_later).label()} {field.name} {answers.text(reading)}"
+  })
+
+  ([draft.summary(conflict.suspects())] + sent).join("; ")
 }
 
 fn names(fields: [Field]) -> Text { fields.map(field => field.name).join(", ") }

@@ -9,9 +9,9 @@ import ./callers { Station }
 import ./derived { Pressures }
 import ./drafts { Draft, Report }
 import ./hours { Hour }
-import ./nearby { Nearby }
+import ./nearby { Nearby, Neighbor }
 import ./rain { Period }
-import ./readings { Hectopascals }
+import ./readings { Hectopascals, max_min_hours }
 import ./totals { Total }
 
 pub type State {
@@ -85,6 +85,10 @@ pub fn State.nearby(self, station: Station, hour: Hour) -> Nearby {
       == (@has_reported(station, rain.day_of(hour), period) and period.end != result.rain_end)
   }
 
+  claim every other: Neighbor {
+    result.neighbors.has(other) == @has_sent_beside(station, hour, other)
+  }
+
   rain_end = rain.quarters_until(hour)
   Nearby {
     earlier: Pressures {
@@ -97,7 +101,43 @@ pub fn State.nearby(self, station: Station, hour: Hour) -> Nearby {
     },
     rain_end,
     other_rain: @rain_periods(station, rain.day_of(hour)).filter(period => period.end != rain_end),
+    neighbors: @neighbors(station, hour),
   }
+}
+
+fn State.neighbors(self, station: Station, hour: Hour) -> List<Neighbor> {
+  // These are the station's other sent reports as they stand, and none is left out.
+  claim every other: Neighbor { result.has(other) == @has_sent_beside(station, hour, other) }
+
+  (start, end) = (hour.plus(-max_min_hours), hour.plus(max_min_hours))
+  rows = @reports.all().after((station, start)).before((station, end)).to_list()
+  prove every row in rows { row.0.0 == station and start < row.0.1 < end }
+  prove every row in rows { identical(@reports.row(row.0), some(row.1)) }
+  prove every at: Hour {
+    if start < at < end and @reports.row((station, at)) is not none {
+      any row in rows { row.0.1 == at }
+    }
+  }
+
+  found = rows.filter_map((((_, other), report)) => {
+    if other == hour { return none }
+    Neighbor { hours_later: Int(other) - Int(hour), observation: report.observation }
+  })
+
+  prove every other in found { @has_sent_beside(station, hour, other) }
+  prove every row in rows {
+    row.0.1 == hour or found.has(Neighbor {
+      hours_later: Int(row.0.1) - Int(hour),
+      observation: row.1.observation,
+    })
+  }
+
+  found
+}
+
+spec fn State.has_sent_beside(self, station: Station, hour: Hour, other: Neighbor) -> Bool {
+  other.hours_later != 0
+    and @reports.row((station, hour.plus(other.hours_later)))?.observation == other.observation
 }
 
 // **A report that may be saved contradicts none that its station has sent,** whichever of the two
@@ -109,6 +149,12 @@ pub proof fn sent_reports_agree(state: State, station: Station, report: Report, 
       and state.reports.row((station, other)) is some(sent) {
     believable.periods_allow(sent.observation, hours_later, report.observation)
       and believable.periods_allow(report.observation, -hours_later, sent.observation)
+  }
+
+  prove if state.nearby(station, report.hour) returns nearby
+      and state.reports.row((station, other)) is some(sent)
+      and 0 < hours_later.abs() < 24 {
+    nearby.neighbors.has(Neighbor { hours_later, observation: sent.observation })
   }
 }
 

@@ -25,6 +25,17 @@ test "a report can't be saved with an extreme that's only seen beside the statio
     == "a report passes its checks against the station's others"
 }
 
+test "a report can't be saved against another's period, but an old conflict stops no other" {
+  before = filed(State {}, "2026-03-02T03", "dry 32.5; pressure 1009")
+  in_conflict = filed(before, "2026-03-02T12", "max 28")
+  expect broken_rule(before, in_conflict)
+    == "a report passes its checks against the station's others"
+
+  // This reissues the report for 03 UTC, with its trend.
+  expect broken_rule(in_conflict, filed(in_conflict, "2026-03-02T00", "dry 28; pressure 1009"))
+    == ""
+}
+
 test "a report can't be saved under another hour" {
   var after = State {}
   after.reports.put(("91643", hour("2027-01-08T03")), report("2027-01-08T06", ""))
