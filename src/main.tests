@@ -680,6 +680,35 @@ test "a period and a report that contradicts it can't both get through by being 
   })
 }
 
+// ## Gusts
+
+test "a squall's gust is kept in any wind, until it's taken out" {
+  with_server(() => {
+    _ = login("a")
+    _ = answer("a", "obs 2026-03-02T03; gust 55; wind 12; dry 28; wet 23; pressure 1009")
+    expect answer("a", "direction 90; cloud 6; layers 6 cb 600; weather fine")
+      .contains(" 60912 10280 20205 30090 702// 333 86920 91055=\n")
+    expect say("a", "wind 0").contains(" 60000 10280 20205 30090 702// 333 86920 91055=\n")
+    expect say("a", "gust 64") == "! unusual: gust 64\n? CONFIRM, or change a reading"
+    expect say("a", each("gust /", "WITHHOLD gust")).contains(" 333 86920=\n")
+    expect answer("a", "gust 55; send").ends_with(" 333 86920 91055=\n? command")
+    expect answer("a", "correct 2026-03-02T03; wind 3; 90; send").contains(" 86920 91055=\n")
+  })
+}
+
+test "a light wind brings no question about the gust, but a gust can't be below it" {
+  with_server(() => {
+    _ = login("a")
+    expect is_review(enter("a", "02T03", "wind 12"))
+    expect say("a", "gust 11") == """
+      ! conflict: the gust is below the mean wind (gust 11; wind 12)
+      = retake: gust
+      ? gust again (highest, knots)
+      """
+    expect say("a", "12").contains(" 333 86920 91012=\n")
+  })
+}
+
 // ## Against a model
 
 // The model uses none of the server's code. Its reports are three hours apart, from 2027-01-31T00
