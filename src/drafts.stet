@@ -134,6 +134,13 @@ pub fn Draft.answer(edit self, field: Field, text: Str, nearby: Nearby) {
   // An answer that's just sent again takes none away.
   claim if @observation == old @observation { @confirmed == old @confirmed }
 
+  // **A gust is always taken, and stays** until the gust itself is answered again.
+  claim if field is :gust and answers.parse(field, text) is some(:gust(knots)) {
+    succeeds and @observation.gust == knots
+  }
+
+  claim if field is not :gust { @observation.gust == old @observation.gust }
+
   if not @is_asked(field) { fail Refusal("{field.name} isn't asked for in this report") }
 
   // Until its conflict is shown, a reading may just have been sent again after a dropped link.
