@@ -6,7 +6,6 @@
 - **When does the rain day begin?** It runs from 00 to 00 UTC at every station, and no rain period may cross that hour. So if a gauge wasn't read at 00 UTC, what it collected over that hour has to be given as missing.
 - **How far is a retaken reading trusted?** If it stands, the observer is sent to the other suspects, even where that takes two retakes and changing it would take one. So rule 4 counts only the readings that are still in doubt.
 - **Should a retake need a word of its own?** Today it's any answer to a conflict that's being shown. So if a whole report arrives, the link drops, and the observer sends it all again, its suspects count as retaken, and the server says "correct or withhold" straight away.
-- **Should a gust be taken in a light wind?** Under 15 knots it isn't, so a squall that gusts to 55 in a mean wind of 12 can't be reported. If the gust is given before the wind, it's dropped with no warning.
 - **Should a report be able to be withdrawn?** One that's sent for the wrong hour can only be corrected to all missing, and its day and month keep their bulletins.
 
 ## Rules that must always hold
@@ -18,11 +17,12 @@
 6. What the server has accepted isn't lost or sent twice, even if the link drops or the power fails.
 7. Nobody but my station can report for it.
 8. No report is sent whose maximum, minimum or zero rain contradicts a sent report of my station's that its period covers, or that contradicts such a period, in whatever order I send or correct them.
+9. A gust that I gave stays until I change or remove it.
 
 ## Other rules that a user would notice
 - All times are UTC. Any whole hour since 1900 can be reported, from 15 minutes before it.
 - Pressure is as read at the station, and isn't reduced to sea level. Visibility and past weather aren't asked for.
-- The wet bulb isn't asked for without a dry bulb, a direction in a calm, a gust in a wind under 15 knots, or layers under a clear or obscured sky. Changing an answer drops any that it makes pointless.
+- The wet bulb isn't asked for without a dry bulb, a direction in a calm, a gust in a wind under 15 knots, or layers under a clear or obscured sky. Changing an answer drops any that it makes pointless, except a gust's reading. A missing or withheld gust isn't recorded in a wind under 15 knots, so it's asked for if the wind is then raised.
 - An answer outside what's possible at all, or with more decimal places than its reading has, is refused and never rounded.
 - The conflicts are listed in src/conflicts.stet, and the limits for extremes in src/extremes.stet. A report is compared with the station's others only for overlapping rain, for pressure changes and for rule 8.
 - Conflicts are shown once every question is answered. An answer counts as a retake only while a conflict that it's in is being shown.

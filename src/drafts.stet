@@ -141,7 +141,10 @@ pub fn Draft.answer(edit self, field: Field, text: Str, nearby: Nearby) {
 
   claim if field is not :gust { @observation.gust == old @observation.gust }
 
-  if not @is_asked(field) { fail Refusal("{field.name} isn't asked for in this report") }
+  // A squall can gust in a wind that's too light for the question.
+  if not @is_asked(field) and field is not :gust {
+    fail Refusal("{field.name} isn't asked for in this report")
+  }
 
   // Until its conflict is shown, a reading may just have been sent again after a dropped link.
   is_retake = @step(nearby) is :retake(found, _) | :settle(found, _)
@@ -197,9 +200,15 @@ fn parse_gap(text: Str) -> GapKind? {
   }
 }
 
-// A wind that's changed to calm, for example, mustn't keep its direction.
+// A wind that's changed to calm, for example, mustn't keep its direction. But a gust that was
+// read is worth sending in any wind.
 fn Draft.drop_pointless_answers(edit self) {
+  claim @observation.gust == old @observation.gust
+
   for field in Field.all {
+    invariant @observation.gust == old @observation.gust
+
+    if field is :gust and @observation.gust is not none { continue }
     if not @is_asked(field) { @forget(field) }
   }
 }

@@ -34,6 +34,13 @@ test "a changed answer drops those that depended on it" {
   expect draft.summary() == "wind 0"
 }
 
+test "a gust that was asked for outlasts its question, which comes back once it's taken out" {
+  given = "dry /; pressure /; cloud 0; weather /; wind 20; gust 30; wind {each("14", "calm")}"
+  expect draft_of("2027-01-08T03", given).observation.gust == 30
+  expect questions("2027-01-08T03", "{given}; wind 15; direction 90") == ""
+  expect questions("2027-01-08T03", "{given}; gust /; wind 15; direction 90") == "gust"
+}
+
 test "missing and withheld readings have no value" {
   draft = draft_of("2027-01-08T06", "pressure 1010; pressure withhold; rain 0 6h; rain /")
   expect draft.summary() == "pressure withheld; rain missing"
