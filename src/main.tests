@@ -709,6 +709,44 @@ test "a light wind brings no question about the gust, but a gust can't be below 
   })
 }
 
+// ## Readings that are sent again
+
+const unchanged = "is unchanged: if you retook it and it stands, answer without its name"
+
+test "a whole report that's sent again after a dropped link retakes nothing" {
+  with_server(() => {
+    report = "dry 22.4; wet 25.1; min 24; pressure 1009; wind 10; direction 90; cloud 6; "
+      + "layers 6 cb 600; weather fine; rain /"
+    _ = login("a")
+    asked = answer("a", "obs 2026-03-02T00; {report}")
+    expect asked.ends_with("\n= retake: dry\n? dry again (bulb, C)")
+    scenarios.close("a")
+
+    _ = login("b")
+    expect say("b", "obs 2026-03-02T00") == "= 2026-03-02T00 resumed\n{asked}"
+    for line in report.split(';') {
+      expect say("b", line) == if line == "dry 22.4" { "= dry {unchanged}\n{asked}" } else { asked }
+    }
+
+    expect say("b", "22.4").ends_with("\n= retake: wet, min\n? wet again (bulb, C)")
+  })
+}
+
+test "a repeated reading is remarked on only while it's the one to retake, but a new value counts" {
+  with_server(() => {
+    _ = login("a")
+    _ = enter("a", "02T00", "dry 22.4; wet 25.1; min 24")
+    asked = say("a", "dry 22.5")
+    expect asked.ends_with("\n= retake: wet, min\n? wet again (bulb, C)")
+    expect say("a", each("dry 22.5", "min 24.0")) == asked
+    expect say("a", "WET 25.1") == "= wet {unchanged}\n{asked}"
+
+    to_settle = answer("a", "25.1; 24")
+    expect to_settle.ends_with("? dry (a new reading, or WITHHOLD)")
+    expect say("a", "dry 22.5") == to_settle
+  })
+}
+
 // ## Against a model
 
 // The model uses none of the server's code. Its reports are three hours apart, from 2027-01-31T00
