@@ -162,3 +162,59 @@ test "reports that were sent in conflict stay, and hold up nothing but their own
   expect session.reply(edit state, "send").starts_with("! the report isn't ready to send\n")
   expect state.bulletins.lines_after(0, 2) == issued
 }
+
+// ## Readings that are sent again
+
+// Few answers, so that they often conflict. Some aren't spelled as the review spells them.
+const midnight_answers: List<Text> = [
+  "dry 22.4",
+  "dry 28",
+  "dry /",
+  "wet 25.1",
+  "withhold wet",
+  "min 24",
+  "pressure 950",
+  "wind calm",
+  "wind 20",
+  "gust 11",
+  "gust /",
+  "cloud 0",
+  "cloud 4",
+  "layers 5 ci 300",
+  "weather heavy rain",
+  "rain 0 6",
+  "rain /",
+]
+
+type MidnightAnswer = Int where 0 <= it < 17
+type Turn = named(MidnightAnswer) | stands | confirm
+
+test "whatever came before, naming a saved answer again changes nothing" (turns: List<Turn>) {
+  var state = filed(State {}, "2026-03-01T21", "dry 23; weather shower")
+  var session = Session("91643", CodeTable())
+  _ = session.reply(
+    edit state,
+    "obs 2026-03-02T00; dry 28; wet 23; min /; pressure /; wind 0; cloud 0; weather fine; rain /",
+  )
+
+  for turn in turns {
+    draft = session.draft(state)
+    line = match turn {
+      :named(at) => copy midnight_answers[at]
+      :stands => {
+        field = session.last_prompt.step?.field() else continue
+        draft.summary([field]).cut(' ').1 else "/"
+      }
+      :confirm => "confirm"
+    }
+
+    _ = session.reply(edit state, line)
+    saved = session.draft(state)
+    asked = session.prompt(state).join("\n")
+    resent = if turn is :named(_) { "{line}; {saved.summary()}" } else { saved.summary() }
+    for again in resent.split(';') {
+      expect session.reply(edit state, again).ends_with(asked)
+      expect session.draft(state) == saved
+    }
+  }
+}
