@@ -5,7 +5,6 @@
 - **Are the limits right for these stations?** What counts as impossible, extreme or contradictory was chosen for tropical stations near sea level. A station on a hill would have to confirm its pressure in every report.
 - **When does the rain day begin?** It runs from 00 to 00 UTC at every station, and no rain period may cross that hour. So if a gauge wasn't read at 00 UTC, what it collected over that hour has to be given as missing.
 - **How far is a retaken reading trusted?** If it stands, the observer is sent to the other suspects, even where that takes two retakes and changing it would take one. So rule 4 counts only the readings that are still in doubt.
-- **Should a retake need a word of its own?** Today it's any answer to a conflict that's being shown. So if a whole report arrives, the link drops, and the observer sends it all again, its suspects count as retaken, and the server says "correct or withhold" straight away.
 - **Should a report be able to be withdrawn?** One that's sent for the wrong hour can only be corrected to all missing, and its day and month keep their bulletins.
 
 ## Rules that must always hold
@@ -18,6 +17,7 @@
 7. Nobody but my station can report for it.
 8. No report is sent whose maximum, minimum or zero rain contradicts a sent report of my station's that its period covers, or that contradicts such a period, in whatever order I send or correct them.
 9. A gust that I gave stays until I change or remove it.
+10. Sending the same named reading again never changes what I'm asked to retake.
 
 ## Other rules that a user would notice
 - All times are UTC. Any whole hour since 1900 can be reported, from 15 minutes before it.
@@ -25,7 +25,7 @@
 - The wet bulb isn't asked for without a dry bulb, a direction in a calm, a gust in a wind under 15 knots, or layers under a clear or obscured sky. Changing an answer drops any that it makes pointless, except a gust's reading. A missing or withheld gust isn't recorded in a wind under 15 knots, so it's asked for if the wind is then raised.
 - An answer outside what's possible at all, or with more decimal places than its reading has, is refused and never rounded.
 - The conflicts are listed in src/conflicts.stet, and the limits for extremes in src/extremes.stet. A report is compared with the station's others only for overlapping rain, for pressure changes and for rule 8.
-- Conflicts are shown once every question is answered. An answer counts as a retake only while a conflict that it's in is being shown.
+- Conflicts are shown once every question is answered. An answer counts as a retake only while a conflict that it's in is being shown, and never if it names its reading and repeats the saved value. Such a repeat gets a `=` line only if the open question is to retake that reading, and not if it's further down the list, or is to be corrected or withheld.
 - A retaken reading is trusted, even if changing it would be the shorter way, until it's in a conflict with no other left to try. The observer is then asked to correct or withhold one, before any more retakes.
 - If a reading conflicts with a report that was sent, the reading being entered is the only suspect.
 - Reports that were sent before rule 8 stay as they are, even if they conflict, and are still reissued when their trends change. They hold up no report that agrees with them, but a correction of one has to settle its conflicts.

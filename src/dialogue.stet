@@ -39,7 +39,7 @@ pub fn Session.apply(edit self, edit state: State, request: Request) -> List<Tex
     :send => @send(edit state)
     :cancel => @cancel(edit state)
     :answer(text) => @answer(edit state, @question(state), text)
-    :named_answer(field, text) => @answer(edit state, field, text)
+    :named_answer(field, text) => @answer_by_name(edit state, field, text)
   }
 }
 
@@ -131,6 +131,17 @@ fn Session.start_or_resume(edit self, edit state: State, fresh: Draft) -> List<T
 fn Session.answer(self, edit state: State, field: Field, text: Str) -> List<Text> {
   var draft = @draft(state)
   draft.answer(field, text, @nearby(state, draft))
+  state.drafts.put((@station, draft.hour), draft)
+  []
+}
+
+fn Session.answer_by_name(self, edit state: State, field: Field, text: Str) -> List<Text> {
+  var draft = @draft(state)
+  nearby = @nearby(state, draft)
+  if not draft.answer_by_name(field, text, nearby) {
+    return prompts.for_repeat(field, draft.step(nearby))
+  }
+
   state.drafts.put((@station, draft.hour), draft)
   []
 }

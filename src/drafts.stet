@@ -146,7 +146,7 @@ pub fn Draft.answer(edit self, field: Field, text: Str, nearby: Nearby) {
     fail Refusal("{field.name} isn't asked for in this report")
   }
 
-  // Until its conflict is shown, a reading may just have been sent again after a dropped link.
+  // Until its conflict is shown, the observer has had no reason to retake a reading.
   is_retake = @step(nearby) is :retake(found, _) | :settle(found, _)
     and found.any(conflict => conflict.suspects().has(field))
 
@@ -168,6 +168,19 @@ pub fn Draft.answer(edit self, field: Field, text: Str, nearby: Nearby) {
   if is_retake { @retaken.push_unique(field) }
   @drop_pointless_answers()
   @confirmed.retain(extreme => extreme.has_same_readings(before, @observation))
+}
+
+// An answer that names its reading may just have been sent again after a dropped link. So if it's
+// the one that's saved, this changes nothing and returns false.
+pub fn Draft.answer_by_name(edit self, field: Field, text: Str, nearby: Nearby) -> Bool {
+  if @has_answer(field, text) { return false }
+  @answer(field, text, nearby)
+  true
+}
+
+fn Draft.has_answer(self, field: Field, text: Str) -> Bool {
+  if parse_gap(text) is some(kind) { return @gaps.has(Gap { field, kind }) }
+  answers.parse(field, text) is some(reading) and @observation.get(field) == reading
 }
 
 // Confirms the extreme that's being asked about.

@@ -164,8 +164,8 @@ test "no more is retaken when a reading that has to change anyway would settle e
 test "a conflict that has run out of retakes is listed along with one that hasn't" {
   with_server(() => {
     _ = login("a")
-    _ = answer("a", "obs 03; {fair}; wind 20; direction 90; gust 15; weather rain")
-    expect answer("a", "cloud 0; weather rain").ends_with(
+    _ = answer("a", "obs 03; {fair}; weather rain; 0; rain")
+    expect answer("a", "wind 20; direction 90; gust 15").ends_with(
       "= correct or withhold: cloud\n= retake: gust\n? cloud (a new reading, or WITHHOLD)"
     )
     expect say("a", "withhold").starts_with("? layers")
@@ -741,7 +741,7 @@ test "a repeated reading is remarked on only while it's the one to retake, but a
     expect say("a", each("dry 22.5", "min 24.0")) == asked
     expect say("a", "WET 25.1") == "= wet {unchanged}\n{asked}"
 
-    to_settle = answer("a", "25.1; 24")
+    to_settle = say("a", "25.1")
     expect to_settle.ends_with("? dry (a new reading, or WITHHOLD)")
     expect say("a", "dry 22.5") == to_settle
   })

@@ -42,6 +42,12 @@ pub fn for_draft(draft: Draft, step: Step, nearby: Nearby, groups: Str) -> List<
   }
 }
 
+// An answer without a name is for the question that's open, so this is no advice for any other.
+pub fn for_repeat(field: Field, step: Step) -> List<Text> {
+  if step is not :retake(_, _) or step.field() != field { return [] }
+  ["= {field.name} is unchanged: if you retook it and it stands, answer without its name"]
+}
+
 fn ways_to_settle(draft: Draft, fields: [Field]) -> List<Text> {
   retaken = fields.filter(field => draft.has_retaken(field))
   untried = fields.filter(field => not draft.has_retaken(field))
