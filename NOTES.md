@@ -1,11 +1,7 @@
 # Notes
 
 ## Open questions for the owner
-- **Which code does the office use?** The spec doesn't give its table. Reports follow WMO's SYNOP (FM 12), with Region V's hours for the maximum and the minimum. SYNOP has no message for a rain total, so that one is our own.
-- **Are the limits right for these stations?** What counts as impossible, extreme or contradictory was chosen for tropical stations near sea level. A station on a hill would have to confirm its pressure in every report.
-- **When does the rain day begin?** It runs from 00 to 00 UTC at every station, and no rain period may cross that hour. So if a gauge wasn't read at 00 UTC, what it collected over that hour has to be given as missing.
-- **How far is a retaken reading trusted?** If it stands, the observer is sent to the other suspects, even where that takes two retakes and changing it would take one. So rule 4 counts only the readings that are still in doubt.
-- **Should a report be able to be withdrawn?** One that's sent for the wrong hour can only be corrected to all missing, and its day and month keep their bulletins.
+None.
 
 ## Rules that must always hold
 1. Missing rain, no rain and a trace are never mistaken for one another.
@@ -21,12 +17,15 @@
 
 ## Other rules that a user would notice
 - All times are UTC. Any whole hour since 1900 can be reported, from 15 minutes before it.
+- Reports follow WMO's SYNOP (FM 12), with Region V's hours for the maximum and the minimum, and with the office's figures if `--codes` gives them. SYNOP has no message for a rain total, so that form is our own.
+- What counts as impossible, extreme or contradictory is set for tropical stations near sea level. A station on a hill has to confirm its pressure in every report.
+- The rain day runs from 00 to 00 UTC at every station, and no rain period may cross that hour. If a gauge wasn't read at 00 UTC, what it collected over that hour has to be given as missing.
 - Pressure is as read at the station, and isn't reduced to sea level. Visibility and past weather aren't asked for.
 - The wet bulb isn't asked for without a dry bulb, a direction in a calm, a gust in a wind under 15 knots, or layers under a clear or obscured sky. Changing an answer drops any that it makes pointless, except a gust's reading. A missing or withheld gust isn't recorded in a wind under 15 knots, so it's asked for if the wind is then raised.
 - An answer outside what's possible at all, or with more decimal places than its reading has, is refused and never rounded.
 - The conflicts are listed in src/conflicts.stet, and the limits for extremes in src/extremes.stet. A report is compared with the station's others only for overlapping rain, for pressure changes and for rule 8.
 - Conflicts are shown once every question is answered. An answer counts as a retake only while a conflict that it's in is being shown, and never if it names its reading and repeats the saved value. Such a repeat gets a `=` line only if the open question is to retake that reading, and not if it's further down the list, or is to be corrected or withheld.
-- A retaken reading is trusted, even if changing it would be the shorter way, until it's in a conflict with no other left to try. The observer is then asked to correct or withhold one, before any more retakes.
+- A retaken reading is trusted, even if changing it would be the shorter way, until it's in a conflict with no other left to try. The observer is then asked to correct or withhold one, before any more retakes. So rule 4 counts only the readings that are still in doubt.
 - If a reading conflicts with a report that was sent, the reading being entered is the only suspect.
 - Reports that were sent before rule 8 stay as they are, even if they conflict, and are still reissued when their trends change. They hold up no report that agrees with them, but a correction of one has to settle its conflicts.
 - Rain reports may differ by their rounding without conflicting. A total is then the largest sum of periods that don't overlap. Traces never add up to a measured amount.
@@ -36,6 +35,7 @@
 - A trend needs a report exactly 3 or 24 hours earlier. A change of 100 hPa or more is sent as its direction and `///`.
 - A day's or a month's total is first issued once the station has reported at or after its end. A day or a month with no report at all gets no bulletin.
 - A late report reissues totals and trends just as a correction does. A correction that changes no answer issues nothing.
+- A report can't be withdrawn. One that's sent for the wrong hour is corrected to all missing, and its day and month keep their bulletins.
 - The server won't start with a code table that gives two words the same figure.
 - A new code table applies to bulletins from then on, and reissues nothing.
 - Bulletins are numbered across all stations, so an observer can tell how many the others have had.
