@@ -80,6 +80,16 @@ try:
     assert replies[-2].endswith("DAY 2026-01-09 COR1 91000 82000 00175="), replies
     assert replies[-1].endswith("MONTH 2026-01 COR1 91000 82000 02425="), replies
 
+    # A period covers at most 23 reports, and its conflict names them all.
+    hourly = [datetime(2026, 3, 1, 12) + timedelta(hours=n) for n in range(49)]
+    for time in hourly[:24] + hourly[25:]:
+        replies = client.say([f"OBS {time:%Y-%m-%dT%H}", *READINGS, "max /", "min /", "rain /", "SEND"])
+        assert replies[-1].startswith(">"), replies
+    replies = client.say(["OBS 2026-03-02T12", *READINGS, "dry 28", "rain /", "max 28.3"])
+    covered = "; ".join(f"{time:%Y-%m-%dT%H} dry 28.4" for time in hourly[1:24])
+    assert replies[-2].endswith(f"(max 28.3; {covered})") and replies[-1] == "= retake: max", replies
+    client.say(["CANCEL"])
+
     assert client.say(["x" * 512]) == ["! no report is open: try OBS or HELP"]
     client.socket.sendall(b"x" * 600 + b"\n")
     assert client.input.read() == "! line too long\n"
