@@ -219,8 +219,6 @@ fn Draft.drop_pointless_answers(edit self) {
   claim @observation.gust == old @observation.gust
 
   for field in Field.all {
-    invariant @observation.gust == old @observation.gust
-
     if field is :gust and @observation.gust is not none { continue }
     if not @is_asked(field) { @forget(field) }
   }
