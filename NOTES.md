@@ -11,7 +11,7 @@ None.
 5. When I correct a report, every total and pressure trend that it changed is reissued, and nothing else is.
 6. What the server has accepted isn't lost or sent twice, even if the link drops or the power fails.
 7. Nobody but my station can report for it.
-8. No report is sent whose maximum, minimum or zero rain contradicts a sent report of my station's that its period covers, or that contradicts such a period, in whatever order I send or correct them.
+8. No report is sent that contradicts another of my station's sent reports, in whatever order I send or correct them: no maximum is below a dry bulb in its period, no minimum is above one, and no rain of 0 covers a report of falling rain.
 9. A gust that I gave stays until I change or remove it.
 10. Sending the same named reading again never changes what I'm asked to retake.
 
