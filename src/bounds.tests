@@ -1,0 +1,34 @@
+// Bounds that keep each point at least as high as the one before.
+fn never_falling(point_count: Size) -> List<Bound> {
+  List.filled_by(point_count - 1, from => Bound { from, to: from + 1, rise: 0 })
+}
+
+test "each point is raised no more than it has to be" {
+  bounds = [Bound { from: 0, to: 3, rise: 10 }, Bound { from: 3, to: 1, rise: -4 }]
+  expect solve(4, bounds + never_falling(4)) == :levels([0, 6, 6, 10])
+}
+
+test "a cycle has just the bounds that contradict each other" {
+  bounds = [
+    Bound { from: 0, to: 3, rise: 1 },
+    Bound { from: 1, to: 2, rise: 5 },
+    Bound { from: 2, to: 1, rise: -4 },
+  ]
+  expect solve(4, bounds + never_falling(4)) is :cycle(found) and found.sorted() == [1, 2]
+}
+
+type Point = Int where 0 <= it < 12
+type Rise = Int where -20 <= it <= 8
+
+test "the levels meet every bound, or else the cycle shows that none could" (
+  drawn: List<(Point, Point, Rise)>,
+) {
+  bounds = drawn.map(((from, to, rise)) => Bound { from, to, rise }) + never_falling(12)
+  match solve(12, bounds) {
+    :levels(levels) => expect bounds.all(it => levels[it.to] >= levels[it.from] + it.rise)
+    :cycle(found) => {
+      expect found.sum(at => bounds[at].rise) > 0
+      expect found.map(at => bounds[at].from).sorted() == found.map(at => bounds[at].to).sorted()
+    }
+  }
+}
