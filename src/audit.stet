@@ -70,8 +70,8 @@ pub proof fn other_days_stay(
   require after.reports.differs_only_at(before.reports, (station, hour))
 
   claim if affected_by(hour, none) returns affected
-      and before.rain_periods(station, day) returns was
-      and after.rain_periods(station, day) returns now {
+      and before.rain_periods(station, rain.day_span(day)) returns was
+      and after.rain_periods(station, rain.day_span(day)) returns now {
     (affected.has(:day(day)) and affected.has(:month(day.year_month())))
       or now.has(period) == was.has(period)
   }
@@ -105,9 +105,9 @@ fn due_groups(state: State, station: Station, subject: Subject) -> Text? {
       trends = derived.trends(seen, state.nearby(station, hour).earlier)
       synop.encode(station, hour, seen, trends, CodeTable())
     }
-    :day(day) if is_closed(state, station, day, day) =>
+    :day(day) if is_closed(state, station, rain.day_span(day)) =>
       "{station} {state.day_total(station, day).groups()}="
-    :month(month) if is_closed(state, station, month.first_day(), month.last_day()) => {
+    :month(month) if is_closed(state, station, rain.month_span(month)) => {
       "{station} {state.month_total(station, month).groups()}="
     }
     :day(_) | :month(_) => none
@@ -115,8 +115,8 @@ fn due_groups(state: State, station: Station, subject: Subject) -> Text? {
 }
 
 // Whether the station has reported during these days, and at or after their end.
-fn is_closed(state: State, station: Station, first: time.Date, last: time.Date) -> Bool {
-  (start, end) = (rain.hour_at(first, 0), rain.hour_at(last, 4))
+fn is_closed(state: State, station: Station, days: rain.Span) -> Bool {
+  (start, end) = (rain.hour_at(days.start), rain.hour_at(days.end))
   first_report_from(state, station, end) is not none
     and first_report_from(state, station, start.plus(1)) is some(hour)
     and hour <= end

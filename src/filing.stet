@@ -83,11 +83,13 @@ fn update_totals(
 ) -> List<Text> {
   var due = List<(Subject, Total)>()
   for day in days {
-    if rain.hour_at(day, 4) <= latest { due.push((:day(day), state.day_total(station, day))) }
+    if rain.hour_at(rain.day_span(day).end) <= latest {
+      due.push((:day(day), state.day_total(station, day)))
+    }
   }
 
   for month in days.map(day => day.year_month()) {
-    if rain.hour_at(month.last_day(), 4) <= latest {
+    if rain.hour_at(rain.month_span(month).end) <= latest {
       due.push((:month(month), state.month_total(station, month)))
     }
   }

@@ -27,7 +27,7 @@ fn month_of(month: Str, answer: Str) -> Text {
   days = time.YearMonth.parse(month) else panic("that's a month")
   var state = State {}, issued = List<Text>()
   for day in days.first_day().through(days.last_day()) {
-    issued = send(edit state, rain.hour_at(day, 4).label(), "rain {answer}")
+    issued = send(edit state, rain.hour_at(rain.day_span(day).end).label(), "rain {answer}")
   }
 
   split(issued[2]).1
@@ -103,7 +103,7 @@ fn Entry.hour(self) -> Hour { samples.hour("2027-01-30T18").plus(3 * @slot) }
 fn Entry.report(self, state: State) -> Report? {
   var draft = drafts.Draft(@hour())
   nearby = state.nearby("91643", @hour())
-  hours = if @is_whole_day { 6 * (nearby.rain_end else 1) } else { 6 }
+  hours = if @is_whole_day { 6 * (rain.quarters_until(@hour()) else 1) } else { 6 }
   while draft.step(nearby) is :ask(field) {
     text = match field {
       :pressure if @pressure > 0 => "101{@pressure}"

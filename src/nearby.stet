@@ -1,6 +1,6 @@
 // What a station's other reports say about the time around an observation.
 import ./derived { Pressures }
-import ./rain { Period, Quarters }
+import ./rain { Boundary, Period }
 import ./readings { Observation, max_min_hours }
 
 // It's negative for an earlier hour. No period reaches any further.
@@ -12,7 +12,7 @@ pub data Neighbor { hours_later: HoursLater, observation: Observation }
 pub data Nearby {
   earlier: Pressures = Pressures {},
   later: Pressures = Pressures {},  // known only if this report is late, or is a correction
-  rain_end: Quarters? = none,       // where this report's rain period ends, if it has one
+  rain_end: Boundary? = none,       // where this report's rain period ends, if it has one
   other_rain: List<Period> = [],    // in the same rain day
   neighbors: List<Neighbor> = [],   // all that are less than a day away
 }

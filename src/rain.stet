@@ -1,9 +1,11 @@
 // Rain reports. The gauge is read every six hours, so the rain day has four quarters, and a report
 // covers one or more of them.
 import time
+import ./bounds { Bound }
 import ./hours { Hour }
 
 pub const hours_per_quarter = 6
+pub const quarters_per_day = 4
 
 pub type Millimeters = Decimal(1)
 pub type Measured = Millimeters where it > 0
@@ -43,40 +45,54 @@ pub fn quarters_until(hour: Hour) -> Quarters? {
   }
 }
 
-// ## Reports that overlap
-
-// A time in the rain day, in quarters from its start.
-pub type Boundary = Int where 0 <= it <= 4
-
-pub fn hour_at(day: time.Date, boundary: Boundary) -> Hour {
-  claim Int(result) == 24 * day.day_number() + 6 * boundary
-
-  hours.containing(day.start_of_day()).plus(boundary * hours_per_quarter)
-}
-
-// Every reading of the gauge belongs to just one rain day, which is the one that `day_of` gives.
-pub proof fn gauge_hours_tile_the_days(day: time.Date, end: Quarters, hour: Hour) {
-  require 24 * -719_528 < Int(hour) <= 24 * 2_932_897  // the years 0 to 9999
-
-  claim (hour_at(day, end) == hour) == (day_of(hour) == day and quarters_until(hour) == end)
-}
-
 // Whether a report for this hour may have this rain: the gauge is read then, and the period lies
 // inside the rain day.
 pub fn fits_its_day(gauge: Gauge?, hour: Hour) -> Bool {
   gauge is not some(given) or given.quarters <= (quarters_until(hour) else 0)
 }
 
+// ## Periods
+
+// A time when the gauge is read, in quarters from the start of 1970.
+pub type Boundary = Int
+
+pub fn boundary_at(hour: Hour) -> Boundary? {
+  if Int(hour) % hours_per_quarter == 0 { Int(hour) / hours_per_quarter } else { none }
+}
+
+pub fn hour_at(boundary: Boundary) -> Hour { Hour(boundary * hours_per_quarter) }
+
+pub data Span { start: Boundary, end: Boundary } where start < end
+
+pub fn day_span(day: time.Date) -> Span {
+  start = quarters_per_day * day.day_number()
+  Span { start, end: start + quarters_per_day }
+}
+
+pub fn month_span(month: time.YearMonth) -> Span {
+  Span { start: day_span(month.first_day()).start, end: day_span(month.last_day()).end }
+}
+
+// Every quarter belongs to just one rain day, which is the one that `day_of` gives for its end.
+pub proof fn quarters_tile_the_days(day: time.Date, end: Boundary) {
+  require 4 * -719_528 < end <= 4 * 2_932_897  // the years 0 to 9999
+
+  claim (day_span(day).start < end <= day_span(day).end) == (day_of(hour_at(end)) == day)
+}
+
 pub data Period { start: Boundary, end: Boundary, amount: Amount } where start < end
 
-pub fn Gauge.period(self, end: Quarters) -> Period {
+pub fn Gauge.period(self, end: Boundary) -> Period {
   Period { start: end - @quarters, end, amount: @amount }
 }
 
 pub fn Period.label(self) -> Text {
-  (from, to) = (@start * hours_per_quarter, @end * hours_per_quarter)
+  from = hour_at(@start).of_day()
+  to = from + (@end - @start) * hours_per_quarter
   "{from.zero_pad(2)}-{to.zero_pad(2)} UTC {@amount.label()}"
 }
+
+// ## Reports that overlap
 
 // The least and the most rain that would be read as this amount, in hundredths of a millimeter.
 fn Amount.limits(self) -> (Int, Int) {
@@ -96,52 +112,70 @@ spec fn is_read_as(hundredths: Int, amount: Amount) -> Bool {
   }
 }
 
-// `fallen` is a rainfall that would give these reports: the hundredths of a millimeter that had
-// fallen by each boundary.
-pub spec fn explains(fallen: [Int; 5], periods: [Period]) -> Bool {
-  fallen[0] <= fallen[1] <= fallen[2] <= fallen[3] <= fallen[4] and every period in periods {
-    is_read_as(fallen[period.end] - fallen[period.start], period.amount)
+// How much rain had fallen by each boundary from `start` on. None fell before or after those.
+pub data Rainfall { start: Boundary, fallen: List<Int> } where fallen.size > 0
+
+pub spec fn Rainfall.by(self, time: Int) -> Int {
+  @fallen[min(max(time - @start, 0), @fallen.size - 1)]
+}
+
+pub spec fn Rainfall.never_falls(self) -> Bool {
+  every earlier: Int {
+    every later: Int { earlier > later or @by(earlier) <= @by(later) }
   }
 }
 
-// Returns whether some rainfall could have given all of one day's reports. This is Bellman-Ford:
-// it raises the rain that had fallen by each boundary until every report fits, which takes no more
-// rounds than there are boundaries unless the reports contradict each other.
-pub fn can_all_be_true(periods: [Period]) -> Bool {
-  claim if result {
-    any fallen: [Int; 5] { explains(fallen, periods) }
+// Whether this rainfall, in hundredths of a millimeter, would give these reports.
+pub spec fn explains(rainfall: Rainfall, periods: [Period]) -> Bool {
+  rainfall.never_falls() and every period in periods {
+    is_read_as(rainfall.by(period.end) - rainfall.by(period.start), period.amount)
   }
-
-  var fallen = [0; 5]
-  for _ in 0..fallen.size {
-    before = copy fallen
-    for at in 1..fallen.size {
-      invariant every done in 1..at { fallen[done - 1] <= fallen[done] }
-
-      fallen[at] = max(fallen[at], fallen[at - 1])
-    }
-
-    for done, period in periods {
-      invariant every at in 0..5 { before[at] <= fallen[at] }
-      invariant if every at in 0..5 { fallen[at] == before[at] } {
-        explains(fallen, periods[..done])
-      }
-
-      (least, most) = period.amount.limits()
-      fallen[period.end] = max(fallen[period.end], fallen[period.start] + least)
-      fallen[period.start] = max(fallen[period.start], fallen[period.end] - most)
-    }
-
-    if fallen == before { return true }
-  }
-
-  false
 }
 
-// Returns whether a reading of the gauge at `end` fits the day's other reports.
-pub fn can_join(gauge: Gauge, end: Quarters, others: [Period]) -> Bool {
+fn Rainfall.gives(self, periods: [Period]) -> Bool {
+  claim if result { explains(self, periods) }
+
+  @fallen.is_sorted() and periods.all(period => {
+    (least, most) = period.amount.limits()
+    least <= @fallen[period.end - @start] - @fallen[period.start - @start] <= most
+  })
+}
+
+// Returns some of the reports that can't all be true, or none if a rainfall could give them all.
+pub fn find_conflict(periods: [Period]) -> List<Period>? {
+  claim if result is none {
+    any rainfall: Rainfall { explains(rainfall, periods) }
+  }
+
+  start = periods.map(period => period.start).min() else 0
+  end = periods.map(period => period.end).max() else 0
+
+  // Each report gives two bounds on the rain that had fallen. After those, no quarter loses any.
+  var known = List<Bound>()
+  for period in periods {
+    (least, most) = period.amount.limits()
+    known.push(Bound { from: period.start - start, to: period.end - start, rise: least })
+    known.push(Bound { from: period.end - start, to: period.start - start, rise: -most })
+  }
+
+  for from in 0..end - start { known.push(Bound { from, to: from + 1, rise: 0 }) }
+
+  match bounds.solve(end - start + 1, known) {
+    :cycle(found) => found.filter_map(at => periods.get(at / 2))
+    :levels(fallen) => {
+      rainfall = Rainfall { start, fallen }
+      if not rainfall.gives(periods) { panic("the levels meet every bound") }
+      none
+    }
+  }
+}
+
+pub fn can_all_be_true(periods: [Period]) -> Bool { find_conflict(periods) is none }
+
+// Returns whether a reading of the gauge at `end` fits the station's other reports.
+pub fn can_join(gauge: Gauge, end: Boundary, others: [Period]) -> Bool {
   claim if result {
-    any fallen: [Int; 5] { explains(fallen, others + [gauge.period(end)]) }
+    any rainfall: Rainfall { explains(rainfall, others + [gauge.period(end)]) }
   }
 
   can_all_be_true(others + [gauge.period(end)])

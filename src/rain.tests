@@ -20,11 +20,13 @@ test "rounding isn't a conflict" {
 }
 
 type Hundredths = Int where 0 <= it <= 30
+type Length = Int where 1 <= it <= 40
 
-test "honest reports never conflict" (fell: [Hundredths; 4], lengths: [Quarters; 4]) {
-  reports = List.filled_by(4, at => {
-    start = max(0, at + 1 - lengths[at])
-    depth = fell[start..at + 1].sum()
+// What an observer reports after each quarter, given what fell in it and the length of the period.
+fn honest_reports(quarters: [(Hundredths, Length)]) -> List<Period> {
+  List.filled_by(quarters.size, at => {
+    start = max(0, at + 1 - quarters[at].1)
+    depth = quarters[start..at + 1].sum(quarter => quarter.0)
     amount: Amount = match depth {
       0 => :zero
       1..=4 => :trace
@@ -33,8 +35,23 @@ test "honest reports never conflict" (fell: [Hundredths; 4], lengths: [Quarters;
 
     Period { start, end: at + 1, amount }
   })
+}
 
-  expect can_all_be_true(reports)
+test "honest reports never conflict" (quarters: List<(Hundredths, Length)>) {
+  expect can_all_be_true(honest_reports(quarters))
+  expect can_all_be_true(honest_reports(quarters.map(((fell, length)) => (fell, 1 + length % 4))))
+}
+
+test "a conflict is found through any chain of overlaps, and has only the reports that show it" {
+  // The second quarter is dry. So is every other one after it, but for what rounding may add.
+  var chain = periods("0-2 0")
+  for start in 1..60 {
+    chain.push(Period { start, end: start + 2, amount: :measured(50.0) })
+  }
+
+  expect can_all_be_true(chain + periods("59-60 2.6"))
+  found = find_conflict(chain + periods("59-60 2.7, 70-72 5")) else panic("they conflict")
+  expect found.size == 60 and not can_all_be_true(found)
 }
 
 // A slow model: reports conflict if one group of them covers all the time that another does, as

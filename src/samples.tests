@@ -46,7 +46,8 @@ pub fn periods(text: Str) -> List<Period> {
       else => :measured(Millimeters.read(depth) else panic("that's a depth"))
     }
 
-    Period { start: span[0] - '0', end: span[2] - '0', amount }
+    [start, end] = span.split('-').filter_map(it => it.to_int()) else panic("that's a span")
+    Period { start, end, amount }
   })
 }
 

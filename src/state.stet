@@ -10,7 +10,7 @@ import ./derived { Pressures }
 import ./drafts { Draft, Report }
 import ./hours { Hour }
 import ./nearby { Nearby, Neighbor }
-import ./rain { Period }
+import ./rain { Period, Span }
 import ./readings { Hectopascals, max_min_hours }
 import ./totals { Total }
 
@@ -41,7 +41,7 @@ pub State is saved_state.Stored {
     proved require kept_bulletins
 
     rain_agrees = after.reports.all_changes(before.reports, ((station, hour), _, _) => {
-      rain.can_all_be_true(after.rain_periods(station, rain.day_of(hour)))
+      rain.can_all_be_true(after.rain_periods(station, rain.day_span(rain.day_of(hour))))
     })
 
     tx.guard_rule("a day's rain reports agree with each other", rain_agrees)
@@ -79,17 +79,18 @@ pub fn State.nearby(self, station: Station, hour: Hour) -> Nearby {
   claim result.earlier.long == @pressure_at(station, hour.plus(-24))
   claim result.later.short == @pressure_at(station, hour.plus(3))
   claim result.later.long == @pressure_at(station, hour.plus(24))
-  claim result.rain_end == rain.quarters_until(hour)
+  claim result.rain_end == rain.boundary_at(hour)
   claim every period: Period {
     result.other_rain.has(period)
-      == (@has_reported(station, rain.day_of(hour), period) and period.end != result.rain_end)
+      == (@has_reported(station, rain.day_span(rain.day_of(hour)), period)
+        and period.end != result.rain_end)
   }
 
   claim every other: Neighbor {
     result.neighbors.has(other) == @has_sent_beside(station, hour, other)
   }
 
-  rain_end = rain.quarters_until(hour)
+  rain_end = rain.boundary_at(hour)
   Nearby {
     earlier: Pressures {
       short: @pressure(station, hour.plus(-derived.short_span)),
@@ -100,7 +101,8 @@ pub fn State.nearby(self, station: Station, hour: Hour) -> Nearby {
       long: @pressure(station, hour.plus(derived.long_span)),
     },
     rain_end,
-    other_rain: @rain_periods(station, rain.day_of(hour)).filter(period => period.end != rain_end),
+    other_rain: @rain_periods(station, rain.day_span(rain.day_of(hour)))
+      .filter(period => period.end != rain_end),
     neighbors: @neighbors(station, hour),
   }
 }
@@ -162,20 +164,21 @@ spec fn State.pressure_at(self, station: Station, hour: Hour) -> Hectopascals? {
   @reports.row((station, hour))?.observation.pressure
 }
 
-spec fn State.has_reported(self, station: Station, day: time.Date, period: Period) -> Bool {
-  @reports.row((station, rain.hour_at(day, period.end))) is some(report)
+spec fn State.has_reported(self, station: Station, day: Span, period: Period) -> Bool {
+  day.start < period.end <= day.end
+    and @reports.row((station, rain.hour_at(period.end))) is some(report)
     and report.observation.rain is some(gauge)
     and gauge.amount == period.amount
     and gauge.quarters == period.end - period.start
 }
 
-pub fn State.rain_periods(self, station: Station, day: time.Date) -> List<Period> {
+pub fn State.rain_periods(self, station: Station, day: Span) -> List<Period> {
   // **A day has the rain of the station's own reports for it,** all of them and no others.
   claim every period: Period { result.has(period) == @has_reported(station, day, period) }
 
   var periods = List<Period>()
-  for end in 1..=4 {
-    report = @reports.get((station, rain.hour_at(day, end))) else continue
+  for end in day.start + 1..=day.end {
+    report = @reports.get((station, rain.hour_at(end))) else continue
     if report.observation.rain is some(gauge) { periods.push(gauge.period(end)) }
   }
 
@@ -183,10 +186,14 @@ pub fn State.rain_periods(self, station: Station, day: time.Date) -> List<Period
 }
 
 pub fn State.day_total(self, station: Station, day: time.Date) -> Total {
-  spec periods = @rain_periods(station, day)
-  claim totals.is_total_of(result, periods)
+  claim totals.is_total_of(
+    result,
+    @rain_periods(station, rain.day_span(day)),
+    rain.day_span(day).start,
+    rain.day_span(day).end,
+  )
 
-  totals.of_day(@rain_periods(station, day))
+  totals.of_day(@rain_periods(station, rain.day_span(day)), rain.day_span(day))
 }
 
 // No rain period crosses from one day into the next, so the days' totals don't overlap.

@@ -1,7 +1,7 @@
 // Rain totals, which count each stretch of time once however the reports overlap.
 part totals_terms, proofs/totals
 
-import ./rain { Amount, Boundary, Millimeters, Period }
+import ./rain { Amount, Boundary, Millimeters, Period, Rainfall, Span }
 
 // `amount` is none if there was no report to count. If any hours are missing, more may have fallen.
 pub data Total { amount: Amount? = none, missing_hours: Size = 0 }
@@ -29,77 +29,38 @@ fn rank(amount: Amount?) -> Int {
   }
 }
 
-// What's proved of any day's total, however its reports overlap and were rounded.
-pub spec fn is_total_of(total: Total, periods: [Period]) -> Bool {
-  // **It's the rain of all but the missing hours,** to within 0.2 mm.
-  is_true_to_rain(total, periods, 4)
+// What's proved of any total, however its reports overlap and were rounded.
+pub spec fn is_total_of(total: Total, periods: [Period], start: Int, end: Int) -> Bool {
+  // **No rain is counted twice, or outside its time.** If the reports are exact, a total is never
+  // more than really fell, and a complete one is exactly that.
+  is_never_more(total, periods, start, end)
+    // **It's the rain of all but the missing hours,** to within 0.2 mm for each day.
+    and is_true_to_rain(total, periods, start, end)
     // **It's the largest sum of reports that don't overlap,** and no hours are missing needlessly.
-    and is_a_sum(total, periods, 4)
-    and is_best(total, periods, 4)
+    and is_a_sum(total, periods, start, end)
+    and is_best(total, periods, start, end)
     // **No report is lost.** So a trace never becomes zero, and zero never becomes missing.
-    and (every period in periods { includes(total.amount, period.amount) })
-    and has_source(total.amount, periods)
+    and (every period in periods { includes(total.amount, period, start, end) })
+    and has_source(total.amount, periods, start, end)
 }
 
-pub fn of_day(periods: [Period]) -> Total {
-  // **No rain is counted twice.** If the reports are exact, a total is never more than really fell,
-  // and a complete one is exactly that.
-  claim every fallen: [Int; 5] {
-    if gives_exactly(fallen, periods) {
-      tenths(result.amount) <= fallen[4]
-        and (result.missing_hours > 0 or tenths(result.amount) == fallen[4])
-    }
-  }
+pub fn of_day(periods: [Period], day: Span) -> Total {
+  claim is_total_of(result, periods, day.start, day.end)
 
-  claim is_total_of(result, periods)
+  var so_far: List<Total> = [Total {}]
+  for _ in day.start..day.end { so_far.push(next_total(so_far, periods, day.start)) }
 
-  until(periods, 4)
+  so_far[day.end - day.start]
 }
 
-// Totals the day up to `end`, from the best choice of periods that don't overlap.
-fn until(periods: [Period], end: Boundary) -> Total {
-  claim every fallen: [Int; 5] {
-    if gives_exactly(fallen, periods) {
-      tenths(result.amount) <= fallen[end]
-        and (result.missing_hours > 0 or tenths(result.amount) == fallen[end])
-    }
-  }
-
-  claim is_true_to_rain(result, periods, end)
-  claim is_a_sum(result, periods, end)
-  claim is_best(result, periods, end)
-  claim every period in periods {
-    if period.end <= end { includes(result.amount, period.amount) }
-  }
-
-  claim has_source(result.amount, periods)
-
-  if end == 0 {
-    prove is_choice([], periods, 0) and depth_of([]) == 0
-    return Total {}
-  }
-
-  // allow(may-not-terminate): each call has an earlier `end`, and there are only five.
-  earlier = until(periods, end - 1)
-  var best = earlier.plus(uncounted_quarter(periods, end))
-  proof add_quarter(earlier, best, periods, end)
-  for at, period in periods {
-    // Whichever candidate is ahead is itself a true total, made of reports that don't overlap.
-    invariant is_true_to_rain(best, periods, end) and is_a_sum(best, periods, end)
-    invariant is_best_so_far(best, periods, end, at)
-    invariant every index, other in periods {
-      if other.end < end or (other.end == end and index < at) {
-        includes(best.amount, other.amount)
-      }
-    }
-
-    if period.end != end { continue }
-    before = until(periods, period.start)
-    counted = before.plus(Total { amount: period.amount })
-    proof add_period(before, counted, periods, period)
-    proof better_is_true(best, counted, periods, end)
-    proof choose_period(before, counted, best, periods, at)
-    best = better(best, counted)
+// `so_far` has the totals from `start` to each boundary in turn. This works out the next, from the
+// best choice of periods that don't overlap.
+fn next_total(so_far: [Total], periods: [Period], start: Boundary) -> Total {
+  end = start + so_far.size
+  var best = so_far[so_far.size - 1].plus(uncounted_quarter(periods, end))
+  for period in periods {
+    if period.end != end or period.start < start { continue }
+    best = better(best, so_far[period.start - start].plus(Total { amount: period.amount }))
   }
 
   best

@@ -1,6 +1,8 @@
 import ./samples { any_day, periods }
 
-fn coded(reports: Str) -> Text { of_day(periods(reports)).groups() }
+const first_day = Span { start: 0, end: 4 }
+
+fn coded(reports: Str) -> Text { of_day(periods(reports), first_day).groups() }
 
 test "rain that's in several reports is counted once" {
   expect coded("0-1 4, 1-2 1, 2-3 0, 3-4 2.5") == "82000 00075"
@@ -14,7 +16,7 @@ test "reports that partly overlap give only what's certain" {
 }
 
 test "missing, zero and a trace stay apart" {
-  expect of_day([]).groups() == "8/024"
+  expect of_day([], first_day).groups() == "8/024"
   expect coded("0-4 0") == "80000"
   expect coded("0-2 0") == "80012"
   expect coded("0-2 0, 2-4 trace") == "81000"
@@ -23,7 +25,7 @@ test "missing, zero and a trace stay apart" {
 }
 
 test "the wettest month keeps all of its digits" {
-  day = of_day(periods("0-1 2500, 1-2 2500, 2-3 2500, 3-4 2500"))
+  day = of_day(periods("0-1 2500, 1-2 2500, 2-3 2500, 3-4 2500"), first_day)
   expect of_days(List.filled(31, day)).groups() == "82000 3100000"
 }
 
@@ -56,7 +58,7 @@ fn choices(reports: [Period]) -> List<(Int, Int)> {
 
 test "every small day agrees with the model" {
   for reports in any_day().filter(reports => rain.can_all_be_true(reports)) {
-    total = of_day(reports)
+    total = of_day(reports, first_day)
     tenths = if total.amount is some(:measured(depth)) { depth.units } else { 0 }
     all = choices(reports)
     expect tenths == all.map(choice => choice.0).max()

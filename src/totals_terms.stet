@@ -5,86 +5,115 @@ spec fn tenths(amount: Amount?) -> Int {
   if amount is some(:measured(depth)) { depth.units } else { 0 }
 }
 
-// `fallen` is a rainfall that would give these reports with no rounding: the tenths that had fallen
-// by each boundary.
-spec fn gives_exactly(fallen: [Int; 5], periods: [Period]) -> Bool {
-  fallen[0] == 0 <= fallen[1] <= fallen[2] <= fallen[3] <= fallen[4] and every period in periods {
-    fallen[period.end] - fallen[period.start] == tenths(period.amount)
+// Whether this rainfall, in tenths of a millimeter, would give these reports with no rounding.
+spec fn gives_exactly(rainfall: Rainfall, periods: [Period]) -> Bool {
+  rainfall.never_falls() and every period in periods {
+    rainfall.by(period.end) - rainfall.by(period.start) == tenths(period.amount)
   }
 }
 
-// Whether the total, up to `end`, is the rain of just the `counted` quarters, and calls the others
-// missing. Rounding may add 0.05 mm for each quarter, or lose 0.04.
-spec fn is_rain_of(counted: [Bool; 4], total: Total, periods: [Period], end: Int) -> Bool {
-  (every quarter in 0..4 { quarter < end or not counted[quarter] })
-    and total.missing_hours == 6 * (end - sum_in(counted, [0, 1, 2, 3, 4]))
-    and every fallen: [Int; 5] {
-      if rain.explains(fallen, periods) {
-        -4 * end <= 10 * tenths(total.amount) - sum_in(counted, fallen) <= 5 * end
+spec fn is_never_more(total: Total, periods: [Period], start: Int, end: Int) -> Bool {
+  every rainfall: Rainfall {
+    if gives_exactly(rainfall, periods) {
+      fell = rainfall.by(end) - rainfall.by(start)
+      tenths(total.amount) <= fell and (total.missing_hours > 0 or tenths(total.amount) == fell)
+    }
+  }
+}
+
+// Whether the total is the rain of just the `counted` spans, and calls the other hours missing.
+// Rounding may add 0.05 mm for each quarter, or lose 0.04.
+spec fn is_rain_of(counted: [Span], total: Total, periods: [Period], start: Int, end: Int) -> Bool {
+  are_apart(counted, start, end)
+    and total.missing_hours == 6 * (end - start - quarters_in(counted))
+    and every rainfall: Rainfall {
+      if rain.explains(rainfall, periods) {
+        -4 * (end - start)
+          <= 10 * tenths(total.amount) - rain_in(counted, rainfall)
+          <= 5 * (end - start)
       }
     }
 }
 
-// How much a running count rises in the counted quarters.
-spec fn sum_in(counted: [Bool; 4], running: [Int; 5]) -> Int {
-  (if counted[0] { running[1] - running[0] } else { 0 })
-    + (if counted[1] { running[2] - running[1] } else { 0 })
-    + (if counted[2] { running[3] - running[2] } else { 0 })
-    + (if counted[3] { running[4] - running[3] } else { 0 })
+// Whether the spans lie between `start` and `end`, in order and with no overlap.
+spec fn are_apart(spans: [Span], start: Int, end: Int) -> Bool {
+  last = spans.last() else return start <= end
+  last.end <= end and are_apart(spans[..spans.size - 1], start, last.start)
 }
 
-spec fn is_true_to_rain(total: Total, periods: [Period], end: Int) -> Bool {
-  any counted: [Bool; 4] { is_rain_of(counted, total, periods, end) }
+spec fn quarters_in(spans: [Span]) -> Int { spans.sum(span => span.end - span.start) }
+
+spec fn rain_in(spans: [Span], rainfall: Rainfall) -> Int {
+  spans.sum(span => rainfall.by(span.end) - rainfall.by(span.start))
 }
 
-// Whether these are some of the reports up to `end`, in order and with no overlap.
-spec fn is_choice(chosen: [Period], periods: [Period], end: Int) -> Bool {
-  last = chosen.last() else return true
+spec fn is_true_to_rain(total: Total, periods: [Period], start: Int, end: Int) -> Bool {
+  any counted: List<Span> { is_rain_of(counted, total, periods, start, end) }
+}
+
+// Whether these are some of the reports between `start` and `end`, in order and with no overlap.
+spec fn is_choice(chosen: [Period], periods: [Period], start: Int, end: Int) -> Bool {
+  last = chosen.last() else return start <= end
   periods.has(last)
     and last.end <= end
-    and is_choice(chosen[..chosen.size - 1], periods, last.start)
+    and is_choice(chosen[..chosen.size - 1], periods, start, last.start)
 }
 
 spec fn depth_of(chosen: [Period]) -> Int { chosen.sum(period => tenths(period.amount)) }
 
-// The hours up to `end` that a choice leaves out, and that no report says were dry.
-spec fn hours_left_out(chosen: [Period], periods: [Period], end: Int) -> Int {
-  decreases max(end, 0)
+// The hours that a choice leaves out, and that no report says were dry.
+spec fn hours_left_out(chosen: [Period], periods: [Period], start: Int, end: Int) -> Int {
+  decreases max(end - start, 0)
   claim result >= 0
 
-  if end <= 0 { return 0 }
+  if end <= start { return 0 }
   if chosen.last() is some(last) and last.end == end {
-    return hours_left_out(chosen[..chosen.size - 1], periods, last.start)
+    return hours_left_out(chosen[..chosen.size - 1], periods, start, last.start)
   }
 
   is_dry = any period in periods { period.amount is :zero and period.start < end <= period.end }
-  hours_left_out(chosen, periods, end - 1) + if is_dry { 0 } else { 6 }
+  hours_left_out(chosen, periods, start, end - 1) + if is_dry { 0 } else { 6 }
 }
 
 // Whether a choice has no more rain than the total, and is no reason to call fewer hours missing.
-spec fn is_no_better(chosen: [Period], total: Total, periods: [Period], end: Int) -> Bool {
-  left_out = hours_left_out(chosen, periods, end)
+spec fn is_no_better(
+  chosen: [Period],
+  total: Total,
+  periods: [Period],
+  start: Int,
+  end: Int,
+) -> Bool {
+  left_out = hours_left_out(chosen, periods, start, end)
   depth_of(chosen) <= tenths(total.amount)
     and (total.missing_hours <= left_out
       or (left_out > 0 and depth_of(chosen) < tenths(total.amount)))
 }
 
-spec fn is_a_sum(total: Total, periods: [Period], end: Int) -> Bool {
+spec fn is_a_sum(total: Total, periods: [Period], start: Int, end: Int) -> Bool {
   any chosen: List<Period> {
-    chosen.size <= end
-      and is_choice(chosen, periods, end)
+    chosen.size <= end - start
+      and is_choice(chosen, periods, start, end)
       and depth_of(chosen) == tenths(total.amount)
   }
 }
 
-spec fn is_best(total: Total, periods: [Period], end: Int) -> Bool {
+spec fn is_best(total: Total, periods: [Period], start: Int, end: Int) -> Bool {
   every chosen: List<Period> {
-    if is_choice(chosen, periods, end) { is_no_better(chosen, total, periods, end) }
+    if is_choice(chosen, periods, start, end) { is_no_better(chosen, total, periods, start, end) }
   }
 }
 
-spec fn includes(total: Amount?, reported: Amount) -> Bool {
-  match reported {
+// Whether a report has a say in a total. Rain has to lie wholly in it, but 0 only has to reach it.
+spec fn bears_on(period: Period, start: Int, end: Int) -> Bool {
+  if period.amount is :zero {
+    max(period.start, start) < min(period.end, end)
+  } else {
+    start <= period.start and period.end <= end
+  }
+}
+
+spec fn includes(total: Amount?, period: Period, start: Int, end: Int) -> Bool {
+  not bears_on(period, start, end) or match period.amount {
     :zero => total is not none
     :trace => total is some(:trace | :measured(_))
     :measured(depth) => tenths(total) >= depth.units
@@ -92,12 +121,12 @@ spec fn includes(total: Amount?, reported: Amount) -> Bool {
 }
 
 // Zero, a trace or a measured amount appears in a total only if a report gave it.
-spec fn has_source(amount: Amount?, periods: [Period]) -> Bool {
-  match amount {
-    none => true
-    some(:zero) => any period in periods { period.amount is :zero }
-    some(:trace) => any period in periods { period.amount is :trace }
-    some(:measured(_)) => any period in periods { period.amount is :measured(_) }
+spec fn has_source(total: Amount?, periods: [Period], start: Int, end: Int) -> Bool {
+  total is not some(amount) or any period in periods {
+    bears_on(period, start, end) and match amount {
+      :zero | :trace => period.amount == amount
+      :measured(_) => period.amount is :measured(_)
+    }
   }
 }
 
