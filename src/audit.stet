@@ -6,7 +6,7 @@ import ./callers { Station }
 import ./codes { CodeTable }
 import ./derived
 import ./hours { Hour }
-import ./rain
+import ./rain { Span }
 import ./state { State }
 import ./synop
 
@@ -105,17 +105,18 @@ fn due_groups(state: State, station: Station, subject: Subject) -> Text? {
       trends = derived.trends(seen, state.nearby(station, hour).earlier)
       synop.encode(station, hour, seen, trends, CodeTable())
     }
-    :day(day) if is_closed(state, station, rain.day_span(day)) =>
-      "{station} {state.day_total(station, day).groups()}="
-    :month(month) if is_closed(state, station, rain.month_span(month)) => {
-      "{station} {state.month_total(station, month).groups()}="
-    }
-    :day(_) | :month(_) => none
+    :day(day) => due_total(state, station, rain.day_span(day))
+    :month(month) => due_total(state, station, rain.month_span(month))
   }
 }
 
+fn due_total(state: State, station: Station, days: Span) -> Text? {
+  if not is_closed(state, station, days) { return none }
+  "{station} {state.total(station, days).groups()}="
+}
+
 // Whether the station has reported during these days, and at or after their end.
-fn is_closed(state: State, station: Station, days: rain.Span) -> Bool {
+fn is_closed(state: State, station: Station, days: Span) -> Bool {
   (start, end) = (rain.hour_at(days.start), rain.hour_at(days.end))
   first_report_from(state, station, end) is not none
     and first_report_from(state, station, start.plus(1)) is some(hour)

@@ -83,15 +83,13 @@ fn update_totals(
 ) -> List<Text> {
   var due = List<(Subject, Total)>()
   for day in days {
-    if rain.hour_at(rain.day_span(day).end) <= latest {
-      due.push((:day(day), state.day_total(station, day)))
-    }
+    span = rain.day_span(day)
+    if rain.hour_at(span.end) <= latest { due.push((:day(day), state.total(station, span))) }
   }
 
   for month in days.map(day => day.year_month()) {
-    if rain.hour_at(rain.month_span(month).end) <= latest {
-      due.push((:month(month), state.month_total(station, month)))
-    }
+    span = rain.month_span(month)
+    if rain.hour_at(span.end) <= latest { due.push((:month(month), state.total(station, span))) }
   }
 
   var issued = List<Text>()

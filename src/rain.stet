@@ -15,7 +15,9 @@ pub const max_depth: Millimeters = 2500  // in one report, and well above the wo
 // A trace is rain that fell, but was too little to measure. Missing rain has no Amount at all.
 pub type Amount = zero | trace | measured(Measured)
 
-pub type Quarters = Int where 1 <= it <= 4
+pub const max_quarters = 4
+
+pub type Quarters = Int where 1 <= it <= max_quarters
 
 // The rain that fell in the last few quarters before an observation.
 pub data Gauge { amount: Amount, quarters: Quarters }
@@ -70,6 +72,15 @@ pub fn day_span(day: time.Date) -> Span {
 }
 
 pub fn month_span(month: time.YearMonth) -> Span {
+  // Each of the month's days is in it, and no part of any other.
+  claim every day: time.Date {
+    if day.year == month.year and day.month == month.month {
+      result.start <= day_span(day).start and day_span(day).end <= result.end
+    } else {
+      day_span(day).end <= result.start or result.end <= day_span(day).start
+    }
+  }
+
   Span { start: day_span(month.first_day()).start, end: day_span(month.last_day()).end }
 }
 
@@ -85,6 +96,10 @@ pub data Period { start: Boundary, end: Boundary, amount: Amount } where start <
 pub fn Gauge.period(self, end: Boundary) -> Period {
   Period { start: end - @quarters, end, amount: @amount }
 }
+
+pub fn Period.lies_in(self, span: Span) -> Bool { span.start <= @start and @end <= span.end }
+
+pub fn Period.crosses(self, boundary: Boundary) -> Bool { @start < boundary < @end }
 
 pub fn Period.label(self) -> Text {
   from = hour_at(@start).of_day()

@@ -1,5 +1,4 @@
 // The stored data, and the rules that every change to it has to follow.
-import time
 import server/saved_state
 import server/store
 import ./audit
@@ -10,7 +9,7 @@ import ./derived { Pressures }
 import ./drafts { Draft, Report }
 import ./hours { Hour }
 import ./nearby { Nearby, Neighbor }
-import ./rain { Period, Span }
+import ./rain { Boundary, Period, Span }
 import ./readings { Hectopascals, max_min_hours }
 import ./totals { Total }
 
@@ -82,7 +81,7 @@ pub fn State.nearby(self, station: Station, hour: Hour) -> Nearby {
   claim result.rain_end == rain.boundary_at(hour)
   claim every period: Period {
     result.other_rain.has(period)
-      == (@has_reported(station, rain.day_span(rain.day_of(hour)), period)
+      == (@rain_periods(station, rain.day_span(rain.day_of(hour))).has(period)
         and period.end != result.rain_end)
   }
 
@@ -164,56 +163,38 @@ spec fn State.pressure_at(self, station: Station, hour: Hour) -> Hectopascals? {
   @reports.row((station, hour))?.observation.pressure
 }
 
-spec fn State.has_reported(self, station: Station, day: Span, period: Period) -> Bool {
-  day.start < period.end <= day.end
-    and @reports.row((station, rain.hour_at(period.end))) is some(report)
+spec fn State.has_reported(self, station: Station, period: Period) -> Bool {
+  @reports.row((station, rain.hour_at(period.end))) is some(report)
     and report.observation.rain is some(gauge)
     and gauge.amount == period.amount
     and gauge.quarters == period.end - period.start
 }
 
-pub fn State.rain_periods(self, station: Station, day: Span) -> List<Period> {
-  // **A day has the rain of the station's own reports for it,** all of them and no others.
-  claim every period: Period { result.has(period) == @has_reported(station, day, period) }
+pub fn State.rain_periods(self, station: Station, span: Span) -> List<Period> {
+  // **A span has the station's own periods that cover any of it,** all of them and no others.
+  claim every period: Period {
+    result.has(period)
+      == (@has_reported(station, period) and period.start < span.end and span.start < period.end)
+  }
 
   var periods = List<Period>()
-  for end in day.start + 1..=day.end {
-    report = @reports.get((station, rain.hour_at(end))) else continue
-    if report.observation.rain is some(gauge) { periods.push(gauge.period(end)) }
+  for end in span.start + 1..span.end + rain.max_quarters {
+    period = @rain_period(station, end) else continue
+    if period.start < span.end { periods.push(period) }
   }
 
   periods
 }
 
-pub fn State.day_total(self, station: Station, day: time.Date) -> Total {
-  claim totals.is_total_of(
-    result,
-    @rain_periods(station, rain.day_span(day)),
-    rain.day_span(day).start,
-    rain.day_span(day).end,
-  )
-
-  totals.of_day(@rain_periods(station, rain.day_span(day)), rain.day_span(day))
+fn State.rain_period(self, station: Station, end: Boundary) -> Period? {
+  (try (try @reports.get((station, rain.hour_at(end)))).observation.rain).period(end)
 }
 
-// No rain period crosses from one day into the next, so the days' totals don't overlap.
-pub fn State.month_total(self, station: Station, month: time.YearMonth) -> Total {
-  claim totals.is_sum_of(result, days_of(month).map(day => @day_total(station, day)))
+pub fn State.total(self, station: Station, span: Span) -> Total {
+  spec periods = @rain_periods(station, span)
+  claim totals.is_total_of(result, periods, span.start, span.end)
 
-  totals.of_days(days_of(month).map(day => @day_total(station, day)))
-}
-
-fn days_of(month: time.YearMonth) -> List<time.Date> {
-  // Each of the month's days is here once, and no other is.
-  claim every day: time.Date {
-    result.has(day) == (day.year == month.year and day.month == month.month)
-  }
-
-  claim every later in 0..result.size {
-    every at in 0..later { result[at] != result[later] }
-  }
-
-  month.first_day().through(month.last_day())
+  totals.of_span(@rain_periods(station, span), span)
 }
 
 fn State.pressure(self, station: Station, hour: Hour) -> Hectopascals? {

@@ -1,5 +1,6 @@
 // These tests break the rules in `State.rules` on purpose, which the dialogue never does.
 import json
+import time
 import ./bulletins { Subject }
 import ./codes { CodeTable }
 import ./samples { filed, hour, report }

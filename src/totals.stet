@@ -4,7 +4,11 @@ part totals_terms, proofs/totals
 import ./rain { Amount, Boundary, Millimeters, Period, Rainfall, Span }
 
 // `amount` is none if there was no report to count. If any hours are missing, more may have fallen.
-pub data Total { amount: Amount? = none, missing_hours: Size = 0 }
+pub data Total {
+  amount: Amount? = none,
+  missing_hours: Size = 0,
+  is_crossed: Bool = false,  // Hours are missing, and reported rain crosses its start or its end.
+}
 
 // Adds the totals of two separate stretches of time. Traces never add up to a measured amount.
 fn Total.plus(self, other: Total) -> Total {
@@ -44,13 +48,49 @@ pub spec fn is_total_of(total: Total, periods: [Period], start: Int, end: Int) -
     and has_source(total.amount, periods, start, end)
 }
 
-pub fn of_day(periods: [Period], day: Span) -> Total {
-  claim is_total_of(result, periods, day.start, day.end)
+// Totals a day or a month. The periods may reach outside it.
+pub fn of_span(periods: [Period], span: Span) -> Total {
+  claim is_total_of(result, periods, span.start, span.end)
+
+  // **The office is told of rain that may be in the missing hours,** and fell partly outside.
+  claim result.is_crossed
+    == (result.missing_hours > 0 and any period in periods {
+      period.amount is not :zero
+        and period.start < span.end
+        and span.start < period.end
+        and not bears_on(period, span.start, span.end)
+    })
+
+  // Days are totaled separately unless a period joins them, since `better` has to know which
+  // stretches are complete.
+  var total = Total {}, start = span.start
+  for last in span.start..span.end {
+    end = last + 1
+    if end < span.end and is_joined_at(end, periods, span) { continue }
+    total = total.plus(of_joined_days(periods, Span { start, end }))
+    start = end
+  }
+
+  has_rain_across = periods.any(period => {
+    period.amount is not :zero and (period.crosses(span.start) or period.crosses(span.end))
+  })
+
+  Total { ..total, is_crossed: total.missing_hours > 0 and has_rain_across }
+}
+
+// Whether the quarters on either side of a boundary are totaled together.
+fn is_joined_at(boundary: Boundary, periods: [Period], span: Span) -> Bool {
+  boundary % rain.quarters_per_day != 0
+    or periods.any(period => period.crosses(boundary) and period.lies_in(span))
+}
+
+fn of_joined_days(periods: [Period], days: Span) -> Total {
+  claim is_total_of(result, periods, days.start, days.end)
 
   var so_far: List<Total> = [Total {}]
-  for _ in day.start..day.end { so_far.push(next_total(so_far, periods, day.start)) }
+  for _ in days.start..days.end { so_far.push(next_total(so_far, periods, days.start)) }
 
-  so_far[day.end - day.start]
+  so_far[days.end - days.start]
 }
 
 // `so_far` has the totals from `start` to each boundary in turn. This works out the next, from the
@@ -88,34 +128,19 @@ fn better(first: Total, second: Total) -> Total {
   }
 }
 
-// **Each day is counted once,** and missing, zero and a trace stay apart however many there are.
-pub spec fn is_sum_of(total: Total, days: [Total]) -> Bool {
-  tenths(total.amount) == days.sum(day => tenths(day.amount))
-    and total.missing_hours == days.sum(day => day.missing_hours)
-    and is_kind_of_sum(total.amount, days)
-}
-
-// Adds up the totals of separate days.
-pub fn of_days(days: [Total]) -> Total {
-  claim is_sum_of(result, days)
-
-  var total = Total {}
-  for day in days { total = total.plus(day) }
-
-  total
-}
-
 // Codes a total as 8khhh, where k is its kind and hhh the missing hours. A measured amount follows,
-// in tenths of a millimeter.
+// in tenths of a millimeter, and then 99999 if the office should look for a report that crosses.
 pub fn Total.groups(self) -> Text {
-  // The office reads back the same kind, hours and amount. No month has a thousand hours.
+  // The office reads back the same kind, hours, amount and mark. No month has a thousand hours.
   claim if @missing_hours < 1000 { reads_as(result, self) }
 
   hours = @missing_hours.zero_pad(3)
-  match @amount {
+  counted = match @amount {
     none => "8/{hours}"
     some(:zero) => "80{hours}"
     some(:trace) => "81{hours}"
     some(:measured(depth)) => "82{hours} {depth.units.zero_pad(5)}"
   }
+
+  if @is_crossed { "{counted} 99999" } else { counted }
 }

@@ -130,20 +130,13 @@ spec fn has_source(total: Amount?, periods: [Period], start: Int, end: Int) -> B
   }
 }
 
-spec fn is_kind_of_sum(amount: Amount?, days: [Total]) -> Bool {
-  has_zero = any day in days { day.amount is some(:zero) }
-  has_trace = any day in days { day.amount is some(:trace) }
-  has_measured = any day in days { day.amount is some(:measured(_)) }
-  match amount {
-    none => not has_zero and not has_trace and not has_measured
-    some(:zero) => has_zero and not has_trace and not has_measured
-    some(:trace) => has_trace and not has_measured
-    some(:measured(_)) => has_measured
-  }
-}
-
 // How README.md tells the office to read a total's groups.
 spec fn reads_as(groups: [u8], total: Total) -> Bool {
+  if not total.is_crossed { return count_reads_as(groups, total) }
+  groups.ends_with(" 99999") and count_reads_as(groups[..groups.size - 6], total)
+}
+
+spec fn count_reads_as(groups: [u8], total: Total) -> Bool {
   groups.size >= 5
     and groups[0] == '8'
     and parsed_int(groups[2..5]) == total.missing_hours
