@@ -42,8 +42,13 @@ fn layers(text: Str) -> Layers? {
 
 fn gauge(text: Str) -> Gauge? {
   [amount, hours] = text.words().list() else return none
-  quarters = 1 + try ["6", "12", "18", "24"].find(hours.trim_suffix("h"))
-  Gauge { amount: try rain_amount(amount), quarters }
+  Gauge { amount: try rain_amount(amount), quarters: try quarters(hours.trim_suffix("h")) }
+}
+
+fn quarters(text: Str) -> Quarters? {
+  hours = try text.parse_digits(10)
+  if text.starts_with("0") or hours % rain.hours_per_quarter != 0 { return none }
+  Quarters.of(hours / rain.hours_per_quarter)
 }
 
 fn rain_amount(text: Str) -> Amount? {
@@ -82,6 +87,9 @@ pub fn expected(field: Field) -> Text {
       "up to {sky.max_layers} of: oktas, type ({genera}), base in meters; with commas between"
     }
     :weather => "one of: {Weather.all.map(weather => weather.name).join(" ")}"
-    :rain => "0, trace or 0.1 to 2500.0 mm, then 6h, 12h, 18h or 24h, as 4.2 6h"
+    :rain => {
+      "0, trace or 0.1 to 2500.0 mm, then any multiple of 6 hours from 6h to 240h, "
+        + "which may cross 00 UTC or a month's end, as 4.2 6h"
+    }
   }
 }

@@ -17,6 +17,14 @@ test "zero and a trace are different answers" {
   expect parse(:rain, "0.1 12") == :rain(Gauge { amount: :measured(0.1), quarters: 2 })
 }
 
+test "a rain period is any multiple of 6 hours up to 240" {
+  for hours in 0..300 {
+    expect (parse(:rain, "5 {hours}h") is not none) == (hours % 6 == 0 and 6 <= hours <= 240)
+  }
+
+  expect parse(:rain, each("5 06h", "5 +6h", "5 -6h", "5 h", "2500.1 240h")) is none
+}
+
 test "there are other ways to write some answers" {
   expect parse(:dry, "28") == :dry(28.0)
   expect parse(:wind, "calm") == :wind(0)

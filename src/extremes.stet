@@ -47,7 +47,9 @@ fn is_usual(reading: Reading) -> Bool {
     :pressure(pressure) => 980 <= pressure <= 1035
     :wind(knots) => knots < 48  // storm force
     :gust(knots) => knots < 64  // hurricane force
-    :rain(gauge) => gauge.amount is not :measured(depth) or depth.units < 500 + 500 * gauge.quarters
+    :rain(gauge) => {
+      gauge.amount is not :measured(depth) or depth.units < 500 + 500 * min(gauge.quarters, 4)
+    }
     :direction(_) | :cloud(_) | :layers(_) | :weather(_) => true
   }
 }

@@ -1,5 +1,6 @@
 import ./derived { Pressures }
 import ./samples { draft_of }
+import ./rain
 
 fn found(answers: Str, nearby: Nearby = Nearby {}) -> List<Text> {
   find(draft_of("2027-01-08T00", answers).observation, nearby).map(extreme => extreme.describe())
@@ -23,6 +24,12 @@ test "readings just past them are extreme" {
     "rain 250.0 24h",
   )
   expect found(answer) == [answer]
+}
+
+test "the limit for rain stops rising at 24 hours" {
+  quarters = each(4, 5, 40)
+  expect is_usual(:rain(rain.Gauge { amount: :measured(249.9), quarters }))
+  expect not is_usual(:rain(rain.Gauge { amount: :measured(250.0), quarters }))
 }
 
 test "some readings are only unusual together" {

@@ -15,7 +15,7 @@ pub const max_depth: Millimeters = 2500  // in one report, and well above the wo
 // A trace is rain that fell, but was too little to measure. Missing rain has no Amount at all.
 pub type Amount = zero | trace | measured(Measured)
 
-pub const max_quarters = 4
+pub const max_quarters = 40  // ten days
 
 pub type Quarters = Int where 1 <= it <= max_quarters
 

@@ -60,7 +60,7 @@ spec fn is_downpour(gauge: Gauge) -> Bool {
     1 => depth >= 100
     2 => depth >= 150
     3 => depth >= 200
-    4 => depth >= 250
+    else => depth >= 250
   }
 }
 

@@ -9,7 +9,7 @@ pub type Knots = Int where 0 <= it <= 250
 pub type Bearing = Int where 0 <= it <= 360
 pub type Direction = degrees(Bearing) | variable
 
-// The period of a maximum or a minimum. No rain period is longer.
+// The period of a maximum or a minimum.
 pub const max_min_hours = 24
 
 // The readings, in the order that they're asked for.

@@ -4,7 +4,7 @@ import ./callers { Station }
 import ./codes { CodeTable }
 import ./derived { Trends }
 import ./hours { Hour }
-import ./rain { Amount }
+import ./rain { Amount, Gauge }
 import ./readings { Knots, Observation, Tenths }
 import ./sky { Meters }
 
@@ -21,13 +21,17 @@ pub fn encode(
   var groups: List<Text> = ["AAXX", time, station] + section_1(observation, trends, codes)
   regional = section_3(observation, trends, codes)
   if not regional.is_empty() { groups += ["333"] + regional }
+  if observation.rain is some(gauge) and is_long(gauge) {
+    groups += ["555", "9{gauge.hours().zero_pad(4)}"]  // 9hhhh is the office's own group.
+  }
+
   "{groups.join(" ")}="
 }
 
 // Blanks out the figures that come from the code table, so that what's left is the same under any.
 pub fn without_table_figures(report: Str) -> Text {
   groups = report.words().list()
-  regional = groups.find("333") else groups.size
+  regional = groups.find("333") else groups.find("555") else groups.size
   var kept = List<Text>()
   for at, group in groups {
     in_section_1 = 5 <= at < regional  // The groups before these have no indicator figure.
@@ -61,7 +65,8 @@ fn section_1(observation: Observation, trends: Trends, codes: CodeTable) -> List
   }
 
   if observation.rain is some(gauge) {
-    groups.push("6{rain_figure(gauge.amount).zero_pad(3)}{gauge.quarters}")  // 6RRRtR
+    period = if is_long(gauge) { 0 } else { gauge.quarters }
+    groups.push("6{rain_figure(gauge.amount).zero_pad(3)}{period}")  // 6RRRtR
   }
 
   if observation.weather is some(weather) {
@@ -99,6 +104,9 @@ fn temperature(celsius: Tenths) -> Text {
 fn size_of(change: Tenths) -> Text {
   if change.abs() >= 100 { "///" } else { change.units.abs().zero_pad(3) }
 }
+
+// tR has no figure for a period of more than a day.
+fn is_long(gauge: Gauge) -> Bool { gauge.quarters > rain.quarters_per_day }
 
 // RRR, from WMO code table 3590.
 fn rain_figure(amount: Amount) -> Int {

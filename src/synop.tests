@@ -26,6 +26,13 @@ test "missing rain, none and a trace are coded differently" {
   expect groups("rain trace 6h") == "13/// ///// 69901="
 }
 
+test "a period of more than 24 hours is given at the end" {
+  (quarters, expected) = each((4, "60054="), (5, "60050 555 90030="), (40, "60050 555 90240="))
+  observation = Observation { rain: Gauge { amount: :measured(5.0), quarters } }
+  expect encode("91643", Hour(6), observation, Trends {}, CodeTable())
+    == "AAXX 01064 91643 13/// ///// {expected}"
+}
+
 test "measured rain at the edges of its figures" {
   depths: List<rain.Measured> = [0.1, 0.9, 1.0, 1.4, 1.5, 988.4, 988.5, 989.5, 2500.0]
   expect depths.map(depth => rain_figure(:measured(depth)))
@@ -64,7 +71,8 @@ test "every group has five digits or slashes" (
   trends = derived.trends(observation, earlier)
   text = encode("91643", Hour(0), observation, trends, CodeTable())
   for group in text.trim_prefix("AAXX").trim_suffix("=").words() {
-    expect group == "333" or (group.size == 5 and group.bytes.all(c => c is '0'..='9' | '/'))
+    expect group is "333" | "555"
+      or (group.size == 5 and group.bytes.all(c => c is '0'..='9' | '/'))
   }
 }
 
@@ -84,7 +92,13 @@ test "whatever else a report has, its rain reads back as missing, none, a trace 
   }
 
   expect indicator == '1' and rain_groups.size == 1
-  expect rain_groups[0][4..].to_int() == gauge.hours() / 6
+  if gauge.hours() <= 24 {
+    expect rain_groups[0][4..].to_int() == gauge.hours() / 6 and not all.has("555")
+  } else {
+    expect rain_groups[0][4] == '0'
+    expect all.last_items(2).join(" ") == "555 {90_000 + gauge.hours()}"
+  }
+
   figure = rain_groups[0][1..4].to_int() else panic("it's a number")
   match figure {
     0 => expect gauge.amount is :zero
@@ -99,6 +113,8 @@ test "only the code table's figures are blanked out" {
   expect without_table_figures(
     "AAXX 08124 71643 115// 50818 10284 57012 60132 780// 333 58004 83820 85360="
   ) == "AAXX 08124 71643 115// 50818 10284 5x012 60132 7xx// 333 58004 83x20 85x60="
+  expect without_table_figures("AAXX 08124 91643 11/// ///// 60130 780// 555 90048=")
+    == "AAXX 08124 91643 11/// ///// 60130 7xx// 555 90048="
 }
 
 test "what's left is the same under any table" (
