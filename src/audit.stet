@@ -52,9 +52,9 @@ pub proof fn other_trends_stay(
   require after.reports.differs_only_at(before.reports, (station, hour))
 
   claim if affected_by(hour, none) returns affected
-      and before.nearby(station, other) returns was
-      and after.nearby(station, other) returns now {
-    affected.has(:observation(other)) or now.earlier == was.earlier
+      and before.earlier_pressures(station, other) returns was
+      and after.earlier_pressures(station, other) returns now {
+    affected.has(:observation(other)) or now == was
   }
 }
 
@@ -102,7 +102,7 @@ fn due_groups(state: State, station: Station, subject: Subject) -> Text? {
   match subject {
     :observation(hour) => {
       seen = (try state.reports.get((station, hour))).observation
-      trends = derived.trends(seen, state.nearby(station, hour).earlier)
+      trends = derived.trends(seen, state.earlier_pressures(station, hour))
       synop.encode(station, hour, seen, trends, CodeTable())
     }
     :day(day) => due_total(state, station, rain.day_span(day))

@@ -84,7 +84,9 @@ fn Session.draft(self, state: State) -> Draft {
   @find_draft(state) else fail Refusal("no report is open: try OBS or HELP")
 }
 
-fn Session.nearby(self, state: State, draft: Draft) -> Nearby { state.nearby(@station, draft.hour) }
+fn Session.nearby(self, state: State, draft: Draft) -> Nearby {
+  state.nearby(@station, draft.hour, draft.observation)
+}
 
 // A station may have a second connection, as after a dropped link. A reply to a prompt mustn't be
 // taken for a reply to one that this observer hasn't seen.

@@ -25,7 +25,7 @@ pub type Draft {
   confirmed: List<Extreme> = [],
   retaken: List<Field> = [],
 }
-  claim rain.fits_its_day(@observation.rain, @hour)
+  claim rain.is_read_at(@observation.rain, @hour)
   // Nothing but CONFIRM confirms a reading.
   claim every method except [confirm] {
     every extreme in @confirmed { (old @confirmed).has(extreme) }
@@ -102,7 +102,7 @@ fn Draft.is_asked(self, field: Field) -> Bool {
     :direction => @observation.wind != 0
     :gust => @observation.wind is not some(speed) or speed >= gusty_wind
     :layers => @observation.cloud is not some(:oktas(0) | :obscured)
-    :rain => rain.quarters_until(@hour) is not none
+    :rain => rain.boundary_at(@hour) is not none
   }
 }
 
@@ -157,10 +157,6 @@ pub fn Draft.answer(edit self, field: Field, text: Str, nearby: Nearby) {
   } else {
     reading = answers.parse(field, text)
       else fail Refusal("{field.name} takes {answers.expected(field)}; or / if missing")
-    if reading is :rain(gauge) and not rain.fits_its_day(gauge, @hour) {
-      fail Refusal("a rain period can't reach back past 00 UTC")
-    }
-
     @forget(field)
     @observation.set(reading)
   }
@@ -238,8 +234,8 @@ pub type Report {
   gaps: List<Gap>,
   confirmed: List<Extreme>,
 }
-  // So its rain is in one day's total, and can't overlap another day's.
-  claim rain.fits_its_day(@observation.rain, @hour)
+  // So its rain ends at a boundary, where the totals and the checks will find it.
+  claim rain.is_read_at(@observation.rain, @hour)
 
 pub Report is store.Row
 

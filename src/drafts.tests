@@ -47,11 +47,9 @@ test "missing and withheld readings have no value" {
   expect draft.observation == Observation {}
 }
 
-test "a rain period stays inside the rain day" {
-  var draft = Draft(hour("2027-01-08T12"))
-  expect draft.answer(:rain, "4 18h", alone) fails Refusal { .. }
-  draft.answer(:rain, "4 12h", alone)
-  expect draft.summary() == "rain 4.0 12h"
+test "a rain period may cross 00 UTC, but can only end when the gauge is read" {
+  expect draft_of("2027-01-08T12", "rain 4 18h").summary() == "rain 4.0 18h"
+  expect draft_of("2027-01-08T13", "rain 4 18h") fails Refusal { .. }
 }
 
 const clear_and_calm = "pressure 1010; wind 0; cloud 0; weather fine; rain 0 6h"

@@ -19,7 +19,7 @@ pub fn groups(
   observation: Observation,
   codes: CodeTable,
 ) -> Text {
-  trends = derived.trends(observation, state.nearby(station, hour).earlier)
+  trends = derived.trends(observation, state.earlier_pressures(station, hour))
   synop.encode(station, hour, observation, trends, codes)
 }
 

@@ -1,11 +1,12 @@
 import json
 import ./drafts
+import ./nearby { Nearby }
 import ./samples { draft_of }
 
 // Files a report that has just these answers, and returns the bulletins that it caused.
 fn send(edit state: State, time: Str, answers: Str, codes: CodeTable = CodeTable()) -> List<Text> {
   var draft = draft_of(time, answers)
-  nearby = state.nearby("91643", draft.hour)
+  nearby = state.nearby("91643", draft.hour, draft.observation)
   while draft.step(nearby) is :ask(field) { draft.answer(field, "/", nearby) }
   while draft.step(nearby) is :confirm(_) { draft.confirm(nearby) }
   file(edit state, "91643", draft.finish(nearby) else panic("it's ready"), codes)
@@ -102,19 +103,18 @@ fn Entry.hour(self) -> Hour { samples.hour("2027-01-30T18").plus(3 * @slot) }
 // Returns none if the server wouldn't accept this entry.
 fn Entry.report(self, state: State) -> Report? {
   var draft = drafts.Draft(@hour())
-  nearby = state.nearby("91643", @hour())
-  hours = if @is_whole_day { 6 * (rain.quarters_until(@hour()) else 1) } else { 6 }
-  while draft.step(nearby) is :ask(field) {
+  hours = if @is_whole_day { (@hour().of_day() + 23) % 24 + 1 } else { 6 }
+  while draft.step(Nearby {}) is :ask(field) {
     text = match field {
       :pressure if @pressure > 0 => "101{@pressure}"
       :rain if @rain > 0 => "{["0", "trace", "2.5"][@rain - 1]} {hours}"
       else => "/"
     }
 
-    draft.answer(field, text, nearby)
+    draft.answer(field, text, Nearby {})
   }
 
-  draft.finish(nearby)
+  draft.finish(state.nearby("91643", @hour(), draft.observation))
 }
 
 // Splits a bulletin's line into its subject and its groups.

@@ -680,6 +680,53 @@ test "a period and a report that contradicts it can't both get through by being 
   })
 }
 
+// ## Rain over several days
+
+const chain: List<(Text, Text)> = [("02T00", "10"), ("02T06", "50"), ("02T12", "39.8")]
+
+test "rain has to fit a chain of overlaps across days, in any order" {
+  with_server(() => {
+    _ = login("a")
+    order = each([0, 1, 2], [0, 2, 1], [1, 0, 2], [1, 2, 0], [2, 0, 1], [2, 1, 0])
+    for at in order[..2] { send_report("a", chain[at].0, "rain {chain[at].1} 12h") }
+
+    (time, depth) = chain[order[2]]
+    sent = [
+      "2026-03-01T18 to 2026-03-02T06 UTC 50.0; 2026-03-02T00 to 2026-03-02T12 UTC 39.8",
+      "2026-03-01T12 to 2026-03-02T00 UTC 10.0; 00-12 UTC 39.8",
+      "2026-03-01T12 to 2026-03-02T00 UTC 10.0; 2026-03-01T18 to 2026-03-02T06 UTC 50.0",
+    ]
+    expect enter("a", time, "rain {depth} 12h")
+      .contains("\n= rain already sent: {sent[order[2]]}\n= retake: rain\n")
+    expect is_review(say("a", "rain {["10.1", "49.9", "39.9"][order[2]]} 12h"))
+  })
+}
+
+test "a conflict lists all of its day's rain, but not all of its chain" {
+  with_server(() => {
+    _ = login("a")
+    for time in ["02T12", "02T18", "03T00"] { send_report("a", time, "rain 1 6h") }
+    send_report("a", "01T12", "rain 1 12h")
+    send_report("a", "01T18", "rain 9 6h")
+    expect enter("a", "02T06", "rain 8 24h").contains(
+      "\n= rain already sent: 2026-03-01T12 to 2026-03-01T18 UTC 9.0; "
+        + "06-12 UTC 1.0; 12-18 UTC 1.0; 18-24 UTC 1.0\n"
+    )
+  })
+}
+
+test "the two ends of a chain that conflict can't both get through by being sent at once" {
+  with_server(() => {
+    for connection in ["a", "b"] { _ = login(connection) }
+    send_report("a", "02T06", "rain 50 12h")
+    expect is_review(enter("a", "02T00", "rain 10 12h"))
+    expect is_review(enter("b", "02T12", "rain 39.8 12h"))
+    replies = simulate(only: [], () => tasks.map(["a", "b"], connection => say(connection, "send")))
+    expect replies.count(reply => reply.contains("! conflict: the rain")) == 1
+    expect feed().count(line => line.contains(" OBS ")) == 2
+  })
+}
+
 // ## Gusts
 
 test "a squall's gust is kept in any wind, until it's taken out" {

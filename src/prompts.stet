@@ -6,6 +6,7 @@ import ./derived { Trends }
 import ./drafts { Draft, Step }
 import ./hours { Hour }
 import ./nearby { Nearby }
+import ./rain
 import ./readings { Field }
 
 const commands: List<Text> = [
@@ -68,7 +69,19 @@ fn describe(draft: Draft, found: [Conflict], nearby: Nearby) -> List<Text> {
   if not found.has(:rain_overlap) { return lines }
 
   // The fault may be in one of these.
-  lines + ["= rain already sent: {nearby.other_rain.map(period => period.label()).join("; ")}"]
+  lines + ["= rain already sent: {rain_already_sent(draft, nearby).join("; ")}"]
+}
+
+// The rest of the day's rain, and enough of any other day's to show the conflict.
+fn rain_already_sent(draft: Draft, nearby: Nearby) -> List<Text> {
+  (some(gauge), some(end)) =
+    (draft.observation.rain, nearby.rain_end) else panic("missing rain is in no conflict")
+  found = rain.find_conflict(nearby.other_rain + [gauge.period(end)]) else panic("it conflicts")
+  ends = Set.of(found.map(period => period.end))
+  day = rain.day_span(rain.day_of(draft.hour))
+  nearby.other_rain
+    .filter(period => period.lies_in(day) or ends.has(period.end))
+    .map(period => period.label(day))
 }
 
 // The draft's suspects, and then the hour and the reading of each sent report in the conflict.

@@ -1,5 +1,5 @@
 // Rain reports. The gauge is read every six hours, so the rain day has four quarters, and a report
-// covers one or more of them.
+// covers one or more quarters, which may be in several days.
 import time
 import ./bounds { Bound }
 import ./hours { Hour }
@@ -36,21 +36,9 @@ pub fn Gauge.hours(self) -> Int { @quarters * hours_per_quarter }
 // The rain day that an hour falls in. The observation at 00 UTC ends the day before.
 pub fn day_of(hour: Hour) -> time.Date { hour.plus(-1).date() }
 
-// How many quarters of the rain day end at or before this hour, or none if the gauge isn't read.
-pub fn quarters_until(hour: Hour) -> Quarters? {
-  match hour.of_day() {
-    6 => 1
-    12 => 2
-    18 => 3
-    0 => 4
-    else => none
-  }
-}
-
-// Whether a report for this hour may have this rain: the gauge is read then, and the period lies
-// inside the rain day.
-pub fn fits_its_day(gauge: Gauge?, hour: Hour) -> Bool {
-  gauge is not some(given) or given.quarters <= (quarters_until(hour) else 0)
+// Whether a report for this hour may have this rain.
+pub fn is_read_at(gauge: Gauge?, hour: Hour) -> Bool {
+  gauge is none or boundary_at(hour) is not none
 }
 
 // ## Periods
@@ -101,10 +89,16 @@ pub fn Period.lies_in(self, span: Span) -> Bool { span.start <= @start and @end 
 
 pub fn Period.crosses(self, boundary: Boundary) -> Bool { @start < boundary < @end }
 
-pub fn Period.label(self) -> Text {
-  from = hour_at(@start).of_day()
-  to = from + (@end - @start) * hours_per_quarter
-  "{from.zero_pad(2)}-{to.zero_pad(2)} UTC {@amount.label()}"
+// It has no dates if it lies in this day.
+pub fn Period.label(self, day: Span) -> Text {
+  hours = if @lies_in(day) {
+    (from, to) = ((@start - day.start) * hours_per_quarter, (@end - day.start) * hours_per_quarter)
+    "{from.zero_pad(2)}-{to.zero_pad(2)}"
+  } else {
+    "{hour_at(@start).label()} to {hour_at(@end).label()}"
+  }
+
+  "{hours} UTC {@amount.label()}"
 }
 
 // ## Reports that overlap

@@ -10,7 +10,7 @@ import ./drafts { Draft, Report }
 import ./hours { Hour }
 import ./nearby { Nearby, Neighbor }
 import ./rain { Boundary, Period, Span }
-import ./readings { Hectopascals, max_min_hours }
+import ./readings { Hectopascals, Observation, max_min_hours }
 import ./totals { Total }
 
 pub type State {
@@ -40,15 +40,18 @@ pub State is saved_state.Stored {
     proved require kept_bulletins
 
     rain_agrees = after.reports.all_changes(before.reports, ((station, hour), _, _) => {
-      rain.can_all_be_true(after.rain_periods(station, rain.day_span(rain.day_of(hour))))
+      end = rain.boundary_at(hour) else return true
+      period = after.rain_period(station, end) else return true
+      rain.can_all_be_true(after.rain_chain(station, period))
     })
 
-    tx.guard_rule("a day's rain reports agree with each other", rain_agrees)
+    tx.guard_rule("a station's rain reports agree with each other", rain_agrees)
 
     // A draft that was finished against the wrong neighbors would break this.
     is_checked = after.reports.all_changes(before.reports, ((station, hour), _, saved) => {
       saved is not some(report)
-        or (report.hour == hour and report.passes_checks(before.nearby(station, hour)))
+        or (report.hour == hour
+          and report.passes_checks(before.nearby(station, hour, report.observation)))
     })
 
     kept_is_checked =
@@ -72,17 +75,37 @@ pub fn State.latest_hour(self, station: Station) -> Hour? {
   @reports.all().under(station).reversed().limit(1).keys().first()?.1
 }
 
-pub fn State.nearby(self, station: Station, hour: Hour) -> Nearby {
-  // A report is checked against the station's own pressures, and all the other rain of its day.
+pub fn State.earlier_pressures(self, station: Station, hour: Hour) -> Pressures {
+  claim result.short == @pressure_at(station, hour.plus(-3))
+  claim result.long == @pressure_at(station, hour.plus(-24))
+
+  Pressures {
+    short: @pressure(station, hour.plus(-derived.short_span)),
+    long: @pressure(station, hour.plus(-derived.long_span)),
+  }
+}
+
+// What's needed to check these readings. It may not be enough for any others.
+pub fn State.nearby(self, station: Station, hour: Hour, seen: Observation) -> Nearby {
+  // A report is checked against the station's own pressures, and its own rain.
   claim result.earlier.short == @pressure_at(station, hour.plus(-3))
   claim result.earlier.long == @pressure_at(station, hour.plus(-24))
   claim result.later.short == @pressure_at(station, hour.plus(3))
   claim result.later.long == @pressure_at(station, hour.plus(24))
   claim result.rain_end == rain.boundary_at(hour)
-  claim every period: Period {
-    result.other_rain.has(period)
-      == (@rain_periods(station, rain.day_span(rain.day_of(hour))).has(period)
-        and period.end != result.rain_end)
+  claim every period in result.other_rain {
+    @has_reported(station, period) and period.end != result.rain_end
+  }
+
+  // **No chain of overlaps is cut short.** Only the period that a correction replaces is left out.
+  claim if seen.rain is some(gauge) and result.rain_end is some(end) {
+    every period: Period {
+      if @has_reported(station, period) and period.end != end {
+        result.other_rain.has(period) or every other in result.other_rain + [gauge.period(end)] {
+          period.end <= other.start or other.end <= period.start
+        }
+      }
+    }
   }
 
   claim every other: Neighbor {
@@ -90,18 +113,19 @@ pub fn State.nearby(self, station: Station, hour: Hour) -> Nearby {
   }
 
   rain_end = rain.boundary_at(hour)
+  other_rain = match (seen.rain, rain_end) {
+    (some(gauge), some(end)) => @rain_chain(station, gauge.period(end)).filter(it => it.end != end)
+    else => List<Period>()
+  }
+
   Nearby {
-    earlier: Pressures {
-      short: @pressure(station, hour.plus(-derived.short_span)),
-      long: @pressure(station, hour.plus(-derived.long_span)),
-    },
+    earlier: @earlier_pressures(station, hour),
     later: Pressures {
       short: @pressure(station, hour.plus(derived.short_span)),
       long: @pressure(station, hour.plus(derived.long_span)),
     },
     rain_end,
-    other_rain: @rain_periods(station, rain.day_span(rain.day_of(hour)))
-      .filter(period => period.end != rain_end),
+    other_rain,
     neighbors: @neighbors(station, hour),
   }
 }
@@ -145,14 +169,14 @@ spec fn State.has_sent_beside(self, station: Station, hour: Hour, other: Neighbo
 // is for the earlier hour, and however far apart they are.
 pub proof fn sent_reports_agree(state: State, station: Station, report: Report, other: Hour) {
   spec hours_later = Int(other) - Int(report.hour)
-  claim if state.nearby(station, report.hour) returns nearby
+  claim if state.nearby(station, report.hour, report.observation) returns nearby
       and report.passes_checks(nearby)
       and state.reports.row((station, other)) is some(sent) {
     believable.periods_allow(sent.observation, hours_later, report.observation)
       and believable.periods_allow(report.observation, -hours_later, sent.observation)
   }
 
-  prove if state.nearby(station, report.hour) returns nearby
+  prove if state.nearby(station, report.hour, report.observation) returns nearby
       and state.reports.row((station, other)) is some(sent)
       and 0 < hours_later.abs() < 24 {
     nearby.neighbors.has(Neighbor { hours_later, observation: sent.observation })
@@ -184,6 +208,25 @@ pub fn State.rain_periods(self, station: Station, span: Span) -> List<Period> {
   }
 
   periods
+}
+
+// The sent periods that overlap this one or its rain day, those that overlap them, and so on. No
+// other can contradict it.
+fn State.rain_chain(self, station: Station, period: Period) -> List<Period> {
+  day = rain.day_span(rain.day_of(rain.hour_at(period.end)))
+  var start = min(period.start, day.start), end = max(period.end, day.end)
+  while @rain_across(station, start) is some(earlier) { start = earlier.start }
+  while @rain_across(station, end) is some(later) { end = later.end }
+
+  @rain_periods(station, Span { start, end })
+}
+
+fn State.rain_across(self, station: Station, boundary: Boundary) -> Period? {
+  for end in boundary + 1..boundary + rain.max_quarters {
+    if @rain_period(station, end) is some(period) and period.start < boundary { return period }
+  }
+
+  none
 }
 
 fn State.rain_period(self, station: Station, end: Boundary) -> Period? {

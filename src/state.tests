@@ -16,7 +16,14 @@ test "rain reports that contradict each other can't be saved" {
   before = filed(State {}, "2027-01-08T06", "rain 4 6h")
   expect broken_rule(before, filed(before, "2027-01-08T12", "rain 5 12h")) == ""
   expect broken_rule(before, filed(before, "2027-01-08T12", "rain 3 12h"))
-    == "a day's rain reports agree with each other"
+    == "a station's rain reports agree with each other"
+}
+
+test "nor can those that only contradict each other through a chain of overlaps" {
+  before = filed(filed(State {}, "2026-03-02T00", "rain 10 12h"), "2026-03-02T06", "rain 50 12h")
+  expect broken_rule(before, filed(before, "2026-03-02T12", "rain 39.9 12h")) == ""
+  expect broken_rule(before, filed(before, "2026-03-02T12", "rain 39.8 12h"))
+    == "a station's rain reports agree with each other"
 }
 
 test "a report can't be saved with an extreme that's only seen beside the station's others" {
