@@ -72,17 +72,18 @@ fn Session.reply(edit self, edit state: State, lines: Str) -> Text {
 // ## Periods and the reports that they cover
 
 // Hours from a midnight. They're at the ends of periods, just inside them and just outside.
-const slots: [Int; 12] = [0, 1, 6, 7, 11, 12, 13, 18, 23, 24, 35, 36]
+const slots: [Int; 15] = [0, 1, 6, 7, 11, 12, 13, 18, 23, 24, 35, 36, 48, 240, 246]
+const dry_spells: [Int; 8] = [6, 12, 18, 24, 30, 48, 234, 240]
 
-type Slot = Int where 0 <= it < 12
+type Slot = Int where 0 <= it < 15
 type Degrees = Int where 27 <= it <= 29
-type Quarters = Int where 1 <= it <= 4
+type DrySpell = Int where 0 <= it < 8
 type Sky = missing | withheld | thunder | shower
 
 // An old report was sent before reports were compared with each other.
 type Fate = sent | unfinished | old
 
-data Entry { slot: Slot, dry: Degrees?, extreme: Degrees?, sky: Sky, no_rain: Quarters? }
+data Entry { slot: Slot, dry: Degrees?, extreme: Degrees?, sky: Sky, no_rain: DrySpell? }
 
 fn Entry.at(self) -> Int { slots[@slot] }
 
@@ -91,7 +92,7 @@ fn Entry.time(self) -> Text { hour("2026-03-02T00").plus(@at()).label() }
 // The hours for which its rain is 0.
 fn Entry.dry_hours(self) -> Int? {
   if @at() % 6 != 0 { return none }
-  min(6 * try @no_rain, (@at() + 23) % 24 + 1)
+  dry_spells[try @no_rain]
 }
 
 fn Entry.answers(self) -> Text {

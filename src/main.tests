@@ -727,6 +727,27 @@ test "the two ends of a chain that conflict can't both get through by being sent
   })
 }
 
+test "ten days can't be dry if rain fell in their first hour, whichever is sent first" {
+  with_server(() => {
+    _ = login("a")
+    (first, second, conflict) = each(
+      (
+        ("02T01", "weather shower"),
+        ("12T00", "rain 0 240h"),
+        "02T01 weather shower)\n= retake: rain",
+      ),
+      (
+        ("12T00", "rain 0 240h"),
+        ("02T01", "weather shower"),
+        "12T00 rain 0 240h)\n= retake: weather",
+      ),
+    )
+    send_report("a", first.0, first.1)
+    expect enter("a", second.0, second.1).contains(conflict)
+    send_report("a", "02T00", "weather shower")
+  })
+}
+
 // ## Gusts
 
 test "a squall's gust is kept in any wind, until it's taken out" {

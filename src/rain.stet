@@ -16,6 +16,7 @@ pub const max_depth: Millimeters = 2500  // in one report, and well above the wo
 pub type Amount = zero | trace | measured(Measured)
 
 pub const max_quarters = 40  // ten days
+pub const max_hours = max_quarters * hours_per_quarter
 
 pub type Quarters = Int where 1 <= it <= max_quarters
 

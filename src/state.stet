@@ -8,9 +8,9 @@ import ./callers { Station }
 import ./derived { Pressures }
 import ./drafts { Draft, Report }
 import ./hours { Hour }
-import ./nearby { Nearby, Neighbor }
+import ./nearby { Nearby, Neighbor, Reach, reach }
 import ./rain { Boundary, Period, Span }
-import ./readings { Hectopascals, Observation, max_min_hours }
+import ./readings { Hectopascals, Observation }
 import ./totals { Total }
 
 pub type State {
@@ -109,7 +109,7 @@ pub fn State.nearby(self, station: Station, hour: Hour, seen: Observation) -> Ne
   }
 
   claim every other: Neighbor {
-    result.neighbors.has(other) == @has_sent_beside(station, hour, other)
+    result.neighbors.has(other) == @has_sent_beside(station, hour, reach(seen), other)
   }
 
   rain_end = rain.boundary_at(hour)
@@ -126,15 +126,17 @@ pub fn State.nearby(self, station: Station, hour: Hour, seen: Observation) -> Ne
     },
     rain_end,
     other_rain,
-    neighbors: @neighbors(station, hour),
+    neighbors: @neighbors(station, hour, reach(seen)),
   }
 }
 
-fn State.neighbors(self, station: Station, hour: Hour) -> List<Neighbor> {
+fn State.neighbors(self, station: Station, hour: Hour, within: Reach) -> List<Neighbor> {
   // These are the station's other sent reports as they stand, and none is left out.
-  claim every other: Neighbor { result.has(other) == @has_sent_beside(station, hour, other) }
+  claim every other: Neighbor {
+    result.has(other) == @has_sent_beside(station, hour, within, other)
+  }
 
-  (start, end) = (hour.plus(-max_min_hours), hour.plus(max_min_hours))
+  (start, end) = (hour.plus(-within.before), hour.plus(within.after))
   rows = @reports.all().after((station, start)).before((station, end)).to_list()
   prove every row in rows { row.0.0 == station and start < row.0.1 < end }
   prove every row in rows { identical(@reports.row(row.0), some(row.1)) }
@@ -149,7 +151,7 @@ fn State.neighbors(self, station: Station, hour: Hour) -> List<Neighbor> {
     Neighbor { hours_later: Int(other) - Int(hour), observation: report.observation }
   })
 
-  prove every other in found { @has_sent_beside(station, hour, other) }
+  prove every other in found { @has_sent_beside(station, hour, within, other) }
   prove every row in rows {
     row.0.1 == hour or found.has(Neighbor {
       hours_later: Int(row.0.1) - Int(hour),
@@ -160,8 +162,15 @@ fn State.neighbors(self, station: Station, hour: Hour) -> List<Neighbor> {
   found
 }
 
-spec fn State.has_sent_beside(self, station: Station, hour: Hour, other: Neighbor) -> Bool {
+spec fn State.has_sent_beside(
+  self,
+  station: Station,
+  hour: Hour,
+  within: Reach,
+  other: Neighbor,
+) -> Bool {
   other.hours_later != 0
+    and -within.before < other.hours_later < within.after
     and @reports.row((station, hour.plus(other.hours_later)))?.observation == other.observation
 }
 
@@ -178,7 +187,8 @@ pub proof fn sent_reports_agree(state: State, station: Station, report: Report, 
 
   prove if state.nearby(station, report.hour, report.observation) returns nearby
       and state.reports.row((station, other)) is some(sent)
-      and 0 < hours_later.abs() < 24 {
+      and hours_later != 0
+      and -reach(report.observation).before < hours_later < reach(report.observation).after {
     nearby.neighbors.has(Neighbor { hours_later, observation: sent.observation })
   }
 }
