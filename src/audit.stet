@@ -1,7 +1,7 @@
 // Checks, on every save, that the office still holds what the saved reports give. This works out
 // what's due from the saved data alone, so it doesn't share a mistake in filing.stet.
 import time
-import ./bulletins { Bulletin, Subject }
+import ./bulletins { Bulletin, Bulletins, Subject }
 import ./callers { Station }
 import ./codes { CodeTable }
 import ./derived
@@ -11,12 +11,12 @@ import ./state { State }
 import ./synop
 
 pub fn says_what_reports_give(before: State, after: State) -> Bool {
-  after.bulletins.all_issued_since(before.bulletins, bulletin => is_right(bulletin, after))
+  after.bulletins.all_issued_since(before.bulletins, bulletin => is_right(bulletin, before, after))
 }
 
 pub fn issues_what_changed(before: State, after: State) -> Bool {
   after.reports.all_changes(before.reports, ((station, hour), _, _) => {
-    affected_by(hour, before.latest_hour(station)).all(subject => {
+    affected_by(before, after, station, hour).all(subject => {
       new_editions(before, after, station, subject) > 0
         or not is_outdated(before, after, station, subject)
     })
@@ -30,15 +30,23 @@ pub fn issues_nothing_else(before: State, after: State) -> Bool {
   })
 }
 
-// A report may also show that the day and month of the station's latest one have ended.
-fn affected_by(hour: Hour, latest: Hour?) -> List<Subject> {
+// A report's rain reaches back over its period, both as it was and as it is. The report may also
+// show that the day and month of the station's latest one have ended.
+fn affected_by(before: State, after: State, station: Station, hour: Hour) -> List<Subject> {
   var subjects: List<Subject> = [0, 3, 24].map(later => Subject.observation(hour.plus(later)))
-  for day in [rain.day_of(hour), rain.day_of(latest else hour)] {
-    subjects.push_unique(:day(day))
-    subjects.push_unique(:month(day.year_month()))
+  quarters = max(quarters_of(before, station, hour), quarters_of(after, station, hour))
+  covered = List.filled_by(quarters, back => hour.plus(-back * rain.hours_per_quarter))
+  for each in covered + [before.latest_hour(station) else hour] {
+    subjects.push_unique(:day(rain.day_of(each)))
+    subjects.push_unique(:month(rain.day_of(each).year_month()))
   }
 
   subjects
+}
+
+// A report that has no rain still belongs to a day.
+fn quarters_of(state: State, station: Station, hour: Hour) -> Int {
+  state.reports.get((station, hour))?.observation.rain?.quarters else 1
 }
 
 // `affected_by` misses no trend: a report has no part in the pressures that any other starts from.
@@ -51,7 +59,7 @@ pub proof fn other_trends_stay(
 ) {
   require after.reports.differs_only_at(before.reports, (station, hour))
 
-  claim if affected_by(hour, none) returns affected
+  claim if affected_by(before, after, station, hour) returns affected
       and before.earlier_pressures(station, other) returns was
       and after.earlier_pressures(station, other) returns now {
     affected.has(:observation(other)) or now == was
@@ -69,7 +77,7 @@ pub proof fn other_days_stay(
 ) {
   require after.reports.differs_only_at(before.reports, (station, hour))
 
-  claim if affected_by(hour, none) returns affected
+  claim if affected_by(before, after, station, hour) returns affected
       and before.rain_periods(station, rain.day_span(day)) returns was
       and after.rain_periods(station, rain.day_span(day)) returns now {
     (affected.has(:day(day)) and affected.has(:month(day.year_month())))
@@ -84,43 +92,41 @@ fn new_editions(before: State, after: State, station: Station, subject: Subject)
 // Whether the change calls for a new edition. An observation's last one may be in an older code
 // table, so it's worked out again.
 fn is_outdated(before: State, after: State, station: Station, subject: Subject) -> Bool {
-  due = due_groups(after, station, subject)
+  due = due_groups(after, station, subject, before.bulletins)
   :observation(hour) = subject else return due != before.bulletins.latest_groups(station, subject)
   after.reports.get((station, hour)) != before.reports.get((station, hour))
-    or due != due_groups(before, station, subject)
+    or due != due_groups(before, station, subject, before.bulletins)
 }
 
 // The office's code table isn't saved, so its figures can't be checked here.
-fn is_right(bulletin: Bulletin, state: State) -> Bool {
-  due = due_groups(state, bulletin.station, bulletin.subject) else return false
+fn is_right(bulletin: Bulletin, before: State, after: State) -> Bool {
+  due = due_groups(after, bulletin.station, bulletin.subject, before.bulletins) else return false
   if bulletin.subject is not :observation(_) { return bulletin.groups == due }
   synop.without_table_figures(bulletin.groups) == synop.without_table_figures(due)
 }
 
 // What the saved reports give, with WMO's figures, or none if the subject isn't due a bulletin.
-fn due_groups(state: State, station: Station, subject: Subject) -> Text? {
-  match subject {
+fn due_groups(state: State, station: Station, subject: Subject, held: Bulletins) -> Text? {
+  days = match subject {
     :observation(hour) => {
       seen = (try state.reports.get((station, hour))).observation
       trends = derived.trends(seen, state.earlier_pressures(station, hour))
-      synop.encode(station, hour, seen, trends, CodeTable())
+      return synop.encode(station, hour, seen, trends, CodeTable())
     }
-    :day(day) => due_total(state, station, rain.day_span(day))
-    :month(month) => due_total(state, station, rain.month_span(month))
+    :day(day) => rain.day_span(day)
+    :month(month) => rain.month_span(month)
   }
-}
 
-fn due_total(state: State, station: Station, days: Span) -> Text? {
-  if not is_closed(state, station, days) { return none }
+  if first_report_from(state, station, rain.hour_at(days.end)) is none { return none }
+  if held.editions(station, subject) == 0 and not is_reached(state, station, days) { return none }
   "{station} {state.total(station, days).groups()}="
 }
 
-// Whether the station has reported during these days, and at or after their end.
-fn is_closed(state: State, station: Station, days: Span) -> Bool {
-  (start, end) = (rain.hour_at(days.start), rain.hour_at(days.end))
-  first_report_from(state, station, end) is not none
-    and first_report_from(state, station, start.plus(1)) is some(hour)
-    and hour <= end
+// Whether the station has reported during these days, or sent a period that covers some of them.
+fn is_reached(state: State, station: Station, days: Span) -> Bool {
+  first = first_report_from(state, station, rain.hour_at(days.start).plus(1))
+  (first is some(hour) and hour <= rain.hour_at(days.end))
+    or not state.rain_periods(station, days).is_empty()
 }
 
 fn first_report_from(state: State, station: Station, hour: Hour) -> Hour? {

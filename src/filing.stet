@@ -6,7 +6,7 @@ import ./codes { CodeTable }
 import ./derived
 import ./drafts { Report }
 import ./hours { Hour }
-import ./rain
+import ./rain { Gauge }
 import ./readings { Observation }
 import ./state { State }
 import ./synop
@@ -32,6 +32,7 @@ pub fn file(edit state: State, station: Station, report: Report, codes: CodeTabl
 
   hour = report.hour
   previous_latest = state.latest_hour(station) else hour
+  replaced = state.reports.get((station, hour))?.observation.rain
   followers = trend_followers(state, station, hour, codes)
   state.reports.put((station, hour), report)
 
@@ -39,9 +40,20 @@ pub fn file(edit state: State, station: Station, report: Report, codes: CodeTabl
   var issued: List<Text> = [state.bulletins.issue(station, :observation(hour), coded)]
   issued += update_trends(edit state, station, followers, codes)
 
+  var days = first_day(hour, [replaced, report.observation.rain]).through(rain.day_of(hour))
+
   // This report may also be the first sign that an earlier day has ended.
-  days = [min(previous_latest, hour), hour].map(each => rain.day_of(each))
+  if rain.day_of(previous_latest).is_before(days[0]) {
+    days.insert(0, rain.day_of(previous_latest))
+  }
+
   issued + update_totals(edit state, station, days, max(previous_latest, hour))
+}
+
+// The earliest day that a report for this hour reaches with any of these readings of the gauge.
+fn first_day(hour: Hour, gauges: [Gauge?]) -> time.Date {
+  longest = gauges.filter_map(gauge => gauge?.hours()).max() else 1
+  rain.day_of(hour.plus(1 - longest))
 }
 
 // A later report whose pressure trend starts from the one being filed, with its groups before that.
@@ -87,7 +99,9 @@ fn update_totals(
     if rain.hour_at(span.end) <= latest { due.push((:day(day), state.total(station, span))) }
   }
 
-  for month in days.map(day => day.year_month()) {
+  var months = days.map(day => day.year_month())
+  months.dedup()
+  for month in months {
     span = rain.month_span(month)
     if rain.hour_at(span.end) <= latest { due.push((:month(month), state.total(station, span))) }
   }

@@ -62,6 +62,27 @@ test "a late report reissues the totals that it changes, and no others" {
     == ["> 6 DAY 2027-01-31 COR1 91643 82000 00050=", "> 7 MONTH 2027-01 COR1 91643 82720 00050="]
 }
 
+test "a period issues each day that it covers, and keeps it up to date once it no longer does" {
+  var state = State {}
+  _ = send(edit state, "2026-11-30T03", "")
+  expect send(edit state, "2027-01-02T00", "rain 0 36h")[1..] == [
+    "> 3 DAY 2026-11-30 NEW 91643 8/024=",
+    "> 4 DAY 2026-12-31 NEW 91643 80012=",
+    "> 5 DAY 2027-01-01 NEW 91643 80000=",
+    "> 6 MONTH 2026-11 NEW 91643 8/720=",
+    "> 7 MONTH 2026-12 NEW 91643 80732=",
+  ]
+  expect send(edit state, "2027-01-02T00", "rain 0 24h")[1..]
+    == ["> 9 DAY 2026-12-31 COR1 91643 8/024=", "> 10 MONTH 2026-12 COR1 91643 8/744="]
+}
+
+test "the longest period can end at the first hour of 1900" {
+  var state = State {}
+  issued = send(edit state, "1900-01-01T00", "rain 5 240h")
+  expect issued[1] == "> 2 DAY 1899-12-22 NEW 91643 8/024 99999="
+  expect issued[11..] == ["> 12 MONTH 1899-12 NEW 91643 82504 00050="]
+}
+
 test "a corrected pressure reissues the trends that start from it" {
   var state = State {}
   for time in ["2027-01-08T03", "2027-01-08T06", "2027-01-08T09", "2027-01-09T03"] {

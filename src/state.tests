@@ -142,6 +142,20 @@ test "a report can't leave out the totals that it closes" {
     == "whatever has changed is issued"
 }
 
+test "a report can't leave out a day or a month that its period covers, or used to cover" {
+  own = Subject.observation(hour("2027-02-02T00"))
+  totals = [day("2027-01-31"), day("2027-02-01"), month("2027-01")]
+  covered = filed(State {}, "2027-02-02T00", "rain 0 48h")
+  (before, answers) = each((State {}, "rain 0 48h"), (covered, "rain /"))
+  expect broken_rule(before, filed_with_only(before, "2027-02-02T00", answers, [own] + totals))
+    == ""
+  for one in totals {
+    issued = [own] + totals.filter(it => it != one)
+    expect broken_rule(before, filed_with_only(before, "2027-02-02T00", answers, issued))
+      == "whatever has changed is issued"
+  }
+}
+
 test "a bulletin can't differ from the reports, come early, or be for a time that has none" {
   before = end_of_january()
   (subject, groups) = each(
