@@ -1,4 +1,5 @@
-import ./samples { filed, hour }
+import time
+import ./samples { filed, hour, report }
 
 type Line = obs | correct | readings | named | extreme | unnamed | confirm | send | cancel | empty
 
@@ -39,7 +40,7 @@ test "a connection acts only on a report that it has open, and as it was at its 
 
   for (is_second, line) in turns {
     edit connection = connections[Int(is_second)]
-    (draft, report) = (state.drafts.get(key), state.reports.get(key))
+    (draft, sent) = (state.drafts.get(key), state.reports.get(key))
     may_act = match line {
       :obs | :correct => true
       :readings | :named | :extreme => connection.seen is not none
@@ -50,7 +51,7 @@ test "a connection acts only on a report that it has open, and as it was at its 
 
     connection.say(edit state, line)
     if not may_act {
-      expect state.drafts.get(key) == draft and state.reports.get(key) == report
+      expect state.drafts.get(key) == draft and state.reports.get(key) == sent
     }
 
     if may_act and line is :cancel { expect not state.drafts.has(key) }
@@ -218,4 +219,27 @@ test "whatever came before, naming a saved answer again changes nothing" (turns:
       expect session.draft(state) == saved
     }
   }
+}
+
+// ## Rain over several days
+
+test "a year of overlapping days is totaled, and holds a correction to what its chain allows" {
+  set_time_limit(120s)
+  var state = State {}, session = Session("91643", CodeTable())
+  for quarter in 1..=365 * 4 {
+    end = hour("2025-01-01T00").plus(6 * quarter).label()
+    _ = filing.file(edit state, "91643", report(end, "rain 4 24h"), CodeTable())
+  }
+
+  day = time.Date { year: 2025, month: 3, day: 10 }
+  expect state.bulletins.latest_groups("91643", :day(day)) == "91643 82000 00040="
+  expect state.bulletins.latest_groups("91643", :month(day.year_month())) == "91643 82000 01240="
+  expect session.reply(edit state, "correct 2025-07-01T00; rain 8.1 24h")
+    .ends_with("? SEND, or change a reading")
+  expect session.reply(edit state, "rain 8.2 24h") == """
+    ! conflict: the rain doesn't fit the reports that it overlaps (rain 8.2 24h)
+    = rain already sent: 2025-06-29T06 to 2025-06-30T06 UTC 4.0; 2025-06-30T06 to 2025-07-01T06 UTC 4.0
+    = retake: rain
+    ? rain again (mm or trace, then hours)
+    """
 }

@@ -574,12 +574,17 @@ test "on a full disk, an answer isn't accepted, and what was sent can still be r
 const usual = "max /; min /; rain /; dry 28; wet 23; pressure 1009; wind 10; direction 90; "
   + "cloud 6; layers 6 cb 600; weather fine"
 
-// Opens the report for a time in March 2026, such as "02T03", and names each reading once: first
-// the usual ones, and then those that are given in their place. Returns the last reply.
+// A time such as "02T03" is in March 2026.
+fn whole(time: Str) -> Text {
+  if time.size == 5 { "2026-03-{time}" } else { time }
+}
+
+// Opens the report for a time, and names each reading once: first the usual ones, and then those
+// that are given in their place. Returns the last reply.
 fn enter(connection: Str, time: Str, given: Str = "") -> Text {
   names = given.split(';').filter_map(line => line.words().first())
   rest = usual.split(';').filter(line => not names.any(name => line.words().first() == name))
-  answer(connection, "obs 2026-03-{time}; {rest.join(";")}; {given}")
+  answer(connection, "obs {whole(time)}; {rest.join(";")}; {given}")
 }
 
 fn send_report(connection: Str, time: Str, given: Str = "") {
@@ -681,6 +686,126 @@ test "a period and a report that contradicts it can't both get through by being 
 }
 
 // ## Rain over several days
+
+// Sends the report that's open, and returns the totals that follow its own bulletin.
+fn send_for_totals() -> List<Text> {
+  lines = say("a", "send").lines().filter_map(line => {
+    if line.starts_with(">") { line.words().list()[2..].join(" ") } else { none }
+  })
+
+  expect lines[0].starts_with("OBS ")
+  copy lines[1..]
+}
+
+fn report_rain(time: Str, rain: Str) -> List<Text> {
+  expect is_review(enter("a", time, "pressure /; rain {rain}"))
+  send_for_totals()
+}
+
+fn correct_rain(time: Str, rain: Str) -> Text { answer("a", "correct {whole(time)}; rain {rain}") }
+
+test "a storm's rain over 00 UTC is in its month's total, and in neither day's" {
+  with_server(() => {
+    _ = login("a")
+    for (time, rain) in [("01T06", "2 6h"), ("01T12", "5 6h"), ("01T18", "30 6h")] {
+      expect report_rain(time, rain) == []
+    }
+
+    expect enter("a", "02T06", "pressure /; rain 120 12h").contains(" 61202 ")
+    expect send_for_totals() == ["DAY 2026-03-01 NEW 91643 82006 00370 99999="]
+    expect report_rain("03T00", "10 18h") == ["DAY 2026-03-02 NEW 91643 82006 00100 99999="]
+    expect report_rain("2026-04-01T00", "/")
+      == ["DAY 2026-03-31 NEW 91643 8/024=", "MONTH 2026-03 NEW 91643 82696 01670="]
+
+    expect enter("a", "02T00", "pressure /; rain 120.1 6h").contains("\n= retake: rain\n")
+    expect is_review(say("a", "70 6h"))
+    expect send_for_totals() == ["DAY 2026-03-01 COR1 91643 82000 01070="]
+    expect is_review(correct_rain("02T06", "125 12h"))
+    expect send_for_totals() == ["MONTH 2026-03 COR1 91643 82696 01720="]
+  })
+}
+
+test "four dry days each get a bulletin, and are reissued when the period is corrected" {
+  with_server(() => {
+    _ = login("a")
+    expect enter("a", "05T00", "pressure /; rain 0 96h")
+      .contains(" 60000 702// 333 86920 555 90096=\n")
+    expect send_for_totals() == [1, 2, 3, 4].map(day => "DAY 2026-03-0{day} NEW 91643 80000=")
+    expect correct_rain("05T00", "40 48h").contains(" 60400 702// 333 86920 555 90048=\n")
+    expect send_for_totals() == [
+      "DAY 2026-03-01 COR1 91643 8/024=",
+      "DAY 2026-03-02 COR1 91643 8/024=",
+      "DAY 2026-03-03 COR1 91643 8/024 99999=",
+      "DAY 2026-03-04 COR1 91643 8/024 99999=",
+    ]
+  })
+}
+
+const month_warning =
+  "\n= the rain crosses the end of a month, so it counts in neither month's total\n"
+
+test "rain over a month's end counts in neither month, but a 0 counts in both" {
+  with_server(() => {
+    _ = login("a")
+    expect not enter("a", "2026-04-01T06", "pressure /; rain 0 18h").contains(month_warning)
+    expect send_for_totals()
+      == ["DAY 2026-03-31 NEW 91643 80012=", "MONTH 2026-03 NEW 91643 80732="]
+    expect correct_rain("2026-04-01T06", "trace 18h").count(month_warning) == 1
+    expect send_for_totals()
+      == ["DAY 2026-03-31 COR1 91643 8/024 99999=", "MONTH 2026-03 COR1 91643 8/744 99999="]
+    expect report_rain("2026-05-01T00", "5 6h") == [
+      "DAY 2026-04-01 NEW 91643 8/024 99999=",
+      "DAY 2026-04-30 NEW 91643 82018 00050=",
+      "MONTH 2026-04 NEW 91643 82714 00050 99999=",
+    ]
+  })
+}
+
+test "a period that only touches a month's end brings no warning" {
+  with_server(() => {
+    _ = login("a")
+    (time, rain, is_warned) =
+      each(("01T00", "5 240h", false), ("11T00", "5 240h", false), ("10T18", "5 240h", true))
+    review = enter("a", time, "rain {rain}")
+    expect is_review(review) and review.contains(month_warning) == is_warned
+  })
+}
+
+test "a day is reissued when rain is found to cross its end" {
+  with_server(() => {
+    _ = login("a")
+    expect report_rain("02T00", "10 12h") == ["DAY 2026-03-01 NEW 91643 82012 00100="]
+    expect report_rain("02T06", "50 12h") == ["DAY 2026-03-01 COR1 91643 82012 00100 99999="]
+  })
+}
+
+test "a dry week has to start after the last shower, and holds up a late one" {
+  with_server(() => {
+    _ = login("a")
+    send_report("a", "02T03", "pressure /; weather shower")
+    expect enter("a", "09T06", "pressure /; rain 0 174h")
+      .contains("; 2026-03-02T03 weather shower)")
+    expect is_review(say("a", "0 168h"))
+    expect send_for_totals()
+      == ["DAY 2026-03-02 NEW 91643 80006="]
+        + [3, 4, 5, 6, 7, 8].map(day => "DAY 2026-03-0{day} NEW 91643 80000=")
+    expect enter("a", "03T09", "pressure /; weather shower").contains("\n= retake: weather\n")
+  })
+}
+
+test "a period is a multiple of 6 hours up to 240, as HELP says" {
+  with_server(() => {
+    _ = login("a")
+    _ = answer("a", "obs 2026-03-20T06; {usual.replace("rain /; ", "")}; pressure /")
+    expect say("a", "help").contains("any multiple of 6 hours from 6h to 240h, which may cross")
+    for rain in ["5 0h", "5 9h", "5 246h"] { expect say("a", rain).starts_with("! rain takes ") }
+
+    expect say("a", "5 24h").contains(" 60054 702// 333 86920=\n")
+    expect say("a", "rain 249.9 240h")
+      .ends_with(" 62500 702// 333 86920 555 90240=\n? SEND, or change a reading")
+    expect say("a", "rain 250 240h") == "! unusual: rain 250.0 240h\n? CONFIRM, or change a reading"
+  })
+}
 
 const chain: List<(Text, Text)> = [("02T00", "10"), ("02T06", "50"), ("02T12", "39.8")]
 

@@ -61,7 +61,18 @@ fn review(draft: Draft, trends: Trends, groups: Str) -> List<Text> {
   var lines: List<Text> = ["= {draft.summary()}"]
   worked_out = derived.summary(draft.observation, trends)
   if not worked_out.is_empty() { lines.push("= {worked_out.join("; ")}") }
+  if is_in_neither_month(draft) {
+    lines.push("= the rain crosses the end of a month, so it counts in neither month's total")
+  }
+
   lines + ["= {groups}", "? SEND, or change a reading"]
+}
+
+fn is_in_neither_month(draft: Draft) -> Bool {
+  (some(gauge), some(end)) =
+    (draft.observation.rain, rain.boundary_at(draft.hour)) else return false
+  month = rain.month_span(rain.day_of(draft.hour).year_month())
+  gauge.amount is not :zero and not gauge.period(end).lies_in(month)
 }
 
 fn describe(draft: Draft, found: [Conflict], nearby: Nearby) -> List<Text> {
