@@ -33,6 +33,15 @@ pub fn issues_nothing_else(before: State, after: State) -> Bool {
 // A report's rain reaches back over its period, both as it was and as it is. The report may also
 // show that the day and month of the station's latest one have ended.
 fn affected_by(before: State, after: State, station: Station, hour: Hour) -> List<Subject> {
+  claim result.has(:observation(hour.plus(3))) and result.has(:observation(hour.plus(24)))
+  claim every back in 0..max(
+    quarters_of(before, station, hour),
+    quarters_of(after, station, hour),
+  ) {
+    day = rain.day_of(hour.plus(-6 * back))
+    result.has(:day(day)) and result.has(:month(day.year_month()))
+  }
+
   var subjects: List<Subject> = [0, 3, 24].map(later => Subject.observation(hour.plus(later)))
   quarters = max(quarters_of(before, station, hour), quarters_of(after, station, hour))
   covered = List.filled_by(quarters, back => hour.plus(-back * rain.hours_per_quarter))
@@ -82,6 +91,12 @@ pub proof fn other_days_stay(
       and after.rain_periods(station, rain.day_span(day)) returns now {
     (affected.has(:day(day)) and affected.has(:month(day.year_month())))
       or now.has(period) == was.has(period)
+  }
+
+  // The last quarter that the period and the day have in common.
+  spec last = min(period.end, rain.day_span(day).end)
+  if rain.day_span(day).start < last and period.start < last and Int(hour) == 6 * period.end {
+    rain.quarters_tile_the_days(day, last)
   }
 }
 

@@ -90,6 +90,10 @@ pub fn Period.lies_in(self, span: Span) -> Bool { span.start <= @start and @end 
 
 pub fn Period.crosses(self, boundary: Boundary) -> Bool { @start < boundary < @end }
 
+pub spec fn Period.is_apart_from(self, other: Period) -> Bool {
+  @end <= other.start or other.end <= @start
+}
+
 // It has no dates if it lies in this day.
 pub fn Period.label(self, day: Span) -> Text {
   hours = if @lies_in(day) {

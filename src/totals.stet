@@ -1,5 +1,5 @@
 // Rain totals, which count each stretch of time once however the reports overlap.
-part totals_terms, proofs/totals
+part totals_terms, proofs/totals, proofs/months
 
 import ./rain { Amount, Boundary, Millimeters, Period, Rainfall, Span }
 
@@ -50,6 +50,7 @@ pub spec fn is_total_of(total: Total, periods: [Period], start: Int, end: Int) -
 
 // Totals a day or a month. The periods may reach outside it.
 pub fn of_span(periods: [Period], span: Span) -> Total {
+  require span.end - span.start <= 31 * rain.quarters_per_day
   claim is_total_of(result, periods, span.start, span.end)
 
   // **The office is told of rain that may be in the missing hours,** and fell partly outside.
@@ -64,10 +65,17 @@ pub fn of_span(periods: [Period], span: Span) -> Total {
   // Days are totaled separately unless a period joins them, since `better` has to know which
   // stretches are complete.
   var total = Total {}, start = span.start
+  proof no_time_is_a_total(periods, start)
   for last in span.start..span.end {
+    invariant is_total_of(total, periods, span.start, start)
+    invariant is_cut_at(start, periods, span.start, span.end)
+    invariant start <= last and (last < span.end or start == span.end)
+
     end = last + 1
     if end < span.end and is_joined_at(end, periods, span) { continue }
-    total = total.plus(of_joined_days(periods, Span { start, end }))
+    days = of_joined_days(periods, Span { start, end })
+    proof totals_add_up(total, days, total.plus(days), periods, span.start, start, end)
+    total = total.plus(days)
     start = end
   }
 
@@ -88,7 +96,13 @@ fn of_joined_days(periods: [Period], days: Span) -> Total {
   claim is_total_of(result, periods, days.start, days.end)
 
   var so_far: List<Total> = [Total {}]
-  for _ in days.start..days.end { so_far.push(next_total(so_far, periods, days.start)) }
+  proof no_time_is_a_total(periods, days.start)
+  for last in days.start..days.end {
+    invariant so_far.size == last - days.start + 1
+    invariant every at, total in so_far { is_total_of(total, periods, days.start, days.start + at) }
+
+    so_far.push(next_total(so_far, periods, days.start))
+  }
 
   so_far[days.end - days.start]
 }
@@ -96,11 +110,35 @@ fn of_joined_days(periods: [Period], days: Span) -> Total {
 // `so_far` has the totals from `start` to each boundary in turn. This works out the next, from the
 // best choice of periods that don't overlap.
 fn next_total(so_far: [Total], periods: [Period], start: Boundary) -> Total {
-  end = start + so_far.size
-  var best = so_far[so_far.size - 1].plus(uncounted_quarter(periods, end))
-  for period in periods {
+  proved require so_far.size > 0
+  proved require every at, total in so_far { is_total_of(total, periods, start, start + at) }
+  claim is_total_of(result, periods, start, start + so_far.size)
+
+  (earlier, end) = (so_far[so_far.size - 1], start + so_far.size)
+  prove is_total_of(earlier, periods, start, end - 1)
+  var best = earlier.plus(uncounted_quarter(periods, end))
+  proof add_quarter(earlier, best, periods, start, Span { start: end - 1, end })
+  for at, period in periods {
+    // Whichever candidate is ahead is itself a true total, made of reports that don't overlap.
+    invariant is_never_more(best, periods, start, end)
+    invariant is_true_to_rain(best, periods, start, end)
+    invariant is_a_sum(best, periods, start, end)
+    invariant is_best_so_far(best, periods, start, end, at)
+    invariant has_source(best.amount, periods, start, end)
+    invariant every index, other in periods {
+      if other.end != end or other.amount is :zero or index < at {
+        includes(best.amount, other, start, end)
+      }
+    }
+
     if period.end != end or period.start < start { continue }
-    best = better(best, so_far[period.start - start].plus(Total { amount: period.amount }))
+    before = so_far[period.start - start]
+    prove is_total_of(before, periods, start, period.start)
+    counted = before.plus(Total { amount: period.amount })
+    proof add_period(before, counted, periods, start, period)
+    proof better_is_true(best, counted, periods, start, end)
+    proof choose_period(before, counted, best, periods, start, at)
+    best = better(best, counted)
   }
 
   best

@@ -37,6 +37,8 @@ spec fn is_rain_of(counted: [Span], total: Total, periods: [Period], start: Int,
 
 // Whether the spans lie between `start` and `end`, in order and with no overlap.
 spec fn are_apart(spans: [Span], start: Int, end: Int) -> Bool {
+  claim if result { spans.size <= end - start }
+
   last = spans.last() else return start <= end
   last.end <= end and are_apart(spans[..spans.size - 1], start, last.start)
 }
@@ -53,6 +55,8 @@ spec fn is_true_to_rain(total: Total, periods: [Period], start: Int, end: Int) -
 
 // Whether these are some of the reports between `start` and `end`, in order and with no overlap.
 spec fn is_choice(chosen: [Period], periods: [Period], start: Int, end: Int) -> Bool {
+  claim if result { chosen.size <= end - start }
+
   last = chosen.last() else return start <= end
   periods.has(last)
     and last.end <= end
@@ -91,9 +95,7 @@ spec fn is_no_better(
 
 spec fn is_a_sum(total: Total, periods: [Period], start: Int, end: Int) -> Bool {
   any chosen: List<Period> {
-    chosen.size <= end - start
-      and is_choice(chosen, periods, start, end)
-      and depth_of(chosen) == tenths(total.amount)
+    is_choice(chosen, periods, start, end) and depth_of(chosen) == tenths(total.amount)
   }
 }
 
