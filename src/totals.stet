@@ -67,6 +67,7 @@ pub fn of_span(periods: [Period], span: Span) -> Total {
   var total = Total {}, start = span.start
   proof no_time_is_a_total(periods, start)
   for last in span.start..span.end {
+    // The days before `start` are totaled, and no period that could count joins them to the rest.
     invariant is_total_of(total, periods, span.start, start)
     invariant is_cut_at(start, periods, span.start, span.end)
     invariant start <= last and (last < span.end or start == span.end)
@@ -99,7 +100,6 @@ fn of_joined_days(periods: [Period], days: Span) -> Total {
   proof no_time_is_a_total(periods, days.start)
   for last in days.start..days.end {
     invariant so_far.size == last - days.start + 1
-    invariant every at, total in so_far { is_total_of(total, periods, days.start, days.start + at) }
 
     so_far.push(next_total(so_far, periods, days.start))
   }
@@ -115,16 +115,13 @@ fn next_total(so_far: [Total], periods: [Period], start: Boundary) -> Total {
   claim is_total_of(result, periods, start, start + so_far.size)
 
   (earlier, end) = (so_far[so_far.size - 1], start + so_far.size)
-  prove is_total_of(earlier, periods, start, end - 1)
   var best = earlier.plus(uncounted_quarter(periods, end))
   proof add_quarter(earlier, best, periods, start, Span { start: end - 1, end })
   for at, period in periods {
     // Whichever candidate is ahead is itself a true total, made of reports that don't overlap.
     invariant is_never_more(best, periods, start, end)
-    invariant is_true_to_rain(best, periods, start, end)
-    invariant is_a_sum(best, periods, start, end)
+    invariant is_true_to_rain(best, periods, start, end) and is_a_sum(best, periods, start, end)
     invariant is_best_so_far(best, periods, start, end, at)
-    invariant has_source(best.amount, periods, start, end)
     invariant every index, other in periods {
       if other.end != end or other.amount is :zero or index < at {
         includes(best.amount, other, start, end)
@@ -133,7 +130,6 @@ fn next_total(so_far: [Total], periods: [Period], start: Boundary) -> Total {
 
     if period.end != end or period.start < start { continue }
     before = so_far[period.start - start]
-    prove is_total_of(before, periods, start, period.start)
     counted = before.plus(Total { amount: period.amount })
     proof add_period(before, counted, periods, start, period)
     proof better_is_true(best, counted, periods, start, end)

@@ -21,7 +21,6 @@ proof fn totals_add_up(
 
   claim is_total_of(both, periods, start, end)
 
-  prove is_never_more(both, periods, start, end)
   prove every early: List<Span> {
     every late: List<Span> {
       if is_rain_of(early, first, periods, start, middle)
@@ -67,7 +66,6 @@ proof fn join_spans(early: [Span], late: [Span], start: Int, middle: Int, end: I
 
   if late.last() is some(last) {
     join_spans(early, late[..late.size - 1], start, middle, last.start)
-    prove (early + late)[..early.size + late.size - 1] == early + late[..late.size - 1]
   }
 }
 
@@ -85,7 +83,6 @@ proof fn join_choices(
 
   if late.last() is some(last) {
     join_choices(early, late[..late.size - 1], periods, start, middle, last.start)
-    prove (early + late)[..early.size + late.size - 1] == early + late[..late.size - 1]
   }
 }
 
@@ -113,8 +110,6 @@ proof fn split_choice(chosen: [Period], periods: [Period], start: Int, middle: I
 
   if chosen.last() is some(last) and middle < last.end and last.end == end {
     split_choice(chosen[..chosen.size - 1], periods, start, middle, last.start)
-    prove chosen == chosen[..chosen.size - 1] + [last]
-    prove late[..late.size - 1] == beyond(middle, chosen[..chosen.size - 1])
   } else if middle < end {
     split_choice(chosen, periods, start, middle, end - 1)
   }

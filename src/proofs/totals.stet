@@ -42,19 +42,9 @@ proof fn add_quarter(before: Total, after: Total, periods: [Period], start: Boun
   claim is_true_to_rain(after, periods, start, last.end)
 
   if after.missing_hours == before.missing_hours {
-    prove every rainfall: Rainfall {
-      if rain.explains(rainfall, periods) { rainfall.by(last.end) == rainfall.by(last.start) }
-    }
-
     prove every counted: List<Span> {
       if is_rain_of(counted, before, periods, start, last.start) {
         is_rain_of(counted + [last], after, periods, start, last.end)
-      }
-    }
-  } else {
-    prove every counted: List<Span> {
-      if is_rain_of(counted, before, periods, start, last.start) {
-        is_rain_of(counted, after, periods, start, last.end)
       }
     }
   }
@@ -72,7 +62,6 @@ proof fn spans_hold_no_more(spans: [Span], rainfall: Rainfall, start: Boundary, 
 
   if spans.last() is some(last) {
     spans_hold_no_more(spans[..spans.size - 1], rainfall, start, last.start)
-    prove spans == spans[..spans.size - 1] + [last]
   }
 }
 
