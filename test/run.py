@@ -1,16 +1,18 @@
 #!/usr/bin/env python3
 """Runs the built server on real sockets: many stations report a month at once, it's killed, and
-one of them then corrects a report. Pass a number of stations to try a larger load."""
+one of them then corrects a report, and another sends a year of overlapping rain. Pass a number of stations to try a larger load."""
 import os
 import socket
 import subprocess
 import sys
 from concurrent.futures import ThreadPoolExecutor
 from datetime import datetime, timedelta
+from time import monotonic
 
 PORT = int(os.environ["PORT"])
 COUNT = int(sys.argv[1]) if len(sys.argv) > 1 else 20
 STATIONS = [str(91000 + n) for n in range(COUNT)]
+OVERLAPPING = "90999"  # the station that sends a year
 READINGS = ["dry 28.4", "wet 25.1", "pressure 1009.6", "wind 18", "direction 80", "gust 27",
             "cloud 6", "layers 3 cu 600, 5 ac 3000", "weather shower"]
 # These overlap, and make 7.5 mm a day.
@@ -23,7 +25,7 @@ def token(name):
 
 
 def start():
-    tokens = ",".join(f"{name}:{token(name)}" for name in STATIONS + ["office"])
+    tokens = ",".join(f"{name}:{token(name)}" for name in STATIONS + [OVERLAPPING, "office"])
     server = subprocess.Popen([os.environ["PROGRAM"], "--listen", f"127.0.0.1:{PORT}"],
                               env={**os.environ, "TOKENS": tokens}, stdout=subprocess.PIPE)
     assert server.stdout.readline().startswith(b"listening")
@@ -57,6 +59,30 @@ def report_january(station):
     assert replies[-1].endswith(f"MONTH 2026-01 NEW {station} 82000 02325="), replies
 
 
+def report_a_year(station):
+    """Each period overlaps the next, so a change to one is checked against them all."""
+    client = Client(station)
+
+    def promptly(lines):
+        began = monotonic()
+        replies = client.say(lines)
+        assert monotonic() - began < 1, lines
+        return replies
+
+    for quarter in range(1, 365 * 4 + 1):
+        time = datetime(2025, 1, 1) + timedelta(hours=6 * quarter)
+        extreme = {0: ["min /"], 12: ["max /"]}.get(time.hour, [])
+        replies = client.say([f"OBS {time:%Y-%m-%dT%H}", *READINGS, *extreme, "rain 4 24h", "SEND"])
+        assert not any(line.startswith("!") for line in replies), replies
+    assert replies[-1].endswith(f"MONTH 2025-12 NEW {station} 82000 01240="), replies
+
+    promptly(["CORRECT 2025-07-01T00"])
+    assert promptly(["rain 8.2 24h"])[-1] == "= retake: rain"
+    assert promptly(["rain 8.1 24h"])[-1].startswith("= AAXX")
+    assert promptly(["rain 40 240h"])[-1].endswith(" 555 90240=")
+    assert promptly(["SEND"])[-1].endswith(f"DAY 2025-06-30 COR1 {station} 8/024 99999=")
+
+
 def read_feed():
     office, bulletins = Client("office"), []
     while page := office.say([f"FEED {len(bulletins)}"])[:-1]:
@@ -80,15 +106,23 @@ try:
     assert replies[-2].endswith("DAY 2026-01-09 COR1 91000 82000 00175="), replies
     assert replies[-1].endswith("MONTH 2026-01 COR1 91000 82000 02425="), replies
 
-    # A period covers at most 23 reports, and its conflict names them all.
-    hourly = [datetime(2026, 3, 1, 12) + timedelta(hours=n) for n in range(49)]
+    # A maximum covers at most 23 reports, and its conflict names them all.
+    hourly = [datetime(2026, 3, 1, 12) + timedelta(hours=n) for n in range(240)]
     for time in hourly[:24] + hourly[25:]:
         replies = client.say([f"OBS {time:%Y-%m-%dT%H}", *READINGS, "max /", "min /", "rain /", "SEND"])
         assert replies[-1].startswith(">"), replies
     replies = client.say(["OBS 2026-03-02T12", *READINGS, "dry 28", "rain /", "max 28.3"])
     covered = "; ".join(f"{time:%Y-%m-%dT%H} dry 28.4" for time in hourly[1:24])
     assert replies[-2].endswith(f"(max 28.3; {covered})") and replies[-1] == "= retake: max", replies
+    assert client.say(["max /", "SEND"])[-1].startswith(">")
+
+    # Rain of 0 covers at most 239.
+    replies = client.say(["OBS 2026-03-11T12", *READINGS, "weather fine", "max /", "rain 0 240h"])
+    covered = "; ".join(f"{time:%Y-%m-%dT%H} weather shower" for time in hourly[1:])
+    assert replies[-2].endswith(f"(rain 0 240h; {covered})"), replies
     client.say(["CANCEL"])
+
+    report_a_year(OVERLAPPING)
 
     assert client.say(["x" * 512]) == ["! no report is open: try OBS or HELP"]
     client.socket.sendall(b"x" * 600 + b"\n")
