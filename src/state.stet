@@ -244,7 +244,13 @@ fn State.rain_chain(self, station: Station, period: Period) -> List<Period> {
   }
 
   day = rain.day_span(rain.day_of(rain.hour_at(period.end)))
-  var start = min(period.start, day.start), end = max(period.end, day.end)
+  span = Span { start: min(period.start, day.start), end: max(period.end, day.end) }
+  periods = @rain_periods(station, span)
+
+  // This is usual, and saves two searches.
+  if periods.all(it => it.lies_in(span)) { return periods }
+
+  var start = span.start, end = span.end
   while @rain_across(station, start) is some(earlier) {
     invariant start <= period.start
 
