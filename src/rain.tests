@@ -80,5 +80,6 @@ fn has_less_rain_in_more_time(reports: [Period]) -> Bool {
 test "every small day agrees with the model" {
   for reports in any_day() {
     expect can_all_be_true(reports) != has_less_rain_in_more_time(reports)
+    if find_conflict(reports) is some(found) { expect has_less_rain_in_more_time(found) }
   }
 }
