@@ -93,9 +93,17 @@ pub proof fn other_days_stay(
       or now.has(period) == was.has(period)
   }
 
+  // All that a day gains or loses is the report's own period, if that covers some of it.
+  spec span = rain.day_span(day)
+  claim if before.rain_periods(station, span) returns was
+      and after.rain_periods(station, span) returns now
+      and now.has(period) != was.has(period) {
+    Int(hour) == 6 * period.end and period.start < span.end and span.start < period.end
+  }
+
   // The last quarter that the period and the day have in common.
-  spec last = min(period.end, rain.day_span(day).end)
-  if rain.day_span(day).start < last and period.start < last and Int(hour) == 6 * period.end {
+  spec last = min(period.end, span.end)
+  if span.start < last and period.start < last and Int(hour) == 6 * period.end {
     rain.quarters_tile_the_days(day, last)
   }
 }

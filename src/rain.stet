@@ -48,10 +48,16 @@ pub fn is_read_at(gauge: Gauge?, hour: Hour) -> Bool {
 pub type Boundary = Int
 
 pub fn boundary_at(hour: Hour) -> Boundary? {
+  claim every boundary: Boundary { (result == boundary) == (Int(hour) == 6 * boundary) }
+
   if Int(hour) % hours_per_quarter == 0 { Int(hour) / hours_per_quarter } else { none }
 }
 
-pub fn hour_at(boundary: Boundary) -> Hour { Hour(boundary * hours_per_quarter) }
+pub fn hour_at(boundary: Boundary) -> Hour {
+  claim Int(result) == 6 * boundary
+
+  Hour(boundary * hours_per_quarter)
+}
 
 pub data Span { start: Boundary, end: Boundary } where start < end
 
@@ -184,7 +190,13 @@ pub fn find_conflict(periods: [Period]) -> List<Period>? {
   }
 }
 
-pub fn can_all_be_true(periods: [Period]) -> Bool { find_conflict(periods) is none }
+pub fn can_all_be_true(periods: [Period]) -> Bool {
+  claim if result {
+    any rainfall: Rainfall { explains(rainfall, periods) }
+  }
+
+  find_conflict(periods) is none
+}
 
 // Returns whether a reading of the gauge at `end` fits the station's other reports.
 pub fn can_join(gauge: Gauge, end: Boundary, others: [Period]) -> Bool {
