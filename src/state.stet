@@ -271,10 +271,6 @@ fn State.rain_across(self, station: Station, boundary: Boundary) -> Period? {
   claim if result is none { @is_uncrossed(station, boundary) }
 
   for end in boundary + 1..boundary + rain.max_quarters {
-    invariant every period: Period {
-      not (@has_reported(station, period) and period.start < boundary < period.end < end)
-    }
-
     if @rain_period(station, end) is some(period) and period.start < boundary { return period }
   }
 

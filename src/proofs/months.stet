@@ -21,6 +21,7 @@ proof fn totals_add_up(
 
   claim is_total_of(both, periods, start, end)
 
+  // What the two totals count can be put end to end.
   prove every early: List<Span> {
     every late: List<Span> {
       if is_rain_of(early, first, periods, start, middle)
@@ -31,8 +32,6 @@ proof fn totals_add_up(
   } by {
     join_spans(early, late, start, middle, end)
   }
-
-  prove is_true_to_rain(both, periods, start, end)
 
   prove every early: List<Period> {
     every late: List<Period> {
@@ -45,14 +44,11 @@ proof fn totals_add_up(
     join_choices(early, late, periods, start, middle, end)
   }
 
-  prove is_a_sum(both, periods, start, end)
-
+  // And any rival choice falls into two parts, neither of which beats its own total.
   prove every chosen: List<Period> {
     if is_choice(chosen, periods, start, end) { is_no_better(chosen, both, periods, start, end) }
   } by {
     split_choice(chosen, periods, start, middle, end)
-    prove is_no_better(up_to(middle, chosen), first, periods, start, middle)
-    prove is_no_better(beyond(middle, chosen), second, periods, middle, end)
   }
 
   prove every period in periods { includes(both.amount, period, start, end) }
