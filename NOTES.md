@@ -8,7 +8,7 @@ None.
 2. Rain counts toward a day or a month only if it all fell in that day or month, and it never counts twice, however my reports overlap.
 3. Readings that contradict each other are never sent. An extreme one is sent once I've confirmed that very value, and not before.
 4. I'm never asked to retake more readings than it takes to settle the conflicts.
-5. When I correct a report, every total and pressure trend that it changed is reissued, and nothing else is.
+5. When I correct or withdraw a report, every total and pressure trend that it changed is reissued, and nothing else is.
 6. What the server has accepted isn't lost or sent twice, even if the link drops or the power fails.
 7. Nobody but my station can report for it.
 8. No report is sent that contradicts another of my station's sent reports, in whatever order I send or correct them: no maximum is below a dry bulb in its period, no minimum is above one, and no rain of 0 covers a report of falling rain, however long its period is.
@@ -16,6 +16,8 @@ None.
 10. Sending the same named reading again never changes what I'm asked to retake.
 11. My station's rain reports can all be true together, in whatever order I send or correct them.
 12. The latest edition of each total says what my reports now give.
+13. The readings of a report that I've withdrawn never come back unless I enter them again.
+14. Withdrawing a report never changes or removes a bulletin that the office already has.
 
 ## Other rules that a user would notice
 - All times are UTC. Any whole hour since 1900 can be reported, from 15 minutes before it.
@@ -38,12 +40,12 @@ None.
 - A withheld reading is coded as missing, and its value isn't kept.
 - Humidity assumes an unventilated screen, and 1013.2 hPa if the pressure is missing.
 - A trend needs a report exactly 3 or 24 hours earlier. A change of 100 hPa or more is sent as its direction and `///`.
-- A day's or a month's total is first issued once the station has reported at or after its end. It gets a bulletin only if it has a report, or a period covers some of its hours. Once it has one it's kept up to date, even if a correction leaves it with nothing.
-- A late report reissues totals and trends just as a correction does. A correction that changes no answer issues nothing. After the observations come the days in date order, and then the months.
-- A report can't be withdrawn. One that's sent for the wrong hour is corrected to all missing, and its day and month keep their bulletins.
+- A day's or a month's total is first issued once the station has reported at or after its end. It gets a bulletin only if it has a report, or a period covers some of its hours. A withdrawn report counts for neither. Once a total has a bulletin it's kept up to date, even if it's left with nothing, or the report that closed it is withdrawn.
+- A late report or a withdrawal reissues totals and trends just as a correction does. A correction that changes no answer issues nothing. After the observations come the days in date order, and then the months.
+- `WITHDRAW` takes an hour only as a bulletin writes it, with both digits. So `2026-03-02T1` is refused, since it may be `2026-03-02T15` cut short.
 - The server won't start with a code table that gives two words the same figure.
 - A new code table applies to bulletins from then on, and reissues nothing.
 - Bulletins are numbered across all stations, so an observer can tell how many the others have had.
 - If another connection has changed the report since the last prompt, `CONFIRM`, `SEND`, `CANCEL` or an answer without a name is refused, and the prompt is given afresh. A named answer is taken.
 - A line that isn't a valid `LOGIN` closes the connection, as does one over 512 bytes or a failure to save. A caller has a minute to log in, and may then be silent for 30.
-- A station may have 48 unfinished reports, and 250,000 bulletins in all. Nothing that was sent is ever removed.
+- A station may have 48 unfinished reports, and 250,000 bulletins in all. A withdrawal needs room for its bulletins too. No bulletin is ever removed.
