@@ -132,7 +132,11 @@ fn is_right(bulletin: Bulletin, before: State, after: State) -> Bool {
 fn due_groups(state: State, station: Station, subject: Subject, held: Bulletins) -> Text? {
   days = match subject {
     :observation(hour) => {
-      seen = (try state.reports.get((station, hour))).observation
+      seen = state.reports.get((station, hour))?.observation else {
+        if held.editions(station, subject) == 0 { return none }
+        return synop.encode_nil(station, hour)
+      }
+
       trends = derived.trends(seen, state.earlier_pressures(station, hour))
       return synop.encode(station, hour, seen, trends, CodeTable())
     }
@@ -140,8 +144,11 @@ fn due_groups(state: State, station: Station, subject: Subject, held: Bulletins)
     :month(month) => rain.month_span(month)
   }
 
-  if first_report_from(state, station, rain.hour_at(days.end)) is none { return none }
-  if held.editions(station, subject) == 0 and not is_reached(state, station, days) { return none }
+  if held.editions(station, subject) == 0 {
+    if first_report_from(state, station, rain.hour_at(days.end)) is none { return none }
+    if not is_reached(state, station, days) { return none }
+  }
+
   "{station} {state.total(station, days).groups()}="
 }
 

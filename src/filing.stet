@@ -1,4 +1,4 @@
-// Files a finished report, and issues its bulletin and any others that it affects.
+// Files or withdraws a report, and issues its bulletin and any others that it affects.
 import time
 import ./bulletins { Subject }
 import ./callers { Station }
@@ -6,11 +6,10 @@ import ./codes { CodeTable }
 import ./derived
 import ./drafts { Report }
 import ./hours { Hour }
-import ./rain { Gauge }
+import ./rain { Gauge, Span }
 import ./readings { Observation }
 import ./state { State }
 import ./synop
-import ./totals { Total }
 
 pub fn groups(
   state: State,
@@ -30,24 +29,43 @@ pub fn file(edit state: State, station: Station, report: Report, codes: CodeTabl
     state.reports.row((station, report.hour)) is some(saved) and identical(saved, report)
   }
 
-  hour = report.hour
+  set_report(edit state, station, report.hour, report, codes)
+}
+
+// Takes back a report that was sent. Returns the lines of the bulletins that this caused.
+pub fn withdraw(edit state: State, station: Station, hour: Hour, codes: CodeTable) -> List<Text> {
+  set_report(edit state, station, hour, none, codes)
+}
+
+fn set_report(
+  edit state: State,
+  station: Station,
+  hour: Hour,
+  report: Report?,
+  codes: CodeTable,
+) -> List<Text> {
   previous_latest = state.latest_hour(station) else hour
   replaced = state.reports.get((station, hour))?.observation.rain
   followers = trend_followers(state, station, hour, codes)
-  state.reports.put((station, hour), report)
+  coded = if report is some(sent) {
+    state.reports.put((station, hour), sent)
+    groups(state, station, hour, sent.observation, codes)
+  } else {
+    state.reports.remove((station, hour))
+    synop.encode_nil(station, hour)
+  }
 
-  coded = groups(state, station, hour, report.observation, codes)
   var issued: List<Text> = [state.bulletins.issue(station, :observation(hour), coded)]
   issued += update_trends(edit state, station, followers, codes)
 
-  var days = first_day(hour, [replaced, report.observation.rain]).through(rain.day_of(hour))
+  var days = first_day(hour, [replaced, report?.observation.rain]).through(rain.day_of(hour))
 
   // This report may also be the first sign that an earlier day has ended.
   if rain.day_of(previous_latest).is_before(days[0]) {
     days.insert(0, rain.day_of(previous_latest))
   }
 
-  issued + update_totals(edit state, station, days, max(previous_latest, hour))
+  issued + update_totals(edit state, station, days)
 }
 
 // The earliest day that a report for this hour reaches with any of these readings of the gauge.
@@ -86,28 +104,22 @@ fn update_trends(
   issued
 }
 
-// A total is first issued when the station has reported at or after its end.
-fn update_totals(
-  edit state: State,
-  station: Station,
-  days: [time.Date],
-  latest: Hour,
-) -> List<Text> {
-  var due = List<(Subject, Total)>()
-  for day in days {
-    span = rain.day_span(day)
-    if rain.hour_at(span.end) <= latest { due.push((:day(day), state.total(station, span))) }
-  }
+// A total is first issued when the station has reported at or after its end. From then on it's kept
+// up to date, even if that report is withdrawn.
+fn update_totals(edit state: State, station: Station, days: [time.Date]) -> List<Text> {
+  var reached = List<(Subject, Span)>()
+  for day in days { reached.push((:day(day), rain.day_span(day))) }
 
   var months = days.map(day => day.year_month())
   months.dedup()
-  for month in months {
-    span = rain.month_span(month)
-    if rain.hour_at(span.end) <= latest { due.push((:month(month), state.total(station, span))) }
-  }
+  for month in months { reached.push((:month(month), rain.month_span(month))) }
 
+  latest = state.latest_hour(station)
   var issued = List<Text>()
-  for (subject, total) in due {
+  for (subject, span) in reached {
+    has_ended = latest is some(hour) and rain.hour_at(span.end) <= hour
+    if not has_ended and state.bulletins.editions(station, subject) == 0 { continue }
+    total = state.total(station, span)
     line = state.bulletins.update(station, subject, "{station} {total.groups()}=") else continue
     issued.push(line)
   }

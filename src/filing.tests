@@ -114,6 +114,55 @@ test "a new table doesn't reissue a report whose trend is written as before" {
   expect send(edit state, "2027-01-08T03", "pressure 901", codes).size == 1
 }
 
+fn take_back(edit state: State, time: Str) -> List<Text> {
+  withdraw(edit state, "91643", samples.hour(time), CodeTable())
+}
+
+test "a withdrawal reissues the trends and the totals that the report had a part in" {
+  var state = State {}
+  _ = send(edit state, "2027-01-31T06", "pressure 1010; rain 4 6h")
+  for time in ["2027-01-31T09", "2027-01-31T12", "2027-02-01T06"] {
+    _ = send(edit state, time, "pressure 1010")
+  }
+
+  expect take_back(edit state, "2027-01-31T06") == [
+    "> 7 OBS 2027-01-31T06 COR1 AAXX 31064 91643 NIL=",
+    "> 8 OBS 2027-01-31T09 COR1 AAXX 31094 91643 43/// ///// 30100=",
+    "> 9 OBS 2027-02-01T06 COR1 AAXX 01064 91643 43/// ///// 30100=",
+    "> 10 DAY 2027-01-31 COR1 91643 8/024=",
+    "> 11 MONTH 2027-01 COR1 91643 8/744=",
+  ]
+
+  // A withdrawn report has no trend to reissue.
+  expect send(edit state, "2027-01-31T03", "pressure 1011").size == 1
+}
+
+test "a total is kept up to date after the report that closed it is withdrawn" {
+  var state = State {}
+  _ = send(edit state, "2027-02-01T00", "rain 0 48h")
+  expect take_back(edit state, "2027-02-01T00")[1..] == [
+    "> 6 DAY 2027-01-30 COR1 91643 8/024=",
+    "> 7 DAY 2027-01-31 COR1 91643 8/024=",
+    "> 8 MONTH 2027-01 COR1 91643 8/744=",
+  ]
+
+  // This report's own day has no bulletin yet, and nothing shows that it has ended.
+  expect send(edit state, "2027-01-20T06", "rain 1 6h")[1..]
+    == ["> 10 MONTH 2027-01 COR2 91643 82738 00010="]
+  expect send(edit state, "2027-01-31T06", "rain 2 6h")[1..] == [
+    "> 12 DAY 2027-01-20 NEW 91643 82018 00010=",
+    "> 13 DAY 2027-01-31 COR2 91643 82018 00020=",
+    "> 14 MONTH 2027-01 COR3 91643 82732 00030=",
+  ]
+}
+
+test "a withdrawn report brings its day and its month no first bulletin" {
+  var state = State {}
+  _ = send(edit state, "2027-01-31T06", "rain 4 6h")
+  expect take_back(edit state, "2027-01-31T06").size == 1
+  expect send(edit state, "2027-02-02T03", "").size == 1
+}
+
 // Few values, around the end of a month, so that entries often affect each other.
 type Slot = Int where 0 <= it < 20
 type Choice = Int where 0 <= it < 4

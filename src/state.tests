@@ -3,6 +3,7 @@ import json
 import time
 import ./bulletins { Subject }
 import ./codes { CodeTable }
+import ./filing
 import ./samples { filed, hour, report }
 
 // Returns the name of the first rule that the change breaks, or else "".
@@ -50,7 +51,7 @@ test "a report can't be saved under another hour" {
   expect broken_rule(State {}, after) == "a report passes its checks against the station's others"
 }
 
-test "a bulletin can't be removed, and nor can its report" {
+test "a bulletin can't be removed, and nor can its report without a word to the office" {
   issued = filed(State {}, "2027-01-08T06", "")
   expect broken_rule(State {}, issued) == ""
   expect broken_rule(issued, State {}) == "a bulletin is never changed"
@@ -165,6 +166,8 @@ test "a bulletin can't differ from the reports, come early, or be for a time tha
     (day("2027-01-30"), "91643 8/024="),
     (Subject.observation(hour("2027-01-31T09")), "AAXX 31094 91643 43/// ///// 30100 54001="),
     (Subject.observation(hour("2027-01-31T10")), "AAXX 31104 91643 43/// /////="),
+    (Subject.observation(hour("2027-01-31T09")), "AAXX 31094 91643 NIL="),
+    (Subject.observation(hour("2027-01-31T10")), "AAXX 31104 91643 NIL="),
   )
   var after = copy before
   _ = after.bulletins.issue("91643", subject, groups)
@@ -177,4 +180,41 @@ test "a correction is allowed after the code table has changed" {
     json.decode<CodeTable>(`{"weather": {"fine": 0}, "tendency": {"steady": 7, "falling": 4}}`)
   answers = "pressure {each(1010, 1011)}; weather fine; rain 4 6h"
   expect broken_rule(before, filed(before, "2027-01-31T06", answers, codes)) == ""
+}
+
+// ## Withdrawals
+
+fn withdrawn(before: State, time: Str) -> State {
+  var after = copy before
+  _ = filing.withdraw(edit after, "91643", hour(time), CodeTable())
+  after
+}
+
+test "a withdrawal can't leave out a bulletin, even for a total that only its report closed" {
+  before = filed(State {}, "2027-02-01T00", "rain 4 6h")
+  whole = withdrawn(before, "2027-02-01T00")
+  expect broken_rule(before, whole) == ""
+
+  changed = [Subject.observation(hour("2027-02-01T00")), day("2027-01-31"), month("2027-01")]
+  left_out = each(0..3)
+  var after = copy before
+  after.reports.remove(("91643", hour("2027-02-01T00")))
+  for at, subject in changed {
+    groups = whole.bulletins.latest_groups("91643", subject) else panic("it was issued")
+    if at != left_out { _ = after.bulletins.issue("91643", subject, groups) }
+  }
+
+  expect broken_rule(before, after) == "whatever has changed is issued"
+}
+
+test "a withdrawn report can't be issued again, either as it was or as NIL" {
+  sent = filed(State {}, "2027-01-08T03", "dry 28")
+  before = withdrawn(sent, "2027-01-08T03")
+  expect broken_rule(before, withdrawn(before, "2027-01-08T03")) == "nothing else is issued"
+
+  own = Subject.observation(hour("2027-01-08T03"))
+  groups = sent.bulletins.latest_groups("91643", own) else panic("it was issued")
+  var after = copy before
+  _ = after.bulletins.issue("91643", own, groups)
+  expect broken_rule(before, after) == "a bulletin says what the reports give"
 }

@@ -17,8 +17,7 @@ pub fn encode(
   trends: Trends,
   codes: CodeTable,
 ) -> Text {
-  time = "{hour.date().day.zero_pad(2)}{hour.of_day().zero_pad(2)}{wind_in_knots}"
-  var groups: List<Text> = ["AAXX", time, station] + section_1(observation, trends, codes)
+  var groups = section_0(station, hour) + section_1(observation, trends, codes)
   regional = section_3(observation, trends, codes)
   if not regional.is_empty() { groups += ["333"] + regional }
   if observation.rain is some(gauge) and is_long(gauge) {
@@ -26,6 +25,11 @@ pub fn encode(
   }
 
   "{groups.join(" ")}="
+}
+
+// Says that the station has no report for this hour.
+pub fn encode_nil(station: Station, hour: Hour) -> Text {
+  "{section_0(station, hour).join(" ")} NIL="
 }
 
 // Blanks out the figures that come from the code table, so that what's left is the same under any.
@@ -44,6 +48,11 @@ pub fn without_table_figures(report: Str) -> Text {
   }
 
   kept.join(" ")
+}
+
+fn section_0(station: Station, hour: Hour) -> List<Text> {
+  time = "{hour.date().day.zero_pad(2)}{hour.of_day().zero_pad(2)}{wind_in_knots}"
+  ["AAXX", time, station]
 }
 
 // The first two groups are always there, with slashes for what's unknown. Any other is left out if
