@@ -35,6 +35,7 @@ pub fn Session.apply(edit self, edit state: State, request: Request) -> List<Tex
     :observe(hour) => @observe(edit state, hour)
     :correct(hour) => @correct(edit state, hour)
     :show(hour) => @show(state, hour)
+    :withdraw(hour) => @withdraw(edit state, hour)
     :confirm => @confirm(edit state)
     :send => @send(edit state)
     :cancel => @cancel(edit state)
@@ -182,12 +183,29 @@ fn Session.close(edit self, edit state: State, hour: Hour) {
 // ## Reports that have been sent
 
 fn Session.sent_report(self, state: State, hour: Hour) -> Report {
+  if state.is_withdrawn(@station, hour) { fail Refusal("{hour.label()} has been withdrawn") }
   state.reports.get((@station, hour)) else fail Refusal("{hour.label()} hasn't been sent")
 }
 
 fn Session.show(self, state: State, hour: Hour) -> List<Text> {
-  readings = @sent_report(state, hour).reopen().summary()
+  readings = if state.is_withdrawn(@station, hour) {
+    "withdrawn"
+  } else {
+    @sent_report(state, hour).reopen().summary()
+  }
+
   bulletin = state.bulletins.latest_line(@station, :observation(hour))
     else panic("a report is filed along with its bulletin")
   ["= {readings}", bulletin]
+}
+
+fn Session.withdraw(self, edit state: State, hour: Hour) -> List<Text> {
+  _ = @sent_report(state, hour)
+
+  // The correction has the report's readings, and OBS would resume it.
+  if state.drafts.has((@station, hour)) {
+    fail Refusal("{hour.label()} has an unfinished correction: send or cancel it first")
+  }
+
+  filing.withdraw(edit state, @station, hour, @codes)
 }

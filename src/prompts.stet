@@ -12,6 +12,7 @@ import ./readings { Field }
 const commands: List<Text> = [
   "= OBS [hour] starts or resumes a report, SEND issues it, and CANCEL drops it",
   "= SHOW hour repeats a report that was sent, CORRECT hour reopens it, and QUIT hangs up",
+  "= WITHDRAW 2027-01-08T06 takes back a sent report at once, and needs the hour with its date",
   "= answer each question, or name any reading to give or change it, as in: dry 28.4",
   "= / means missing, and WITHHOLD keeps back a reading that you don't trust",
 ]

@@ -9,6 +9,7 @@ pub type Request =
   | observe(Hour)
   | correct(Hour)
   | show(Hour)
+  | withdraw(Hour)
   | confirm
   | send
   | cancel
@@ -25,6 +26,7 @@ pub fn parse(line: Str, now: Moment) -> Request {
     ["obs", hour] => :observe(parse_hour(hour, now))
     ["correct", hour] => :correct(parse_hour(hour, now))
     ["show", hour] => :show(parse_hour(hour, now))
+    ["withdraw", ..] => :withdraw(parse_whole_hour(words[1..].join(" "), now))
     ["confirm"] => :confirm
     ["send"] => :send
     ["cancel"] => :cancel
@@ -40,6 +42,16 @@ fn parse_hour(text: Str, now: Moment) -> Hour {
   hour = hours.parse(text, now) else fail Refusal("give a UTC hour, as 06 or 2027-01-08T06")
   if hour > hours.latest(now) { fail Refusal("{hour.label()} UTC hasn't come yet") }
   hour
+}
+
+// An hour that's cut short may still read as one, and a withdrawal has no review to show the slip.
+fn parse_whole_hour(text: Str, now: Moment) -> Hour {
+  is_whole = hours.parse(text, now) is some(hour) and hour.label().equals_no_case_ascii(text)
+  if not is_whole {
+    fail Refusal("give the whole UTC hour, with its date, as 2027-01-08T06")
+  }
+
+  parse_hour(text, now)
 }
 
 // Returns whether the line asks for a report to be opened, even if its hour can't be read.

@@ -71,6 +71,11 @@ pub fn State.unfinished(self, station: Station) -> List<Hour> {
   @drafts.all().under(station).keys().map(key => key.1)
 }
 
+// Nothing is kept of a withdrawn report but its bulletins.
+pub fn State.is_withdrawn(self, station: Station, hour: Hour) -> Bool {
+  not @reports.has((station, hour)) and @bulletins.editions(station, :observation(hour)) > 0
+}
+
 pub fn State.latest_hour(self, station: Station) -> Hour? {
   @reports.all().under(station).reversed().limit(1).keys().first()?.1
 }
