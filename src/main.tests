@@ -1055,6 +1055,74 @@ test "no reading of a withdrawn report holds up another" {
   })
 }
 
+test "whatever fails, a withdrawal is issued with all of its totals or not at all, and only once" {
+  with_server(() => {
+    send_last_of_february("a")
+    originals = feed()
+    withdrawal: List<Text> = [
+      "> 4 OBS 2027-03-01T00 COR1 AAXX 01004 91643 NIL=",
+      "> 5 DAY 2027-02-28 COR1 91643 8/024=",
+      "> 6 MONTH 2027-02 COR1 91643 8/672=",
+    ]
+    reply = simulate(() => say("a", "withdraw 2027-03-01T00"))
+    issued = feed()
+    expect issued == originals + withdrawal or (issued == originals and not reply.starts_with(">"))
+
+    _ = login("b")
+    _ = say("b", "withdraw 2027-03-01T00")
+    power_loss()
+    start([])
+    expect feed() == originals + withdrawal
+    _ = login("c")
+    expect say("c", "obs 00") == "= 2027-03-01T00 started\n? dry (bulb, C)"
+  })
+}
+
+test "of two connections that withdraw or reopen a report at once, only one gets through" {
+  with_server(() => {
+    for connection in ["a", "b"] { _ = login(connection) }
+    send_report("a", "02T15", "pressure /")
+    turns = [("a", "withdraw"), ("b", each("withdraw", "correct"))]
+    replies = simulate(only: [], () => {
+      tasks.map(turns, ((connection, command)) => say(connection, "{command} 2026-03-02T15"))
+    })
+
+    expect replies.count(reply => reply.starts_with("!")) == 1
+    if replies[1].starts_with("= correction") {
+      expect feed() == [sent_at_15]
+    } else {
+      expect feed() == [sent_at_15, nil_at_15]
+      expect say("b", "obs 2026-03-02T15") == "= 2026-03-02T15 started\n? dry (bulb, C)"
+    }
+  })
+}
+
+test "a review that's left on another connection can't send a withdrawn report again" {
+  with_server(() => {
+    for connection in ["a", "b"] { _ = login(connection) }
+    send_report("a", "02T15", "pressure /")
+    expect is_review(say("a", "correct 2026-03-02T15"))
+    _ = answer("b", "correct 2026-03-02T15; cancel; withdraw 2026-03-02T15")
+    _ = say("b", each("", "obs 2026-03-02T15"))
+    expect say("a", "send").starts_with("! ")
+    expect feed() == [sent_at_15, nil_at_15]
+  })
+}
+
+test "a report that's sent as its trend's start is withdrawn isn't left with that trend" {
+  with_server(() => {
+    for connection in ["a", "b"] { _ = login(connection) }
+    send_report("a", "02T15", "pressure 1010")
+    expect enter("a", "02T18").contains(" 30090 57010 ")
+    turns = [("a", "send"), ("b", "withdraw 2026-03-02T15")]
+    replies = simulate(only: [], () => tasks.map(turns, ((from, line)) => say(from, line)))
+    if replies[0].starts_with("! the report was changed") { _ = say("a", "send") }
+    expect feed().last() is some(latest)
+      and latest.contains(" OBS 2026-03-02T18 ")
+      and latest.contains(" 30090 702// ")
+  })
+}
+
 test "HELP describes WITHDRAW" {
   with_server(() => {
     _ = login("a")
