@@ -217,3 +217,43 @@ test "after any corrections, the office has what it would have had without the m
 
   expect office == expected
 }
+
+test "after any withdrawals, the office has what it would have had, and nothing of those reports" (
+  entries: List<(Entry, Bool)>,
+) {
+  var state = State {}, office = Map<Text, Text>()
+  for (entry, is_withdrawal) in entries {
+    sent = state.reports.all().values()
+    lines = if is_withdrawal and not sent.is_empty() {
+      withdraw(edit state, "91643", sent[entry.slot % sent.size].hour, CodeTable())
+    } else {
+      file(edit state, "91643", entry.report(state) else continue, CodeTable())
+    }
+
+    for at, line in lines {
+      (subject, coded) = split(line)
+      if at > 0 { expect office.get(subject) != coded }
+      office[subject] = coded
+    }
+  }
+
+  // A total may have been closed by a withdrawn report, so a later one closes them all here.
+  var clean = State {}, expected = Map<Text, Text>()
+  closing = samples.report("2027-02-28T03", "")
+  for report in state.reports.all().values() + [closing] {
+    for line in file(edit clean, "91643", report, CodeTable()) {
+      expected[split(line).0] = split(line).1
+    }
+  }
+
+  for subject, coded in office {
+    is_empty = [" NIL=", " 8/024=", " 8/744="].any(end => coded.ends_with(end))
+    expect if expected.get(subject) is some(due) { coded == due } else { is_empty }
+  }
+
+  for line in file(edit state, "91643", closing, CodeTable()) {
+    office[split(line).0] = split(line).1
+  }
+
+  expect expected.all((subject, coded) => office.get(subject) == coded)
+}

@@ -1140,8 +1140,13 @@ type ModelQuarters = Int where 1 <= it <= 8
 type ExtraHectopascals = Int where 0 <= it <= 2
 
 data Entry { pressure: ExtraHectopascals?, rain: ModelRain, quarters: ModelQuarters }
-type Action = send(is_tarawa: Bool, slot: Slot, entry: Entry) | lose_power
-type Actions = List<Action> where it.size <= 12
+
+type Action =
+  | send(is_tarawa: Bool, slot: Slot, entry: Entry)
+  | withdraw(is_tarawa: Bool, choice: Slot)  // among the hours that the station has ever sent
+  | lose_power
+
+type Actions = List<Action> where it.size <= 18
 
 // The days and months that those hours reach, each with the slots that start and end it.
 const model_totals: List<(Text, Int, Int)> = [
@@ -1253,16 +1258,20 @@ data ModelStation { sent: Map<Int, Entry> = Map(), editions: Map<Text, Int> = Ma
 // The groups that the office should hold, by their subject, in the order that they're issued.
 fn ModelStation.office(self, station: Str) -> Map<Text, Text> {
   var held = Map<Text, Text>()
-  for slot in @sent.keys().sorted() {
-    held["OBS {model_hour(slot)}"] = model_report(station, @sent, slot)
+  for slot in 0..18 {
+    time = model_hour(slot)
+    if @sent.has(slot) {
+      held["OBS {time}"] = model_report(station, @sent, slot)
+    } else if @editions.has("OBS {time}") {
+      held["OBS {time}"] = "AAXX {time[8..10]}{time[11..]}4 {station} NIL="
+    }
   }
 
   periods = model_periods(@sent)
   for (subject, start, end) in model_totals {
-    is_wanted = @editions.has(subject)
-      or @sent.any((slot, _) => start < slot <= end)
+    is_wanted = @sent.any((slot, _) => start < slot <= end)
       or periods.any(it => it.start < end and start < it.end)
-    if is_wanted and @sent.any((slot, _) => slot >= end) {
+    if @editions.has(subject) or (is_wanted and @sent.any((slot, _) => slot >= end)) {
       held[subject] = model_total(station, periods, start, end)
     }
   }
@@ -1278,6 +1287,16 @@ fn ModelStation.send(edit self, station: Str, slot: Slot, entry: Entry) -> List<
   if not model_can_be_true(sent) { return [] }
 
   @sent = sent
+  @issue_changes(station, held)
+}
+
+fn ModelStation.withdraw(edit self, station: Str, slot: Slot) -> List<Text> {
+  held = @office(station)
+  @sent.swap_remove(slot)
+  @issue_changes(station, held)
+}
+
+fn ModelStation.issue_changes(edit self, station: Str, held: Map<Text, Text>) -> List<Text> {
   var issued = List<Text>()
   for subject, groups in @office(station) {
     if held.get(subject) == groups { continue }
@@ -1304,24 +1323,44 @@ fn send_entry(connection: Str, command: Str, slot: Slot, entry: Entry) -> List<T
   reply.lines().filter(line => line.starts_with(">")).map(line => copy line)
 }
 
-test "two stations' reports and corrections issue just what the model does" (actions: Actions) {
+fn send_withdrawal(connection: Str, slot: Slot) -> List<Text> {
+  reply = say(connection, "withdraw {model_hour(slot)}")
+  reply.lines().filter(line => line.starts_with(">")).map(line => copy line)
+}
+
+test "two stations' reports, corrections and withdrawals issue just what the model does" (
+  actions: Actions,
+) {
   with_server(() => {
     var stations = [ModelStation {}, ModelStation {}], issued = List<Text>()
     for action in actions {
-      :send(is_tarawa, slot, drawn) = action else {
+      (:send(is_tarawa, _, _) | :withdraw(is_tarawa, _)) = action else {
         power_loss()
         start([])
         continue
       }
 
       (station, token) = if is_tarawa { ("91610", tarawa) } else { ("91643", funafuti) }
-      entry = if slot % 2 == 0 { drawn } else { Entry { ..drawn, rain: :missing } }
       edit model = stations[Int(is_tarawa)]
       _ = login("a", token)
-      lines = send_entry("a", if model.sent.has(slot) { "correct" } else { "obs" }, slot, entry)
+      (lines, expected) = match action {
+        :send(_, slot, drawn) => {
+          entry = if slot % 2 == 0 { drawn } else { Entry { ..drawn, rain: :missing } }
+          command = if model.sent.has(slot) { "correct" } else { "obs" }
+          (send_entry("a", command, slot, entry), model.send(station, slot, entry))
+        }
+        :withdraw(_, choice) => {
+          used = List
+            .filled_by(18, slot => slot)
+            .filter(slot => model.editions.has("OBS {model_hour(slot)}"))
+          slot = if used.is_empty() { choice } else { used[choice % used.size] }
+          (send_withdrawal("a", slot), model.withdraw(station, slot))
+        }
+        :lose_power => panic("it has no station")
+      }
+
       scenarios.close("a")
-      expect lines.map(line => line.words().list()[2..].join(" "))
-        == model.send(station, slot, entry)
+      expect lines.map(line => line.words().list()[2..].join(" ")) == expected
       issued += lines
     }
 
