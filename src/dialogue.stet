@@ -200,6 +200,15 @@ fn Session.show(self, state: State, hour: Hour) -> List<Text> {
 }
 
 fn Session.withdraw(self, edit state: State, hour: Hour) -> List<Text> {
+  // It takes back a report that was sent and no other, and every unfinished one stays as it is.
+  claim if succeeds {
+    (old state).reports.row((@station, hour)) is not none
+      and state.reports.row((@station, hour)) is none
+  }
+
+  claim state.reports.differs_only_at(old state.reports, (@station, hour))
+  claim identical(state.drafts, old state.drafts)
+
   _ = @sent_report(state, hour)
 
   // The correction has the report's readings, and OBS would resume it.

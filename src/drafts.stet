@@ -141,6 +141,11 @@ pub fn Draft.answer(edit self, field: Field, text: Str, nearby: Nearby) {
 
   claim if field is not :gust { @observation.gust == old @observation.gust }
 
+  // No reading appears but the one that's answered.
+  claim every other: Field {
+    other == field or @observation.gains_no(other, old @observation)
+  }
+
   // A squall can gust in a wind that's too light for the question.
   if not @is_asked(field) and field is not :gust {
     fail Refusal("{field.name} isn't asked for in this report")
@@ -213,8 +218,11 @@ fn parse_gap(text: Str) -> GapKind? {
 // read is worth sending in any wind.
 fn Draft.drop_pointless_answers(edit self) {
   claim @observation.gust == old @observation.gust
+  claim every other: Field { @observation.gains_no(other, old @observation) }
 
   for field in Field.all {
+    invariant every other: Field { @observation.gains_no(other, old @observation) }
+
     if field is :gust and @observation.gust is not none { continue }
     if not @is_asked(field) { @forget(field) }
   }

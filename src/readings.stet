@@ -75,6 +75,11 @@ pub fn Observation.get(self, field: Field) -> Reading? {
   }
 }
 
+// Whether it has this reading as it was before, if it has it at all.
+pub spec fn Observation.gains_no(self, field: Field, before: Observation) -> Bool {
+  @get(field) is none or @get(field) == before.get(field)
+}
+
 pub fn Observation.set(edit self, reading: Reading) {
   match reading {
     :dry(value) => @dry = value

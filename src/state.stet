@@ -64,6 +64,37 @@ pub State is saved_state.Stored {
     )
     tx.guard_rule("whatever has changed is issued", audit.issues_what_changed(before, after))
     tx.guard_rule("nothing else is issued", audit.issues_nothing_else(before, after))
+
+    if not tx.skips_proof {
+      proved require if before.has_rows_in_place() { after.has_rows_in_place() }
+      proved require if before.has_rows_in_place() { brings_nothing_back(before, after) }
+    }
+  }
+}
+
+spec fn State.has_rows_in_place(self) -> Bool {
+  every key: (Station, Hour) {
+    (@drafts.row(key) is not some(draft) or draft.hour == key.1)
+      and (@reports.row(key) is not some(report) or report.hour == key.1)
+  }
+}
+
+pub proof fn new_state_has_rows_in_place() { claim State {}.has_rows_in_place() }
+
+// **Withdrawn readings never come back.** A report that's removed leaves no draft. An hour that has
+// no report starts with an empty draft, and gets a report only with the readings of its draft.
+spec fn brings_nothing_back(before: State, after: State) -> Bool {
+  every key: (Station, Hour) {
+    match (before.reports.row(key), after.reports.row(key)) {
+      (some(_), some(_)) => true
+      (some(_), none) => after.drafts.row(key) is none
+      (none, some(report)) => before.drafts.row(key)?.observation == report.observation
+      (none, none) => {
+        before.drafts.row(key) is not none
+          or after.drafts.row(key) is not some(draft)
+          or draft.observation == Observation {}
+      }
+    }
   }
 }
 
