@@ -118,8 +118,10 @@ fn next_total(so_far: [Total], periods: [Period], start: Boundary) -> Total {
   var best = earlier.plus(uncounted_quarter(periods, end))
   proof add_quarter(earlier, best, periods, start, Span { start: end - 1, end })
   for at, period in periods {
-    // Whichever candidate is ahead is itself a true total, made of reports that don't overlap.
+    // Whichever candidate is ahead counts no rain twice.
     invariant is_never_more(best, periods, start, end)
+
+    // It's itself a true total, made of reports that don't overlap.
     invariant is_true_to_rain(best, periods, start, end) and is_a_sum(best, periods, start, end)
     invariant is_best_so_far(best, periods, start, end, at)
     invariant every index, other in periods {

@@ -52,7 +52,6 @@ proof fn totals_add_up(
   }
 
   prove every period in periods { includes(both.amount, period, start, end) }
-  prove has_source(both.amount, periods, start, end)
 }
 
 proof fn join_spans(early: [Span], late: [Span], start: Int, middle: Int, end: Int) {
