@@ -1,7 +1,9 @@
 #!/usr/bin/env python3
 """Runs the built server on real sockets: many stations report a month at once, it's killed, and
-one of them then corrects a report, and another sends a year of overlapping rain. Pass a number of stations to try a larger load."""
+one of them then corrects a report, and another sends a year of overlapping rain and withdraws it.
+Pass a number of stations to try a larger load."""
 import os
+import re
 import socket
 import subprocess
 import sys
@@ -82,6 +84,13 @@ def report_a_year(station):
     assert promptly(["rain 40 240h"])[-1].endswith(" 555 90240=")
     assert promptly(["SEND"])[-1].endswith(f"DAY 2025-06-30 COR1 {station} 8/024 99999=")
 
+    # The longest period goes first, and then the rest from the latest back.
+    assert promptly(["WITHDRAW 2025-07-01T00"])[0].endswith(f"COR2 AAXX 01004 {station} NIL=")
+    for quarter in range(365 * 4, 0, -1):
+        time = datetime(2025, 1, 1) + timedelta(hours=6 * quarter)
+        reply = promptly([f"WITHDRAW {time:%Y-%m-%dT%H}"])[0]
+        assert reply.endswith("withdrawn" if time == datetime(2025, 7, 1) else " NIL="), reply
+
 
 def read_feed():
     office, bulletins = Client("office"), []
@@ -123,6 +132,12 @@ try:
     client.say(["CANCEL"])
 
     report_a_year(OVERLAPPING)
+
+    # Nothing of that year is left in the latest edition of any report or total.
+    bulletins = [line.split(maxsplit=5) for line in read_feed() if f" {OVERLAPPING} " in line]
+    held = {(kind, time): groups for _, _, kind, time, _, groups in bulletins}
+    assert len(held) == 365 * 4 + 366 + 13
+    assert all(re.search(r" (NIL|8/\d{3})=$", groups) for groups in held.values())
 
     assert client.say(["x" * 512]) == ["! no report is open: try OBS or HELP"]
     client.socket.sendall(b"x" * 600 + b"\n")
