@@ -941,6 +941,48 @@ test "a repeated reading is remarked on only while it's the one to retake, but a
   })
 }
 
+test "a CONFIRM that's sent again with its report doesn't pass a slip that was never queried" {
+  with_server(() => {
+    _ = login("a")
+    report = "OBS 2026-03-02T15\ndry 28\nwet 23\npressure /\nwind 50\ndirection 90\ngust 160\n"
+      + "cloud 6\nlayers 6 cb 600\nweather fine"
+    wind = "! unusual: wind 50\n? CONFIRM wind, or change a reading"
+    expect say("a", "{report}\nCONFIRM\nSEND").ends_with(
+      "! give CONFIRM with the name of the reading that's queried\n{wind}\n"
+        + "! the report isn't ready to send\n{wind}"
+    )
+    expect say("a", "CONFIRM gust")
+      == "! give CONFIRM with the name of the reading that's queried\n{wind}"
+    for _ in 0..2 {
+      expect say("a", "{report}\nCONFIRM wind\nSEND")
+        .ends_with("! unusual: gust 160\n? CONFIRM gust, or change a reading")
+    }
+
+    expect feed() == []
+    expect answer("a", "gust 60; SEND") == """
+      > 1 OBS 2026-03-02T15 NEW AAXX 02154 91643 415// 60950 10280 20204 702// 333 86920 91060=
+      ? command
+      """
+  })
+}
+
+test "a lone extreme is confirmed with or without its name, and a pressure apart from its fall" {
+  with_server(() => {
+    _ = login("a")
+    expect enter("a", "02T15", "pressure /; wind 50; gust 60")
+      == "! unusual: wind 50\n? CONFIRM, or change a reading"
+    expect is_review(say("a", each("CONFIRM", "CONFIRM wind")))
+    expect say("a", "SEND").starts_with("> 1 OBS ")
+
+    send_report("a", "02T18", "pressure 1000")
+    asked = "? CONFIRM pressure, or change a reading"
+    expect enter("a", "02T21", "pressure 975") == "! unusual: pressure 975.0\n{asked}"
+    expect say("a", "CONFIRM pressure")
+      == "! unusual: pressure from 1000.0 to 975.0 in 3 h\n{asked}"
+    expect is_review(say("a", "CONFIRM pressure"))
+  })
+}
+
 // ## Withdrawals
 
 const sent_at_15 =
