@@ -1,4 +1,5 @@
 import time
+import ./extremes
 import ./samples { filed, hour, report }
 
 type Line = obs | correct | readings | named | extreme | unnamed | confirm | send | cancel | empty
@@ -217,6 +218,69 @@ test "whatever came before, naming a saved answer again changes nothing" (turns:
     for again in resent.split(';') {
       expect session.reply(edit state, again).ends_with(asked)
       expect session.draft(state) == saved
+    }
+  }
+}
+
+// Each makes one more kind of extreme, or a second one for the same reading.
+const unusual_answers: List<Text> = [
+  "dry 39",
+  "wet 15",
+  "dry 60; wet 31.1",
+  "min 9",
+  "pressure 1000",
+  "pressure 975",
+  "wind 50",
+  "gust 160",
+  "layers 6 cu 100",
+  "weather thunder",
+  "rain 100 6h",
+]
+
+type UnusualAnswer = Int where 0 <= it < 11
+
+// The reading that an `! unusual:` line is about, or none if the prompt has no such line.
+fn queried_in(prompt: Str) -> Text? {
+  match (try prompt.strip_prefix("! unusual: ")).words().first() {
+    some("very") => "wet"
+    some("cloud") => "layers"
+    some("thunder,") => "weather"
+    word => copy try word
+  }
+}
+
+test "however often a CONFIRM is sent, it confirms only the reading that it's for" (
+  given: List<UnusualAnswer>,
+  names: List<Field?>,
+) {
+  var state = filed(State {}, "2026-03-01T21", "pressure 1010")
+  var session = Session("91643", CodeTable())
+  usual = "dry 28; wet 24; min /; pressure /; wind 20; direction 90; gust /; cloud 6; "
+    + "layers 6 cu 600; weather fine; rain /"
+  unusual = given.map(at => copy unusual_answers[at]).join(";")
+  var prompt = session.reply(edit state, "obs 2026-03-02T00; {usual}; {unusual};")
+  first = session.draft(state)
+  is_lone = extremes.find(first.observation, session.nearby(state, first)).size == 1
+
+  // Drawn names seldom match, so a bare CONFIRM and every name follow them, several times over.
+  all_names = [none] + Field.all.map(field => some(field))
+  for name in names + all_names + all_names + all_names {
+    before = session.draft(state)
+    queried = queried_in(prompt)
+    if queried is some(reading) {
+      expect prompt.ends_with(
+        "\n? CONFIRM{if is_lone { "" } else { " {reading}" }}, or change a reading"
+      )
+    }
+
+    reply = session.reply(edit state, "CONFIRM {name?.name else ""}")
+    is_for_query = queried is not none
+      and if name is none { is_lone } else { name?.name == queried }
+    expect (session.draft(state) != before) == is_for_query
+    if is_for_query {
+      prompt = reply
+    } else {
+      expect reply.starts_with("! ") and reply.cut('\n').1 == prompt
     }
   }
 }
