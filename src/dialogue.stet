@@ -36,7 +36,7 @@ pub fn Session.apply(edit self, edit state: State, request: Request) -> List<Tex
     :correct(hour) => @correct(edit state, hour)
     :show(hour) => @show(state, hour)
     :withdraw(hour) => @withdraw(edit state, hour)
-    :confirm => @confirm(edit state)
+    :confirm(name) => @confirm(edit state, name)
     :send => @send(edit state)
     :cancel => @cancel(edit state)
     :answer(text) => @answer(edit state, @question(state), text)
@@ -149,9 +149,9 @@ fn Session.answer_by_name(self, edit state: State, field: Field, text: Str) -> L
   []
 }
 
-fn Session.confirm(self, edit state: State) -> List<Text> {
+fn Session.confirm(self, edit state: State, name: Field?) -> List<Text> {
   var draft = @draft_as_prompted(state)
-  draft.confirm(@nearby(state, draft))
+  draft.confirm(name, @nearby(state, draft))
   state.drafts.put((@station, draft.hour), draft)
   []
 }

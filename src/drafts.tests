@@ -112,8 +112,8 @@ test "doing as the server asks always ends in a report" (observation: Observatio
   var draft = Draft(hour(if is_noon { "2027-01-08T12" } else { "2027-01-08T00" }))
   for _ in 0..50 {
     step = draft.step(alone)
-    if step is :confirm(_) {
-      draft.confirm(alone)
+    if step is :confirm(extreme) {
+      draft.confirm(extreme.field(), alone)
       continue
     }
 
@@ -132,7 +132,7 @@ test "doing as the server asks always ends in a report" (observation: Observatio
 test "a confirmation is for one value" {
   var draft = draft_of("2027-01-08T06", "dry 28; wet 25; {clear_and_calm}; pressure 950")
   expect draft.finish(alone) is none
-  draft.confirm(alone)
+  draft.confirm(none, alone)
   draft.answer(:dry, "29", alone)
   expect draft.finish(alone) is not none
   draft.answer(:pressure, "905", alone)

@@ -93,6 +93,17 @@ pub fn Extreme.has_same_readings(self, first: Observation, second: Observation) 
   fields.all(field => first.get(field) == second.get(field))
 }
 
+// The reading that CONFIRM names it by.
+pub fn Extreme.field(self) -> Field {
+  match self {
+    :reading(field, _) => field
+    :dry_air(_, _) => :wet
+    :low_cloud_in_dry_air(_, _, _) => :layers
+    :thunder_without_cb(_) => :weather
+    :pressure_change(_, _, _) => :pressure
+  }
+}
+
 pub fn Extreme.describe(self) -> Text {
   match self {
     :reading(field, reading) => "{field.name} {answers.text(reading)}"

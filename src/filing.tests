@@ -8,7 +8,7 @@ fn send(edit state: State, time: Str, answers: Str, codes: CodeTable = CodeTable
   var draft = draft_of(time, answers)
   nearby = state.nearby("91643", draft.hour, draft.observation)
   while draft.step(nearby) is :ask(field) { draft.answer(field, "/", nearby) }
-  while draft.step(nearby) is :confirm(_) { draft.confirm(nearby) }
+  while draft.step(nearby) is :confirm(extreme) { draft.confirm(extreme.field(), nearby) }
   file(edit state, "91643", draft.finish(nearby) else panic("it's ready"), codes)
 }
 

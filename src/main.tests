@@ -357,12 +357,12 @@ test "a cyclone's readings can be confirmed one by one, but a conflict can't" {
     _ = answer("a", "obs 03; dry 25; wet 25; pressure 935.2; wind 110; direction 40; gust 15")
     _ = answer("a", "cloud obscured; weather heavy rain")
     expect say("a", "confirm").starts_with("! a conflict can't be confirmed")
-    expect say("a", "150") == "! unusual: pressure 935.2\n? CONFIRM, or change a reading"
-    expect say("a", "confirm").starts_with("! unusual: wind 110\n")
-    expect say("a", "confirm").starts_with("! unusual: gust 150\n")
-    expect say("a", "confirm").starts_with("! unusual: pressure from 1010.0 to 935.2 in 3 h\n")
+    expect say("a", "150") == "! unusual: pressure 935.2\n? CONFIRM pressure, or change a reading"
+    expect say("a", "confirm pressure").starts_with("! unusual: wind 110\n")
+    expect say("a", "confirm wind").starts_with("! unusual: gust 150\n")
+    expect say("a", "confirm gust").starts_with("! unusual: pressure from 1010.0 to 935.2 in 3 h\n")
     expect say("a", "send").starts_with("! the report isn't ready to send\n")
-    expect answer("a", "confirm; send")
+    expect answer("a", "confirm pressure; send")
       .contains(" 90499 00110 10250 20250 39352 57748 765// 333 91099 00150=")
   })
 }
@@ -971,6 +971,10 @@ test "a lone extreme is confirmed with or without its name, and a pressure apart
     _ = login("a")
     expect enter("a", "02T15", "pressure /; wind 50; gust 60")
       == "! unusual: wind 50\n? CONFIRM, or change a reading"
+    for line in ["CONFIRM gust", "CONFIRM wind 50", "CONFIRM it"] {
+      expect say("a", line).ends_with("\n! unusual: wind 50\n? CONFIRM, or change a reading")
+    }
+
     expect is_review(say("a", each("CONFIRM", "CONFIRM wind")))
     expect say("a", "SEND").starts_with("> 1 OBS ")
 

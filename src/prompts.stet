@@ -39,7 +39,10 @@ pub fn for_draft(draft: Draft, step: Step, nearby: Nearby, groups: Str) -> List<
         + ways_to_settle(draft, fields)
         + ["? {fields[0].name} (a new reading, or WITHHOLD)"]
     }
-    :confirm(extreme) => ["! unusual: {extreme.describe()}", "? CONFIRM, or change a reading"]
+    :confirm(extreme) => {
+      name = if draft.takes_bare_confirm(nearby) { "" } else { " {extreme.field().name}" }
+      ["! unusual: {extreme.describe()}", "? CONFIRM{name}, or change a reading"]
+    }
     :ready => review(draft, derived.trends(draft.observation, nearby.earlier), groups)
   }
 }

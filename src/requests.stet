@@ -10,7 +10,7 @@ pub type Request =
   | correct(Hour)
   | show(Hour)
   | withdraw(Hour)
-  | confirm
+  | confirm(Field?)
   | send
   | cancel
   | answer(Text)  // to the question that was just asked
@@ -27,7 +27,9 @@ pub fn parse(line: Str, now: Moment) -> Request {
     ["correct", hour] => :correct(parse_hour(hour, now))
     ["show", hour] => :show(parse_hour(hour, now))
     ["withdraw", ..] => :withdraw(parse_whole_hour(words[1..].join(" "), now))
-    ["confirm"] => :confirm
+    ["confirm"] => :confirm(none)
+    ["confirm", name] if Field.from_name(name) is some(field) => :confirm(field)
+    ["confirm", ..] => fail Refusal("CONFIRM takes just a reading's name, as in: CONFIRM gust")
     ["send"] => :send
     ["cancel"] => :cancel
     ["withhold", name] if Field.from_name(name) is some(field) => :named_answer(field, "withhold")
