@@ -1176,6 +1176,58 @@ test "HELP describes WITHDRAW" {
   })
 }
 
+// ## Older connections
+
+const displaced = "! signed in on a newer connection"
+
+// Whether the server answers a line as one from an older connection, and hangs up.
+fn is_turned_away(connection: Str, line: Str) -> Bool {
+  reply = write_bytes(connection, "{line}\r\n", 10s)
+  reply.bytes() == "{displaced}\r\n" and reply.is_closed()
+}
+
+test "a WITHDRAW that was held up on an older connection doesn't take back the right report" {
+  with_server(() => {
+    _ = login("a")
+    send_report("a", "02T15", "pressure /")
+    _ = login("b")
+    _ = say("b", "WITHDRAW 2026-03-02T15")
+    expect is_review(enter("b", "02T15", "pressure /; dry 29"))
+    expect say("b", "SEND").starts_with("> 3 OBS 2026-03-02T15 COR2 ")
+    expect say("b", "QUIT") == "= bye"
+    expect is_turned_away("a", "WITHDRAW 2026-03-02T15")
+    expect feed().size == 3
+  })
+}
+
+test "a report that was held up on an older connection doesn't bring withdrawn readings back" {
+  with_server(() => {
+    for connection in ["a", "b"] { _ = login(connection) }
+    send_report("b", "02T15", "pressure /")
+    _ = say("b", "WITHDRAW 2026-03-02T15")
+    expect is_turned_away("a", "OBS 2026-03-02T15; {usual}; SEND".replace(";", "\n"))
+    expect say("b", "") == "? command"
+    expect feed() == [sent_at_15, nil_at_15]
+  })
+}
+
+test "a late LOGIN, a failed one, another station's and the office's displace nobody" {
+  with_server(() => {
+    expect write_bytes("a", "", 1s).bytes() == "? LOGIN token\r\n"
+    _ = login("b")
+    expect say("b", "OBS 2026-03-02T03").starts_with("= 2026-03-02T03 started\n")
+    expect is_turned_away("a", "LOGIN {funafuti}")
+    expect login("c", "wrong") == "! not signed in"
+    expect login("d", newcomer) == "= station 91648\n? command"
+    for connection in ["e", "f"] { _ = login(connection, office) }
+
+    expect is_review(answer("b", usual))
+    bulletin = say("b", "SEND").trim_suffix("\n? command")
+    expect bulletin.starts_with("> 1 OBS 2026-03-02T03 NEW ")
+    for connection in ["e", "f"] { expect say(connection, "FEED 0").starts_with("{bulletin}\n") }
+  })
+}
+
 // ## Against a model
 
 // The model uses none of the server's code. Its reports are three hours apart, from 2027-01-31T00
