@@ -1228,6 +1228,61 @@ test "a late LOGIN, a failed one, another station's and the office's displace no
   })
 }
 
+type Who = funafuti | tarawa | office | stranger
+type Line = obs | withdraw | empty | unreadable | too_long | quit
+type Link = Int where 0 <= it < 5
+
+// A connection's first turn is its LOGIN, and each later one is the line.
+type Turns = List<(Link, Line)> where it.size <= 20
+
+table token_of(who: Who) -> Str {
+  :funafuti => funafuti
+  :tarawa   => tarawa
+  :office   => office
+  :stranger => "wrong"
+}
+
+test "a line is obeyed unless its station has logged in on a connection that was opened later" (
+  owners: [Who; 5],
+  turns: Turns,
+) {
+  with_server(() => {
+    _ = login("first")
+    send_report("first", "02T15", "pressure /")
+    for link in 0..5 { _ = write_bytes("{link}", "", 1s) }
+
+    // `unfinished` and `is_withdrawn` are Funafuti's.
+    var signed_in = Set<Int>(), closed = Set<Int>(), unfinished = "", is_withdrawn = false
+    for at, (link, line) in turns {
+      if closed.has(link) { continue }
+      (who, hour) = (owners[link], "2026-04-01T{at.zero_pad(2)}")
+      text = match line {
+        _ if not signed_in.has(link) => "LOGIN {token_of(who)}"
+        :obs => "OBS {hour}"
+        :withdraw => "WITHDRAW 2026-03-02T15"
+        :empty => ""
+        :unreadable => "OBS 25"
+        :too_long => "x".repeat(513)
+        :quit => "QUIT"
+      }
+
+      is_older = who is :funafuti | :tarawa and signed_in.any(it => it > link and owners[it] == who)
+      expect is_turned_away("{link}", text) == is_older
+      if is_older or who is :stranger {
+        closed.add(link)
+      } else if not signed_in.add(link) {
+        if line is :quit | :too_long { closed.add(link) }
+        if who is :funafuti and line is :obs { unfinished.add(" {hour}") }
+        if who is :funafuti and line is :withdraw { is_withdrawn = true }
+      }
+    }
+
+    listed = if unfinished.is_empty() { "" } else { "= unfinished:{unfinished}\n" }
+    expect login("last") == "= station 91643\n{listed}? command"
+    expect feed() == if is_withdrawn { [sent_at_15, nil_at_15] } else { [sent_at_15] }
+  })
+}
+
 // ## Against a model
 
 // The model uses none of the server's code. Its reports are three hours apart, from 2027-01-31T00
