@@ -19,6 +19,7 @@ None.
 13. The readings of a report that I've withdrawn never come back unless I enter them again.
 14. Withdrawing a report never changes or removes a bulletin that the office already has.
 15. A `CONFIRM` that's sent again never confirms a different reading, while my readings are the same.
+16. Once I've logged in, nothing from an older connection changes my reports.
 
 ## Other rules that a user would notice
 - All times are UTC. Any whole hour since 1900 can be reported, from 15 minutes before it.
@@ -48,6 +49,6 @@ None.
 - The server won't start with a code table that gives two words the same figure.
 - A new code table applies to bulletins from then on, and reissues nothing.
 - Bulletins are numbered across all stations, so an observer can tell how many the others have had.
-- If another connection has changed the report since the last prompt, `CONFIRM`, `SEND`, `CANCEL` or an answer without a name is refused, and the prompt is given afresh. A named answer is taken.
+- A station's `LOGIN` waits for any change that's being saved, so its reply shows all that an older connection did. It works on a full disk. While the disk is failing in other ways, it may be refused as a failure to save, and then displaces nobody.
 - A line that isn't a valid `LOGIN` closes the connection, as does one over 512 bytes or a failure to save. A caller has a minute to log in, and may then be silent for 30.
 - A station may have 48 unfinished reports, and 250,000 bulletins in all. A withdrawal needs room for its bulletins too. No bulletin is ever removed.

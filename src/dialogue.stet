@@ -1,7 +1,7 @@
 // The dialogue with an observer, one line at a time. Nothing here waits.
 import ./callers { Station }
 import ./codes { CodeTable }
-import ./drafts { Draft, Report, Step }
+import ./drafts { Draft, Report }
 import ./filing
 import ./hours { Hour }
 import ./nearby { Nearby }
@@ -13,22 +13,43 @@ import ./state { State }
 
 const max_drafts = 48  // for each station
 
-// The draft is kept too, since two with different readings may have the same lines.
-data Prompt { lines: List<Text> = [], step: Step? = none, draft: Draft? = none }
+// The station has logged in on a connection that was opened later, so this one has to close.
+pub data Displaced {}
 
 // What a connection remembers between lines.
 pub type Session {
   pub readonly station: Station,
   codes: CodeTable,
+  connection: Int,  // One that was opened later has a higher number.
   open: Hour? = none,
-  last_prompt: Prompt = Prompt {},
 }
 
-pub fn Session.new(station: Station, codes: CodeTable) -> Session { Session { station, codes } }
+pub fn Session.new(station: Station, codes: CodeTable, connection: Int) -> Session {
+  Session { station, codes, connection }
+}
+
+// Displaces the station's older connections, for good.
+pub fn Session.sign_in(self, edit state: State) {
+  claim fails == @is_displaced(old state)
+  claim if succeeds { state.logins.row(@station) == @connection }
+
+  if @is_displaced(state) { fail Displaced {} }
+  state.logins.put(@station, @connection)
+}
+
+pub fn Session.is_displaced(self, state: State) -> Bool {
+  state.logins.get(@station) is some(newest) and newest > @connection
+}
 
 // Carries out a request, and returns the lines that come before the next prompt. If it fails, the
 // caller has to discard its edits.
 pub fn Session.apply(edit self, edit state: State, request: Request) -> List<Text> {
+  // **Nothing from an older connection changes a report.**
+  claim if (old state).logins.row(@station) is some(newest) and newest > @connection {
+    fails Displaced and identical(state, old state)
+  }
+
+  if @is_displaced(state) { fail Displaced {} }
   match request {
     :repeat => []
     :help => @help(state)
@@ -50,16 +71,8 @@ pub fn Session.set_aside(edit self) { @open = none }
 // ## Prompts
 
 // Returns the lines that end a reply. The last one is the question.
-pub fn Session.prompt(edit self, state: State) -> List<Text> {
-  @last_prompt = @current_prompt(state)
-
-  // Another connection may have closed the report, and may yet open a new draft for its hour.
-  if @last_prompt.draft is none { @open = none }
-  @last_prompt.lines
-}
-
-fn Session.current_prompt(self, state: State) -> Prompt {
-  draft = @find_draft(state) else return Prompt { lines: prompts.idle(state.unfinished(@station)) }
+pub fn Session.prompt(self, state: State) -> List<Text> {
+  draft = @find_draft(state) else return prompts.idle(state.unfinished(@station))
   nearby = @nearby(state, draft)
   step = draft.step(nearby)
 
@@ -70,11 +83,11 @@ fn Session.current_prompt(self, state: State) -> Prompt {
     ""
   }
 
-  Prompt { lines: prompts.for_draft(draft, step, nearby, groups), step, draft }
+  prompts.for_draft(draft, step, nearby, groups)
 }
 
 fn Session.help(self, state: State) -> List<Text> {
-  prompts.help(@current_prompt(state).step?.field())
+  prompts.help(@find_draft(state).map(draft => draft.step(@nearby(state, draft)))?.field())
 }
 
 // ## The open report
@@ -89,19 +102,8 @@ fn Session.nearby(self, state: State, draft: Draft) -> Nearby {
   state.nearby(@station, draft.hour, draft.observation)
 }
 
-// A station may have a second connection, as after a dropped link. A reply to a prompt mustn't be
-// taken for a reply to one that this observer hasn't seen.
-fn Session.draft_as_prompted(self, state: State) -> Draft {
-  draft = @draft(state)
-  if @current_prompt(state) != @last_prompt {
-    fail Refusal("the report was changed on another connection")
-  }
-
-  draft
-}
-
 fn Session.question(self, state: State) -> Field {
-  draft = @draft_as_prompted(state)
+  draft = @draft(state)
   draft.step(@nearby(state, draft)).field()
     else fail Refusal("that wasn't understood: name the reading to change, as in: dry 28.4")
 }
@@ -150,14 +152,14 @@ fn Session.answer_by_name(self, edit state: State, field: Field, text: Str) -> L
 }
 
 fn Session.confirm(self, edit state: State, name: Field?) -> List<Text> {
-  var draft = @draft_as_prompted(state)
+  var draft = @draft(state)
   draft.confirm(name, @nearby(state, draft))
   state.drafts.put((@station, draft.hour), draft)
   []
 }
 
 fn Session.send(edit self, edit state: State) -> List<Text> {
-  draft = @draft_as_prompted(state)
+  draft = @draft(state)
   report = draft.finish(@nearby(state, draft)) else fail Refusal("the report isn't ready to send")
   @close(edit state, report.hour)
 
@@ -170,7 +172,7 @@ fn Session.send(edit self, edit state: State) -> List<Text> {
 }
 
 fn Session.cancel(edit self, edit state: State) -> List<Text> {
-  hour = @draft_as_prompted(state).hour
+  hour = @draft(state).hour
   @close(edit state, hour)
   ["= {hour.label()} canceled"]
 }

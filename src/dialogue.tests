@@ -2,62 +2,7 @@ import time
 import ./extremes
 import ./samples { filed, hour, report }
 
-type Line = obs | correct | readings | named | extreme | unnamed | confirm | send | cancel | empty
-
-table typed(line: Line) -> Str {
-  :obs      => "obs 2027-01-08T03"
-  :correct  => "correct 2027-01-08T03"
-  :readings => "dry 28; wet 25; pressure 1010; wind 0; cloud 0; weather fine"
-  :named    => "wet 24"
-  :extreme  => "pressure 950"
-  :unnamed  => "/"
-  :confirm  => "confirm"
-  :send     => "send"
-  :cancel   => "cancel"
-  :empty    => ""
-}
-
 const key: (Station, Hour) = ("91643", hour("2027-01-08T03"))
-
-// `seen` is the draft as it was at the last prompt, or none if that asked for a command.
-data Connection { session: Session = Session("91643", CodeTable()), seen: Draft? = none }
-
-fn Connection.say(edit self, edit state: State, line: Line) {
-  for text in typed(line).split(';') {
-    request = requests.parse(text, Moment.from_seconds(Int(key.1) * 3600))
-    _ = @session.apply(edit state, request) catch _ { [] }
-    is_idle = @session.prompt(state).last() == "? command"
-    @seen = if is_idle { none } else { state.drafts.get(key) }
-  }
-}
-
-test "a connection acts only on a report that it has open, and as it was at its last prompt" (
-  turns: List<(Bool, Line)>,
-) {
-  var state = State {}, connections = [Connection {}, Connection {}]
-  for edit connection in connections {
-    for line in [Line.obs, :readings] { connection.say(edit state, line) }
-  }
-
-  for (is_second, line) in turns {
-    edit connection = connections[Int(is_second)]
-    (draft, sent) = (state.drafts.get(key), state.reports.get(key))
-    may_act = match line {
-      :obs | :correct => true
-      :readings | :named | :extreme => connection.seen is not none
-      :unnamed | :confirm | :send | :cancel =>
-        connection.seen is not none and connection.seen == draft
-      :empty => false
-    }
-
-    connection.say(edit state, line)
-    if not may_act {
-      expect state.drafts.get(key) == draft and state.reports.get(key) == sent
-    }
-
-    if may_act and line is :cancel { expect not state.drafts.has(key) }
-  }
-}
 
 // Carries out lines that are written as "obs; dry 28", and returns the reply to the last one.
 fn Session.reply(edit self, edit state: State, lines: Str) -> Text {
@@ -120,7 +65,7 @@ fn Entry.rules_out(self, other: Entry) -> Bool {
 test "in any order, a report or a correction is held up by just the sent ones that it contradicts" (
   entries: List<(Entry, Fate)>,
 ) {
-  var state = State {}, session = Session("91643", CodeTable()), sent = Map<Int, Entry>()
+  var state = State {}, session = Session("91643", CodeTable(), 1), sent = Map<Int, Entry>()
   for (entry, fate) in entries {
     if entry.rules_out(entry) { continue }
     if fate is :old {
@@ -153,7 +98,7 @@ test "reports that were sent in conflict stay, and hold up nothing but their own
   state = filed(state, "2026-03-02T12", "dry 28; max 28")
   issued = state.bulletins.lines_after(0, 100)
 
-  var session = Session("91643", CodeTable())
+  var session = Session("91643", CodeTable(), 1)
   expect session.reply(edit state, "show 2026-03-02T03").contains(issued[0])
   expect session.reply(edit state, "show 2026-03-02T12").contains(issued[1])
 
@@ -194,7 +139,7 @@ type Turn = named(MidnightAnswer) | stands | confirm
 
 test "whatever came before, naming a saved answer again changes nothing" (turns: List<Turn>) {
   var state = filed(State {}, "2026-03-01T21", "dry 23; weather shower")
-  var session = Session("91643", CodeTable())
+  var session = Session("91643", CodeTable(), 1)
   _ = session.reply(
     edit state,
     "obs 2026-03-02T00; dry 28; wet 23; min /; pressure /; wind 0; cloud 0; weather fine; rain /",
@@ -205,7 +150,7 @@ test "whatever came before, naming a saved answer again changes nothing" (turns:
     line = match turn {
       :named(at) => copy midnight_answers[at]
       :stands => {
-        field = session.last_prompt.step?.field() else continue
+        field = draft.step(session.nearby(state, draft)).field() else continue
         draft.summary([field]).cut(' ').1 else "/"
       }
       :confirm => "confirm"
@@ -254,7 +199,7 @@ test "however often a CONFIRM is sent, it confirms only the reading that it's fo
   names: List<Field?>,
 ) {
   var state = filed(State {}, "2026-03-01T21", "pressure 1010")
-  var session = Session("91643", CodeTable())
+  var session = Session("91643", CodeTable(), 1)
   usual = "dry 28; wet 24; min /; pressure /; wind 20; direction 90; gust /; cloud 6; "
     + "layers 6 cu 600; weather fine; rain /"
   unusual = given.map(at => copy unusual_answers[at]).join(";")
@@ -289,7 +234,7 @@ test "however often a CONFIRM is sent, it confirms only the reading that it's fo
 
 test "a year of overlapping days is totaled, and holds a correction to what its chain allows" {
   set_time_limit(120s)
-  var state = State {}, session = Session("91643", CodeTable())
+  var state = State {}, session = Session("91643", CodeTable(), 1)
   for quarter in 1..=365 * 4 {
     end = hour("2025-01-01T00").plus(6 * quarter).label()
     _ = filing.file(edit state, "91643", report(end, "rain 4 24h"), CodeTable())

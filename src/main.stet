@@ -54,7 +54,7 @@ fn main() {
   tokens = callers.read_tokens()
   codes = read_code_table()
   data: Path = options.data?.path() else "data"
-  with saved_state.Store = database.open_in(data) {
+  with saved_state.Store = database.open_in(data), talk.Arrivals = talk.ArrivalCount {} {
     database.upkeep().run(() => run_listener(options.listen, tokens, codes))
   }
 }

@@ -109,16 +109,24 @@ test "a report resumes where the link dropped" {
   })
 }
 
+// Sends a line on "a" just as its station logs in again on "b", and sends lines there that are
+// written as "obs; send". Returns both replies.
+fn race_with_login(older: Str, newer: Str) -> List<Text> {
+  _ = write_bytes("b", "", 1s)
+  turns: List<(Text, Text)> = [("a", older), ("b", "LOGIN {funafuti};{newer}".replace(";", "\n"))]
+  simulate(only: [], () => tasks.map(turns, ((connection, lines)) => say(connection, lines)))
+}
+
 test "when two connections answer the same question, the later isn't taken for the next one" {
   with_server(() => {
-    for connection in ["a", "b"] {
-      _ = login(connection)
-      _ = say(connection, "obs")
+    _ = login("a")
+    _ = say("a", "obs")
+    replies = race_with_login("28", "obs")
+    if replies[0] == displaced {
+      expect replies[1].ends_with("? dry (bulb, C)") and say("b", "28") == "? wet (bulb, C)"
+    } else {
+      expect replies.all(reply => reply.ends_with("? wet (bulb, C)"))
     }
-
-    replies = simulate(only: [], () => tasks.map(["a", "b"], connection => say(connection, "28")))
-    expect replies.sorted()
-      == ["! the report was changed on another connection\n? wet (bulb, C)", "? wet (bulb, C)"]
   })
 }
 
@@ -244,55 +252,52 @@ test "a second LOGIN doesn't change whose reports a connection writes" {
 
 test "SEND doesn't send a reading that another connection has changed since the review" {
   with_server(() => {
-    for connection in ["a", "b"] { _ = login(connection) }
+    _ = login("a")
     _ = answer("a", "obs 03; {fair}")
-    _ = answer("b", "obs 03; dry 29")
-    expect say("a", "send")
-      .starts_with("! the report was changed on another connection\n= dry 29.0")
+    _ = login("b")
+    expect answer("b", "obs 03; dry 29").starts_with("= dry 29.0")
+    expect is_turned_away("a", "send")
     expect feed() == []
   })
 }
 
-test "CANCEL doesn't drop a correction that another connection has begun since the review" {
+test "an older connection can't drop or change a correction that a newer one has begun" {
   with_server(() => {
-    for connection in ["a", "b"] { _ = login(connection) }
+    _ = login("a")
     _ = answer("a", "obs 03; {fair}")
+    _ = login("b")
     _ = answer("b", "obs 03; send; correct 03; dry 29")
-    expect say("a", "cancel").starts_with("! the report was changed on another connection\n")
-    expect say("b", "send").starts_with("> 2 OBS 2027-03-01T03 COR1 ")
+    expect is_turned_away("a", each("cancel", "dry 27"))
+    expect say("b", "send")
+      .starts_with("> 2 OBS 2027-03-01T03 COR1 AAXX 01034 91643 419// 00000 10290 ")
   })
 }
 
 test "a connection that was asked for a command has no report open" {
   with_server(() => {
-    for connection in ["a", "b"] { _ = login(connection) }
-    _ = answer("a", "obs 03; {fair}")
-    _ = answer("b", "obs 03; send")
-    expect say("a", "") == "? command"
-    _ = answer("b", "correct 03; dry 29")
-    expect say("a", each("dry 27", "cancel")).starts_with("! no report is open")
-    expect say("b", "send").contains(" 10290 ")
+    _ = login("a")
+    _ = answer("a", "obs 03; {fair}; send; correct 03; dry 29")
+    expect login("b").ends_with("? command")
+    expect say("b", each("dry 27", "cancel")).starts_with("! no report is open")
+    expect answer("b", "correct 03; send").contains(" 10290 ")
   })
 }
 
-test "two connections that start a report at once both have it open, even on a slow disk" {
+test "if two connections start a report at once, the newer has it open, even on a slow disk" {
   with_server(() => {
-    for connection in ["a", "b"] { _ = login(connection) }
+    _ = login("a")
     scenarios.set_disk_fault(:slow(2s))
-    replies = simulate(only: [], () => tasks.map(["a", "b"], connection => say(connection, "obs")))
-    expect replies.all(reply => reply.ends_with("? dry (bulb, C)"))
+    replies = race_with_login("obs", "obs")
+    how = if replies[0] == displaced { "started" } else { "resumed" }
+    expect replies[1].ends_with("= 2027-03-01T09 {how}\n? dry (bulb, C)")
   })
 }
 
 test "two connections that send at once issue one bulletin" {
   with_server(() => {
-    for connection in ["a", "b"] {
-      _ = login(connection)
-      _ = answer(connection, "obs 03; {fair}")
-    }
-
-    replies = simulate(only: [], () => tasks.map(["a", "b"], connection => say(connection, "send")))
-    expect replies.count(reply => reply.starts_with(">")) == 1
+    _ = login("a")
+    _ = answer("a", "obs 03; {fair}")
+    expect race_with_login("send", "obs 03; send").count(reply => reply.contains(fair_at_03)) == 1
     expect feed() == [fair_at_03]
   })
 }
@@ -397,11 +402,13 @@ test "confirming a fall in pressure before a report doesn't confirm one after it
 
 test "CONFIRM isn't taken for values that another connection has changed since the question" {
   with_server(() => {
-    for connection in ["a", "b"] { _ = login(connection) }
+    _ = login("a")
     asked = answer("a", "obs 03; {fair}; cloud 8; layers 8 ns 300; weather thunder")
+    _ = login("b")
     expect answer("b", "obs 03; layers 8 st 200") == asked
-    expect say("a", "confirm") == "! the report was changed on another connection\n{asked}"
-    expect say("a", "confirm").ends_with("? SEND, or change a reading")
+    expect is_turned_away("a", "confirm")
+    expect say("b", "") == asked
+    expect say("b", "confirm").ends_with("? SEND, or change a reading")
   })
 }
 
@@ -423,11 +430,11 @@ test "rain has to fit the reports that it overlaps, whichever was sent first" {
 
 test "two reports whose rain conflicts can't both get through by being sent at once" {
   with_server(() => {
-    for connection in ["a", "b"] { _ = login(connection) }
+    _ = login("a")
+    _ = answer("a", "obs 2027-02-27T12; {fair}; max 30; rain 4 12h")
     _ = answer("a", "obs 2027-02-27T06; {fair}; rain 5 6h")
-    _ = answer("b", "obs 2027-02-27T12; {fair}; max 30; rain 4 12h")
-    replies = simulate(only: [], () => tasks.map(["a", "b"], connection => say(connection, "send")))
-    expect replies.count(reply => reply.contains("! conflict: the rain")) == 1
+    replies = race_with_login("send", "obs 2027-02-27T12; send")
+    expect replies[1].contains("! conflict: the rain") == (replies[0] != displaced)
     expect feed().size == 1
   })
 }
@@ -485,11 +492,9 @@ test "two corrections of one day that are sent at once leave a total that has bo
   with_server(() => {
     send_last_of_february("a")
     _ = answer("a", "correct 00; rain 4 6h; send; obs 2027-02-28T06; {fair}; rain 1 6h; send")
-    _ = login("b")
-    _ = answer("a", "correct 00; rain 5 6h")
-    _ = answer("b", "correct 2027-02-28T06; rain 3 6h")
-    replies = simulate(only: [], () => tasks.map(["a", "b"], connection => say(connection, "send")))
-    expect replies.all(reply => reply.starts_with(">"))
+    _ = answer("a", "correct 2027-02-28T06; rain 3 6h; correct 00; rain 5 6h")
+    replies = race_with_login("send", "correct 2027-02-28T06; send")
+    if replies[0] == displaced { _ = answer("b", "correct 00; send") }
     expect feed().last_items(2) == [
       "> 14 DAY 2027-02-28 COR4 91643 82012 00080=",
       "> 15 MONTH 2027-02 COR4 91643 82660 00080=",
@@ -675,14 +680,14 @@ test "a period is checked against no other station's reports" {
 
 test "a period and a report that contradicts it can't both get through by being sent at once" {
   with_server(() => {
-    for connection in ["a", "b"] { _ = login(connection) }
+    _ = login("a")
     (seen, period) = each(("dry 32.5", "max 28"), ("weather heavy rain", "rain 0 12h"))
-    expect is_review(enter("a", "02T03", seen)) and is_review(enter("b", "02T12", period))
-    replies = simulate(only: [], () => tasks.map(["a", "b"], connection => say(connection, "send")))
+    expect is_review(enter("a", "02T12", period)) and is_review(enter("a", "02T03", seen))
+    replies = race_with_login("send", "obs 2026-03-02T12; send")
+    (refused, sent) = if replies[0] == displaced { ("02T03", "02T12") } else { ("02T12", "02T03") }
+    reply = answer("b", "obs 2026-03-{refused}; send")
+    expect reply.contains("; 2026-03-{sent} ") and reply.contains("= retake: ")
     expect feed().size == 1
-    (refused, sent) = if replies[0].starts_with(">") { (1, "02T03") } else { (0, "02T12") }
-    expect replies[refused].contains("; 2026-03-{sent} ")
-      and replies[refused].contains("= retake: ")
   })
 }
 
@@ -843,12 +848,12 @@ test "a conflict lists all of its day's rain, but not all of its chain" {
 
 test "the two ends of a chain that conflict can't both get through by being sent at once" {
   with_server(() => {
-    for connection in ["a", "b"] { _ = login(connection) }
+    _ = login("a")
     send_report("a", "02T06", "rain 50 12h")
+    expect is_review(enter("a", "02T12", "rain 39.8 12h"))
     expect is_review(enter("a", "02T00", "rain 10 12h"))
-    expect is_review(enter("b", "02T12", "rain 39.8 12h"))
-    replies = simulate(only: [], () => tasks.map(["a", "b"], connection => say(connection, "send")))
-    expect replies.count(reply => reply.contains("! conflict: the rain")) == 1
+    replies = race_with_login("send", "obs 2026-03-02T12; send")
+    expect replies[1].contains("! conflict: the rain") == (replies[0] != displaced)
     expect feed().count(line => line.contains(" OBS ")) == 2
   })
 }
@@ -1054,15 +1059,17 @@ test "WITHDRAW needs the whole hour, and a report that its own station has sent"
 
 test "a report isn't withdrawn while it has an unfinished correction" {
   with_server(() => {
-    for connection in ["a", "b"] { _ = login(connection) }
+    _ = login("a")
     send_report("a", "02T15", "pressure /")
     review = answer("a", "CORRECT 2026-03-02T15; dry 29")
     expect review.starts_with("= dry 29.0; ")
 
     refusal = "! 2026-03-02T15 has an unfinished correction: send or cancel it first\n"
     expect say("a", "WITHDRAW 2026-03-02T15") == refusal + review
+    _ = login("b")
     expect say("b", "WITHDRAW 2026-03-02T15") == refusal + "= unfinished: 2026-03-02T15\n? command"
-    expect answer("a", "CANCEL; WITHDRAW 2026-03-02T15") == "{nil_at_15}\n? command"
+    expect answer("b", "CORRECT 2026-03-02T15; CANCEL; WITHDRAW 2026-03-02T15")
+      == "{nil_at_15}\n? command"
   })
 }
 
@@ -1126,15 +1133,13 @@ test "whatever fails, a withdrawal is issued with all of its totals or not at al
 
 test "of two connections that withdraw or reopen a report at once, only one gets through" {
   with_server(() => {
-    for connection in ["a", "b"] { _ = login(connection) }
+    _ = login("a")
     send_report("a", "02T15", "pressure /")
-    turns = [("a", "withdraw"), ("b", each("withdraw", "correct"))]
-    replies = simulate(only: [], () => {
-      tasks.map(turns, ((connection, command)) => say(connection, "{command} 2026-03-02T15"))
-    })
-
-    expect replies.count(reply => reply.starts_with("!")) == 1
-    if replies[1].starts_with("= correction") {
+    (older, newer) =
+      each(("withdraw", "withdraw"), ("withdraw", "correct"), ("correct", "withdraw"))
+    replies = race_with_login("{older} 2026-03-02T15", "{newer} 2026-03-02T15")
+    expect replies.count(reply => reply.contains("!")) == 1
+    if replies.any(reply => reply.contains("= correction")) {
       expect feed() == [sent_at_15]
     } else {
       expect feed() == [sent_at_15, nil_at_15]
@@ -1145,24 +1150,24 @@ test "of two connections that withdraw or reopen a report at once, only one gets
 
 test "a review that's left on another connection can't send a withdrawn report again" {
   with_server(() => {
-    for connection in ["a", "b"] { _ = login(connection) }
+    _ = login("a")
     send_report("a", "02T15", "pressure /")
     expect is_review(say("a", "correct 2026-03-02T15"))
+    _ = login("b")
     _ = answer("b", "correct 2026-03-02T15; cancel; withdraw 2026-03-02T15")
     _ = say("b", each("", "obs 2026-03-02T15"))
-    expect say("a", "send").starts_with("! ")
+    expect is_turned_away("a", "send")
     expect feed() == [sent_at_15, nil_at_15]
   })
 }
 
 test "a report that's sent as its trend's start is withdrawn isn't left with that trend" {
   with_server(() => {
-    for connection in ["a", "b"] { _ = login(connection) }
+    _ = login("a")
     send_report("a", "02T15", "pressure 1010")
     expect enter("a", "02T18").contains(" 30090 57010 ")
-    turns = [("a", "send"), ("b", "withdraw 2026-03-02T15")]
-    replies = simulate(only: [], () => tasks.map(turns, ((from, line)) => say(from, line)))
-    if replies[0].starts_with("! the report was changed") { _ = say("a", "send") }
+    replies = race_with_login("send", "withdraw 2026-03-02T15")
+    if replies[0] == displaced { _ = answer("b", "obs 2026-03-02T18; send") }
     expect feed().last() is some(latest)
       and latest.contains(" OBS 2026-03-02T18 ")
       and latest.contains(" 30090 702// ")
@@ -1225,6 +1230,39 @@ test "a late LOGIN, a failed one, another station's and the office's displace no
     bulletin = say("b", "SEND").trim_suffix("\n? command")
     expect bulletin.starts_with("> 1 OBS 2026-03-02T03 NEW ")
     for connection in ["e", "f"] { expect say(connection, "FEED 0").starts_with("{bulletin}\n") }
+  })
+}
+
+test "whatever fails, nothing from an older connection lands after a newer login is answered" {
+  with_server(() => {
+    _ = login("a")
+    _ = login("other", tarawa)
+    _ = write_bytes("b", "", 1s)
+
+    // The other station's change keeps the store busy, so that the rest have to wait their turn.
+    scenarios.set_disk_fault(each(:ok, :slow(2s)), optional: true)
+    turns: List<(Text, Text)> = [("other", "obs"), ("a", "obs"), ("b", "LOGIN {funafuti}")]
+    replies = simulate(() => tasks.map(turns, ((connection, line)) => say(connection, line)))
+    scenarios.set_disk_fault(:ok)
+    wait(1m)
+    welcome = replies[2].trim_suffix("\n! shutting down")
+    if welcome.starts_with("= station 91643\n") {
+      expect login("c") == welcome
+      if replies[1] == displaced { expect welcome == "= station 91643\n? command" }
+    }
+  })
+}
+
+test "older connections stay displaced when the store recovers from a disk fault" {
+  with_server(() => {
+    for connection in ["a", "b"] { _ = write_bytes(connection, "", 1s) }
+    _ = login("a")
+    scenarios.set_disk_fault(each(:full, :error))
+    expect login("c") == "= station 91643\n? command"
+    expect say("c", "obs").starts_with("! that may not have been saved")
+    scenarios.set_disk_fault(:ok)
+    wait(30s)
+    expect is_turned_away("a", "obs") and is_turned_away("b", "LOGIN {funafuti}")
   })
 }
 

@@ -18,6 +18,9 @@ pub type State {
   pub drafts: store.Table<(Station, Hour), Draft> = store.Table(),
   pub reports: store.Table<(Station, Hour), Report> = store.Table(),
   pub bulletins: Bulletins = Bulletins(),
+  // The number of the newest connection that each station has logged in on. It's kept here so that
+  // a change can test it, but isn't saved, since no connection outlasts the server.
+  pub logins: store.Table<Station, Int, store.Unsaved> = store.Table(),
 }
 
 pub State is store.Tables
@@ -38,6 +41,14 @@ pub State is saved_state.Stored {
     kept_bulletins =
       tx.keeps_rule("a bulletin is never changed", after.bulletins.keeps_all_of(before.bulletins))
     proved require kept_bulletins
+
+    logins_go_forward = after.logins.all_changes(before.logins, (station, earlier, later) => {
+      station == tx.user_id and later is some(number) and (earlier else number) <= number
+    })
+
+    kept_logins_go_forward =
+      tx.keeps_rule("only a station's newer login replaces its last", logins_go_forward)
+    proved require kept_logins_go_forward
 
     rain_agrees = after.reports.all_changes(before.reports, ((station, hour), _, _) => {
       end = rain.boundary_at(hour) else return true

@@ -78,6 +78,17 @@ test "nobody but the station can add or remove its drafts, reports or bulletins"
   expect broken_rule(State {}, with_bulletin, stranger) == refused
 }
 
+test "a login can't be forgotten, or replaced by an older one or by another station" {
+  var earlier = State {}, later = State {}
+  earlier.logins.put("91643", 1)
+  later.logins.put("91643", 2)
+  expect broken_rule(earlier, later) == ""
+
+  refused = "only a station's newer login replaces its last"
+  expect broken_rule(later, each(copy earlier, State {})) == refused
+  expect broken_rule(earlier, later, "91610") == refused
+}
+
 // ## What's issued
 
 fn day(text: Str) -> Subject { :day(time.Date.parse(text) else panic("that's a day")) }
