@@ -833,6 +833,59 @@ test "rain has to fit a chain of overlaps across days, in any order" {
   })
 }
 
+// Sends the same rain at this many readings of the gauge, from 01T06 on.
+fn send_every_six_hours(count: Int, rain: Str) {
+  for quarter in 1..=count {
+    send_report(
+      "a",
+      "0{1 + quarter / 4}T{(quarter % 4 * 6).zero_pad(2)}",
+      "pressure /; rain {rain}",
+    )
+  }
+}
+
+fn is_rain_conflict(reply: Str) -> Bool { reply.starts_with("! conflict: the rain doesn't fit") }
+
+test "five traces fit within a longer trace, but not within a 0" {
+  with_server(() => {
+    _ = login("a")
+    send_every_six_hours(5, "trace 6h")
+    expect is_rain_conflict(enter("a", "02T12", "pressure /; rain 0 36h"))
+    expect is_review(say("a", "rain trace 36h"))
+    expect say("a", "send")
+      .contains(" AAXX 02124 91643 115// 60910 10280 20204 69900 702// 333 86920 555 90036=\n")
+  })
+}
+
+test "traces are taken after the trace that covers them" {
+  with_server(() => {
+    _ = login("a")
+    send_report("a", "03T00", "pressure /; rain trace 48h")
+    send_every_six_hours(5, "trace 6h")
+  })
+}
+
+test "fifteen traces fit within the least that can be measured" {
+  with_server(() => {
+    _ = login("a")
+    send_every_six_hours(15, "trace 6h")
+    send_report("a", "05T00", "pressure /; rain 0.1 96h")
+  })
+}
+
+test "each amount may have been just under 0.05 mm more, but no more than that" {
+  with_server(() => {
+    _ = login("a")
+    (count, last, time, too_much, most) =
+      each((5, "02T18", "02T12", "6.4 36h", "6.3 36h"), (4, "02T12", "02T06", "5.3 30h", "5.2 30h"))
+    send_every_six_hours(count, "1.0 6h")
+    send_report("a", last, "pressure /; rain 1.0 12h")
+    expect is_rain_conflict(enter("a", time, "pressure /; rain {too_much}"))
+    expect is_review(say("a", "rain {most}"))
+    expect say("a", "send").starts_with(">")
+  })
+}
+
 test "a conflict lists all of its day's rain, but not all of its chain" {
   with_server(() => {
     _ = login("a")
