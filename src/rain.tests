@@ -23,14 +23,16 @@ type Hundredths = Int where 0 <= it <= 30
 type Length = Int where 1 <= it <= 40
 
 // What an observer reports after each quarter, given what fell in it and the length of the period.
-fn honest_reports(quarters: [(Hundredths, Length)]) -> List<Period> {
+// The rain is in units of which `per_tenth` make 0.1 mm.
+fn honest_reports(quarters: [(Int, Length)], per_tenth: Int) -> List<Period> {
   List.filled_by(quarters.size, at => {
     start = max(0, at + 1 - quarters[at].1)
     depth = quarters[start..at + 1].sum(quarter => quarter.0)
-    amount: Amount = match depth {
-      0 => :zero
-      1..=4 => :trace
-      else => :measured(Millimeters.units((depth + 5) / 10))
+    tenths = (depth + per_tenth / 2) / per_tenth
+    amount: Amount = match tenths {
+      0 if depth == 0 => :zero
+      0 => :trace
+      else => :measured(Millimeters.units(tenths))
     }
 
     Period { start, end: at + 1, amount }
@@ -38,8 +40,32 @@ fn honest_reports(quarters: [(Hundredths, Length)]) -> List<Period> {
 }
 
 test "honest reports never conflict" (quarters: List<(Hundredths, Length)>) {
-  expect can_all_be_true(honest_reports(quarters))
-  expect can_all_be_true(honest_reports(quarters.map(((fell, length)) => (fell, 1 + length % 4))))
+  expect can_all_be_true(honest_reports(quarters.map(((fell, length)) => (fell, length)), 10))
+  expect can_all_be_true(
+    honest_reports(quarters.map(((fell, length)) => (fell, 1 + length % 4)), 10)
+  )
+}
+
+// Rain that's at the very edge of how it's read: none, next to none, or a hair to either side of
+// where a gauge's reading changes. It's in billionths of a millimeter.
+const edges: [Int; 7] = [0, 1, 49_999_999, 50_000_000, 149_999_999, 950_000_000, 1_049_999_999]
+
+type Edge = Int where 0 <= it < 7
+type Run = Int where 1 <= it <= 12
+
+test "honest reports never conflict, however finely the rain fell" (
+  runs: List<(Edge, Run, Length)>,
+) {
+  // Each run has the same rain in each quarter, and a report of each. Then comes one long report.
+  var fell = List<Int>(), lengths = List<Length>()
+  for (edge, run, length) in runs {
+    fell += List.filled(run + 1, edges[edge])
+    lengths += List.filled(run, Length(1)) + [length]
+  }
+
+  expect can_all_be_true(
+    honest_reports(List.filled_by(fell.size, at => (fell[at], lengths[at])), 100_000_000)
+  )
 }
 
 test "a conflict is found through any chain of overlaps, and has only the reports that show it" {
