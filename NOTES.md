@@ -20,6 +20,7 @@ None.
 14. Withdrawing a report never changes or removes a bulletin that the office already has.
 15. A `CONFIRM` that's sent again never confirms a different reading, while my readings are the same.
 16. Once I've logged in, nothing from an older connection changes my reports.
+17. Rain reports that can all be true together never conflict with each other.
 
 ## Other rules that a user would notice
 - All times are UTC. Any whole hour since 1900 can be reported, from 15 minutes before it.
@@ -37,7 +38,7 @@ None.
 - If a reading conflicts with a report that was sent, the reading being entered is the only suspect.
 - `= rain already sent:` lists periods that are enough to show the conflict, and any others that lie wholly in the rain day of the report being entered. That's also the day whose periods have no dates.
 - Reports that were sent before rule 8 stay as they are, even if they conflict, and are still reissued when their trends change. They hold up no report that agrees with them, but a correction of one has to settle its conflicts.
-- Rain reports may differ by their rounding without conflicting. A total is then the largest sum of periods that don't overlap. Traces never add up to a measured amount.
+- Where rain reports differ by their rounding, a total is the largest sum of periods that don't overlap. Traces never add up to a measured amount.
 - One reading may be queried more than once, as a pressure is for its value and for its fall. So a `CONFIRM pressure` that's sent again can confirm the second.
 - Changing or withholding a reading takes back each confirmation that it had a part in. Giving the same value again doesn't.
 - A withheld reading is coded as missing, and its value isn't kept.

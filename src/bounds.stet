@@ -1,12 +1,17 @@
 // Finds a level for each of some points, given bounds on how far apart the levels may be.
 
-// The level at `to` is at least `rise` above the level at `from`. A rise may be negative.
-pub data Bound { from: Size, to: Size, rise: Int }
+// The level at `to` is at least `rise` above the level at `from`, or more than that if the bound is
+// strict. A rise may be negative.
+pub data Bound { from: Size, to: Size, rise: Int, is_strict: Bool = false }
 
 // A cycle has the positions of bounds that together would put a point above itself.
 pub type Outcome = levels(List<Int>) | cycle(List<Size>)
 
 // The first point is at level 0, and the bounds have to lead from it to every other.
+//
+// Levels are counted in steps, of which `point_count` make a rise of 1, and a strict bound asks for
+// one more step. No finer steps would help. A cycle has at most `point_count` bounds, so their
+// extra steps never come to more than a rise of 1.
 //
 // This is Bellman-Ford, which raises points until every bound is met, with Tarjan's subtree
 // disassembly. Without that, each raise would ripple through all the later points, and a long chain
@@ -24,7 +29,8 @@ pub fn solve(point_count: Size, bounds: [Bound]) -> Outcome {
   while waiting.pop_front() is some(from) {
     if from > 0 and causes[from] is none { continue }
     for at in leaving[from] {
-      (to, level) = (bounds[at].to, levels[from] + bounds[at].rise)
+      to = bounds[at].to
+      level = levels[from] + bounds[at].rise * point_count + Int(bounds[at].is_strict)
       if level <= levels[to] { continue }
 
       // Each point whose level was worked out from this one will be raised again. It loses its

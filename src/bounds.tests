@@ -5,7 +5,7 @@ fn never_falling(point_count: Size) -> List<Bound> {
 
 test "each point is raised no more than it has to be" {
   bounds = [Bound { from: 0, to: 3, rise: 10 }, Bound { from: 3, to: 1, rise: -4 }]
-  expect solve(4, bounds + never_falling(4)) == :levels([0, 6, 6, 10])
+  expect solve(4, bounds + never_falling(4)) == :levels([0, 6, 6, 10].map(level => 4 * level))
 }
 
 test "a cycle has just the bounds that contradict each other" {
@@ -17,17 +17,30 @@ test "a cycle has just the bounds that contradict each other" {
   expect solve(4, bounds + never_falling(4)) is :cycle(found) and found.sorted() == [1, 2]
 }
 
+test "strict bounds on every point still fit within a rise of 1, but not of 0" {
+  rising = List.filled_by(99, from => Bound { from, to: from + 1, rise: 0, is_strict: true })
+  expect solve(100, rising + [Bound { from: 99, to: 0, rise: -1, is_strict: true }]) is :levels(_)
+  expect solve(100, rising + [Bound { from: 99, to: 0, rise: 0 }]) is :cycle(_)
+}
+
 type Point = Int where 0 <= it < 12
 type Rise = Int where -20 <= it <= 8
 
 test "the levels meet every bound, or else the cycle shows that none could" (
-  drawn: List<(Point, Point, Rise)>,
+  drawn: List<(Point, Point, Rise, Bool)>,
 ) {
-  bounds = drawn.map(((from, to, rise)) => Bound { from, to, rise }) + never_falling(12)
+  bounds = drawn.map(((from, to, rise, is_strict)) => Bound { from, to, rise, is_strict })
+    + never_falling(12)
   match solve(12, bounds) {
-    :levels(levels) => expect bounds.all(it => levels[it.to] >= levels[it.from] + it.rise)
+    :levels(levels) => {
+      for bound in bounds {
+        spare = levels[bound.to] - levels[bound.from] - 12 * bound.rise
+        expect spare > 0 or (spare == 0 and not bound.is_strict)
+      }
+    }
     :cycle(found) => {
-      expect found.sum(at => bounds[at].rise) > 0
+      rise = found.sum(at => bounds[at].rise)
+      expect rise > 0 or (rise == 0 and found.any(at => bounds[at].is_strict))
       expect found.map(at => bounds[at].from).sorted() == found.map(at => bounds[at].to).sorted()
     }
   }

@@ -1405,13 +1405,14 @@ fn model_hour(slot: Slot) -> Text {
   "{["2027-01-31", "2027-02-01", "2027-02-02"][slot / 8]}T{(slot % 8 * 3).zero_pad(2)}"
 }
 
-// How it's typed and coded, and the least and the most hundredths of a millimeter that it may be.
+// How it's typed and coded, and the least and the most thousandths of a millimeter that it may be.
+// That's fine enough for the nine reports that can have rain.
 table model_rain(rain: ModelRain) -> (Str, Str, Int, Int) {
   :missing => ("/", "", 0, 0)
   :zero    => ("0", "000", 0, 0)
-  :trace   => ("trace", "990", 1, 4)
-  :wet     => ("2", "002", 195, 204)
-  :wetter  => ("4", "004", 395, 404)
+  :trace   => ("trace", "990", 1, 49)
+  :wet     => ("2", "002", 1950, 2049)
+  :wetter  => ("4", "004", 3950, 4049)
 }
 
 data ModelPeriod { start: Int, end: Int, rain: ModelRain }
@@ -1477,7 +1478,7 @@ fn model_best(periods: [ModelPeriod], start: Int, end: Int) -> (Int, Int) {
   if not is_dry { best.1 -= 3 * (next - start) }
   for period in periods.filter(it => it.start == start and it.end <= end) {
     (depth, hours) = model_best(periods, period.end, end)
-    best = max(best, (depth + model_rain(period.rain).3 / 100, hours))
+    best = max(best, (depth + model_rain(period.rain).3 / 1000, hours))
   }
 
   best

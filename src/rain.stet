@@ -114,26 +114,35 @@ pub fn Period.label(self, day: Span) -> Text {
 
 // ## Reports that overlap
 
-// The least and the most rain that would be read as this amount, in hundredths of a millimeter.
-fn Amount.limits(self) -> (Int, Int) {
-  match self {
+// The bounds that a report puts on the rain by its start and its end, in twentieths of a
+// millimeter. Their points count from `origin`.
+fn Period.bounds(self, origin: Boundary) -> (Bound, Bound) {
+  (least, most) = match @amount {
     :zero => (0, 0)
-    :trace => (1, 4)
-    :measured(depth) => (10 * depth.units - 5, 10 * depth.units + 4)
+    :trace => (0, 1)
+    :measured(depth) => (2 * depth.units - 1, 2 * depth.units + 1)
   }
+
+  (start, end) = (@start - origin, @end - origin)
+  (
+    Bound { from: start, to: end, rise: least, is_strict: @amount is :trace },
+    Bound { from: end, to: start, rise: -most, is_strict: @amount is not :zero },
+  )
 }
 
-// How a gauge reads this many hundredths of a millimeter.
-spec fn is_read_as(hundredths: Int, amount: Amount) -> Bool {
+// How much rain had fallen by each boundary from `start` on. None fell before or after those. It
+// may be as fine as need be, since it's counted in steps, of which `fineness` make 0.05 mm.
+pub data Rainfall { start: Boundary, fallen: List<Int>, fineness: Int }
+  where fallen.size > 0 and fineness > 0
+
+// How a gauge reads this many steps of rain.
+spec fn is_read_as(steps: Int, fineness: Int, amount: Amount) -> Bool {
   match amount {
-    :zero => hundredths == 0
-    :trace => 0 < hundredths < 5
-    :measured(depth) => (hundredths + 5) / 10 == depth.units
+    :zero => steps == 0
+    :trace => 0 < steps < fineness
+    :measured(depth) => -fineness <= steps - 2 * depth.units * fineness < fineness
   }
 }
-
-// How much rain had fallen by each boundary from `start` on. None fell before or after those.
-pub data Rainfall { start: Boundary, fallen: List<Int> } where fallen.size > 0
 
 pub spec fn Rainfall.by(self, time: Int) -> Int {
   @fallen[min(max(time - @start, 0), @fallen.size - 1)]
@@ -145,10 +154,14 @@ pub spec fn Rainfall.never_falls(self) -> Bool {
   }
 }
 
-// Whether this rainfall, in hundredths of a millimeter, would give these reports.
+// Whether this rainfall would give these reports.
 pub spec fn explains(rainfall: Rainfall, periods: [Period]) -> Bool {
   rainfall.never_falls() and every period in periods {
-    is_read_as(rainfall.by(period.end) - rainfall.by(period.start), period.amount)
+    is_read_as(
+      rainfall.by(period.end) - rainfall.by(period.start),
+      rainfall.fineness,
+      period.amount,
+    )
   }
 }
 
@@ -156,9 +169,13 @@ fn Rainfall.gives(self, periods: [Period]) -> Bool {
   claim if result { explains(self, periods) }
 
   @fallen.is_sorted() and periods.all(period => {
-    (least, most) = period.amount.limits()
-    least <= @fallen[period.end - @start] - @fallen[period.start - @start] <= most
+    (low, high) = period.bounds(@start)
+    @meets(low) and @meets(high)
   })
+}
+
+fn Rainfall.meets(self, bound: Bound) -> Bool {
+  @fallen[bound.to] - @fallen[bound.from] >= bound.rise * @fineness + Int(bound.is_strict)
 }
 
 // Returns some of the reports that can't all be true, or none if a rainfall could give them all.
@@ -173,9 +190,9 @@ pub fn find_conflict(periods: [Period]) -> List<Period>? {
   // Each report gives two bounds on the rain that had fallen. After those, no quarter loses any.
   var known = List<Bound>()
   for period in periods {
-    (least, most) = period.amount.limits()
-    known.push(Bound { from: period.start - start, to: period.end - start, rise: least })
-    known.push(Bound { from: period.end - start, to: period.start - start, rise: -most })
+    (low, high) = period.bounds(start)
+    known.push(low)
+    known.push(high)
   }
 
   for from in 0..end - start { known.push(Bound { from, to: from + 1, rise: 0 }) }
@@ -183,7 +200,7 @@ pub fn find_conflict(periods: [Period]) -> List<Period>? {
   match bounds.solve(end - start + 1, known) {
     :cycle(found) => found.filter_map(at => periods.get(at / 2))
     :levels(fallen) => {
-      rainfall = Rainfall { start, fallen }
+      rainfall = Rainfall { start, fallen, fineness: fallen.size }
       if not rainfall.gives(periods) { panic("the levels meet every bound") }
       none
     }

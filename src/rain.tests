@@ -75,8 +75,8 @@ test "a conflict is found through any chain of overlaps, and has only the report
     chain.push(Period { start, end: start + 2, amount: :measured(50.0) })
   }
 
-  expect can_all_be_true(chain + periods("59-60 2.6"))
-  found = find_conflict(chain + periods("59-60 2.7, 70-72 5")) else panic("they conflict")
+  expect can_all_be_true(chain + periods("59-60 2.9"))
+  found = find_conflict(chain + periods("59-60 3.0, 70-72 5")) else panic("they conflict")
   expect found.size == 60 and not can_all_be_true(found)
 }
 
@@ -88,12 +88,14 @@ fn has_less_rain_in_more_time(reports: [Period]) -> Bool {
     for at, report in reports {
       side = choice / 3.pow(at) % 3 - 1
       for quarter in report.start..report.end { cover[quarter] += side }
+
+      // This is in thousandths of a millimeter, which is fine enough for four reports.
       spare_rain += match (report.amount, side) {
         (:zero, _) | (_, 0) => 0
-        (:trace, 1) => 4
+        (:trace, 1) => 49
         (:trace, _) => -1
-        (:measured(depth), 1) => depth.units * 10 + 4
-        (:measured(depth), _) => 5 - depth.units * 10
+        (:measured(depth), 1) => depth.units * 100 + 49
+        (:measured(depth), _) => 50 - depth.units * 100
       }
     }
 

@@ -5,7 +5,7 @@ spec fn tenths(amount: Amount?) -> Int {
   if amount is some(:measured(depth)) { depth.units } else { 0 }
 }
 
-// Whether this rainfall, in tenths of a millimeter, would give these reports with no rounding.
+// Whether this rainfall would give these reports with no rounding, if each step were 0.1 mm.
 spec fn gives_exactly(rainfall: Rainfall, periods: [Period]) -> Bool {
   rainfall.never_falls() and every period in periods {
     rainfall.by(period.end) - rainfall.by(period.start) == tenths(period.amount)
@@ -22,15 +22,15 @@ spec fn is_never_more(total: Total, periods: [Period], start: Int, end: Int) -> 
 }
 
 // Whether the total is the rain of just the `counted` spans, and calls the other hours missing.
-// Rounding may add 0.05 mm for each quarter, or lose 0.04.
+// Rounding may add 0.05 mm for each quarter, or lose just less.
 spec fn is_rain_of(counted: [Span], total: Total, periods: [Period], start: Int, end: Int) -> Bool {
   are_apart(counted, start, end)
     and total.missing_hours == 6 * (end - start - quarters_in(counted))
     and every rainfall: Rainfall {
       if rain.explains(rainfall, periods) {
-        -4 * (end - start)
-          <= 10 * tenths(total.amount) - rain_in(counted, rainfall)
-          <= 5 * (end - start)
+        -(rainfall.fineness - 1) * (end - start)
+          <= 2 * tenths(total.amount) * rainfall.fineness - rain_in(counted, rainfall)
+          <= rainfall.fineness * (end - start)
       }
     }
 }

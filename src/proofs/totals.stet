@@ -83,7 +83,8 @@ proof fn larger_is_complete(
 
   prove every rainfall: Rainfall {
     if rain.explains(rainfall, periods) {
-      10 * tenths(larger.amount) - (rainfall.by(end) - rainfall.by(start)) <= 5 * (end - start)
+      2 * tenths(larger.amount) * rainfall.fineness - (rainfall.by(end) - rainfall.by(start))
+        <= rainfall.fineness * (end - start)
     }
   } by {
     prove every counted: List<Span> {
