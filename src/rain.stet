@@ -178,11 +178,67 @@ fn Rainfall.meets(self, bound: Bound) -> Bool {
   @fallen[bound.to] - @fallen[bound.from] >= bound.rise * @fineness + Int(bound.is_strict)
 }
 
+// Whether the rainfall meets a bound whose points count from `origin`.
+spec fn Rainfall.keeps_to(self, bound: Bound, origin: Boundary) -> Bool {
+  @by(origin + bound.to) - @by(origin + bound.from)
+    >= bound.rise * @fineness + if bound.is_strict { 1 } else { 0 }
+}
+
+// Whether any rainfall that gives these reports meets these bounds.
+spec fn follow_from(known: [Bound], periods: [Period], origin: Boundary) -> Bool {
+  every rainfall: Rainfall {
+    if explains(rainfall, periods) {
+      every bound in known { rainfall.keeps_to(bound, origin) }
+    }
+  }
+}
+
+// The bounds along a path add up to one between its ends.
+proof fn bounds_add_up(path: [Bound], rainfall: Rainfall, origin: Boundary) {
+  require path.size > 0 and every at in 1..path.size { path[at].to == path[at - 1].from }
+  require every bound in path { rainfall.keeps_to(bound, origin) }
+
+  claim rainfall.by(origin + path[0].to) - rainfall.by(origin + path[path.size - 1].from)
+    >= path.sum(bound => bound.rise) * rainfall.fineness + path.count(bound => bound.is_strict)
+
+  if path.size > 1 { bounds_add_up(path[..path.size - 1], rainfall, origin) }
+}
+
+// Whether each bound leads to the one before it, and together they put a point above itself.
+fn is_impossible(cycle: [Bound]) -> Bool {
+  claim if result {
+    every rainfall: Rainfall {
+      every origin: Boundary {
+        any bound in cycle { not rainfall.keeps_to(bound, origin) }
+      }
+    }
+  }
+
+  if cycle.is_empty() or cycle[0].to != cycle[cycle.size - 1].from { return false }
+  for at in 1..cycle.size {
+    if cycle[at].to != cycle[at - 1].from { return false }
+  }
+
+  rise = cycle.sum(bound => bound.rise)
+  if rise < 0 or (rise == 0 and not cycle.any(bound => bound.is_strict)) { return false }
+
+  prove every rainfall: Rainfall {
+    every origin: Boundary {
+      any bound in cycle { not rainfall.keeps_to(bound, origin) }
+    }
+  } by {
+    if every bound in cycle { rainfall.keeps_to(bound, origin) } {
+      bounds_add_up(cycle, rainfall, origin)
+    }
+  }
+
+  true
+}
+
 // Returns some of the reports that can't all be true, or none if a rainfall could give them all.
 pub fn find_conflict(periods: [Period]) -> List<Period>? {
-  claim if result is none {
-    any rainfall: Rainfall { explains(rainfall, periods) }
-  }
+  // **Reports that can all be true never conflict,** and any others do.
+  claim (result is none) == any rainfall: Rainfall { explains(rainfall, periods) }
 
   start = periods.map(period => period.start).min() else 0
   end = periods.map(period => period.end).max() else 0
@@ -190,15 +246,24 @@ pub fn find_conflict(periods: [Period]) -> List<Period>? {
   // Each report gives two bounds on the rain that had fallen. After those, no quarter loses any.
   var known = List<Bound>()
   for period in periods {
+    invariant follow_from(known, periods, start)
+
     (low, high) = period.bounds(start)
     known.push(low)
     known.push(high)
   }
 
-  for from in 0..end - start { known.push(Bound { from, to: from + 1, rise: 0 }) }
+  for from in 0..end - start {
+    invariant follow_from(known, periods, start)
+
+    known.push(Bound { from, to: from + 1, rise: 0 })
+  }
 
   match bounds.solve(end - start + 1, known) {
-    :cycle(found) => found.filter_map(at => periods.get(at / 2))
+    :cycle(found) => {
+      if not is_impossible(found.map(at => known[at])) { panic("no levels meet a cycle's bounds") }
+      found.filter_map(at => periods.get(at / 2))
+    }
     :levels(fallen) => {
       rainfall = Rainfall { start, fallen, fineness: fallen.size }
       if not rainfall.gives(periods) { panic("the levels meet every bound") }
@@ -208,18 +273,14 @@ pub fn find_conflict(periods: [Period]) -> List<Period>? {
 }
 
 pub fn can_all_be_true(periods: [Period]) -> Bool {
-  claim if result {
-    any rainfall: Rainfall { explains(rainfall, periods) }
-  }
+  claim result == any rainfall: Rainfall { explains(rainfall, periods) }
 
   find_conflict(periods) is none
 }
 
 // Returns whether a reading of the gauge at `end` fits the station's other reports.
 pub fn can_join(gauge: Gauge, end: Boundary, others: [Period]) -> Bool {
-  claim if result {
-    any rainfall: Rainfall { explains(rainfall, others + [gauge.period(end)]) }
-  }
+  claim result == any rainfall: Rainfall { explains(rainfall, others + [gauge.period(end)]) }
 
   can_all_be_true(others + [gauge.period(end)])
 }
