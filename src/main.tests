@@ -1045,6 +1045,27 @@ test "a lone extreme is confirmed with or without its name, and a pressure apart
   })
 }
 
+// ## Slips in commands
+
+test "CORRECT with a reading changes it, and a command that can't be read says what's wrong" {
+  with_server(() => {
+    _ = login("a")
+    _ = enter("a", "02T03", "pressure /; wet 29")
+    asked = answer("a", "29; 28")
+    expect asked.contains("\n= change or withhold: wet\n")
+    expect say("a", "CORRECT wet")
+      == "! to change a reading, give its name and its new value, as in: dry 28.4\n{asked}"
+
+    no_hour = "! give a UTC hour, as 06 or 2027-01-08T06\n"
+    expect say("a", "SHOW") == no_hour + asked
+    review = say("a", "CORRECT wet 23")
+    expect is_review(review) and review.starts_with("= dry 28.0; wet 23.0; ")
+    for line in ["CORRECT", "OBS 2026-03-02 06", "SHOW"] {
+      expect say("a", line) == "{no_hour}= unfinished: 2026-03-02T03\n? command"
+    }
+  })
+}
+
 // ## Withdrawals
 
 const sent_at_15 =
