@@ -1066,6 +1066,42 @@ test "CORRECT with a reading changes it, and a command that can't be read says w
   })
 }
 
+type Command = obs | correct | show
+
+// The first three are readings, and the next two are hours that have no report.
+const command_words: List<Text> = [
+  "wet", "LAYERS", "rain", "06", "2026-03-02T09", "2026-03-02", "/", "withhold", "6h", "6 cb 900",
+  "25.5",
+]
+
+type CommandWord = Int where 0 <= it < 11
+type CommandWords = List<CommandWord> where it.size <= 3
+
+test "whatever follows OBS, CORRECT or SHOW, it's taken as an hour, a named reading or a slip" (
+  command: Command,
+  words: CommandWords,
+) {
+  with_server(() => {
+    // Two stations have the same report open, with a question left or at its review.
+    given = "obs 2026-03-02T18; {each("wind 10", usual)};"
+    _ = login("a")
+    _ = login("b", tarawa)
+    _ = answer("b", given)
+    asked = answer("a", given)
+
+    rest = words.map(at => copy command_words[at]).join(" ")
+    reply = say("a", "{command.name.upper_ascii()} {rest}")
+    next = if command is :show { asked } else { "= unfinished: 2026-03-02T18\n? command" }
+    match (command, words) {
+      (:obs, [] | [3 | 4]) => expect reply.ends_with(" started\n? dry (bulb, C)")
+      (_, [3 | 4]) => expect reply.ends_with(" hasn't been sent\n{next}")
+      (:correct, [0..=2]) => expect reply.ends_with(", as in: dry 28.4\n{asked}")
+      (:correct, [0..=2, ..]) => expect reply == say("b", rest).replace("91610", "91643")
+      else => expect reply == "! give a UTC hour, as 06 or 2027-01-08T06\n{next}"
+    }
+  })
+}
+
 // ## Withdrawals
 
 const sent_at_15 =
