@@ -33,8 +33,8 @@ None.
 - The wet bulb isn't asked for without a dry bulb, a direction in a calm, a gust in a wind under 15 knots, or layers under a clear or obscured sky. Changing an answer drops any that it makes pointless, except a gust's reading. A missing or withheld gust isn't recorded in a wind under 15 knots, so it's asked for if the wind is then raised.
 - An answer outside what's possible at all, or with more decimal places than its reading has, is refused and never rounded.
 - The conflicts are listed in src/conflicts.stet, and the limits for extremes in src/extremes.stet. A report is compared with the station's others only for overlapping rain, for pressure changes and for rule 8.
-- Conflicts are shown once every question is answered. An answer counts as a retake only while a conflict that it's in is being shown, and never if it names its reading and repeats the saved value. Such a repeat gets a `=` line only if the open question is to retake that reading, and not if it's further down the list, or is to be corrected or withheld.
-- A retaken reading is trusted, even if changing it would be the shorter way, until it's in a conflict with no other left to try. The observer is then asked to correct or withhold one, before any more retakes. So rule 4 counts only the readings that are still in doubt.
+- Conflicts are shown once every question is answered. An answer counts as a retake only while a conflict that it's in is being shown, and never if it names its reading and repeats the saved value. Such a repeat gets a `=` line only if the open question is to retake that reading, and not if it's further down the list, or is to be changed or withheld.
+- A retaken reading is trusted, even if changing it would be the shorter way, until it's in a conflict with no other left to try. The observer is then asked to change or withhold one, before any more retakes. So rule 4 counts only the readings that are still in doubt.
 - If a reading conflicts with a report that was sent, the reading being entered is the only suspect.
 - `= rain already sent:` lists periods that are enough to show the conflict, and any others that lie wholly in the rain day of the report being entered. That's also the day whose periods have no dates.
 - Reports that were sent before rule 8 stay as they are, even if they conflict, and are still reissued when their trends change. They hold up no report that agrees with them, but a correction of one has to settle its conflicts.

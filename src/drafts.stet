@@ -233,7 +233,7 @@ pub fn Draft.confirm(edit self, name: Field?, nearby: Nearby) {
       @confirmed.push(extreme)
     }
     :retake(_, _) | :settle(_, _) => {
-      fail Refusal("a conflict can't be confirmed: correct or withhold a reading")
+      fail Refusal("a conflict can't be confirmed: change or withhold a reading")
     }
     :ask(_) | :ready => fail Refusal("there is nothing to confirm now")
   }

@@ -150,7 +150,7 @@ test "the server names the conflicts, and asks again for the one reading that ex
       """
     expect say("a", "35").ends_with("= retake: dry, max\n? dry again (bulb, C)")
     expect answer("a", "28; 31")
-      .ends_with("= correct or withhold: wet\n? wet (a new reading, or WITHHOLD)")
+      .ends_with("= change or withhold: wet\n? wet (a new reading, or WITHHOLD)")
     expect say("a", "withhold").starts_with("= dry 28.0; wet withheld; max 31.0;")
   })
 }
@@ -163,7 +163,7 @@ test "no more is retaken when a reading that has to change anyway would settle e
     expect say("a", "0") == """
       ! conflict: that weather needs cloud, but the sky is clear (cloud 0; weather rain)
       ! conflict: rain is falling, so the gauge has at least a trace (rain 0 6h; weather rain)
-      = correct or withhold: weather
+      = change or withhold: weather
       ? weather (a new reading, or WITHHOLD)
       """
     expect say("a", "fine").ends_with("? SEND, or change a reading")
@@ -175,7 +175,7 @@ test "a conflict that has run out of retakes is listed along with one that hasn'
     _ = login("a")
     _ = answer("a", "obs 03; {fair}; weather rain; 0; rain")
     expect answer("a", "wind 20; direction 90; gust 15").ends_with(
-      "= correct or withhold: cloud\n= retake: gust\n? cloud (a new reading, or WITHHOLD)"
+      "= change or withhold: cloud\n= retake: gust\n? cloud (a new reading, or WITHHOLD)"
     )
     expect say("a", "withhold").starts_with("? layers")
     expect say("a", "/").ends_with("= retake: gust\n? gust again (highest, knots)")
@@ -613,7 +613,7 @@ test "a period in which rain was seen to fall can't be sent as dry" {
       ? rain again (mm or trace, then hours)
       """
     expect say("a", "confirm")
-      == "! a conflict can't be confirmed: correct or withhold a reading\n{asked}"
+      == "! a conflict can't be confirmed: change or withhold a reading\n{asked}"
     expect say("a", "send") == "! the report isn't ready to send\n{asked}"
     expect is_review(say("a", each("rain 0 6h", "rain trace 12h", "WITHHOLD rain")))
   })

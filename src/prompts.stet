@@ -56,7 +56,7 @@ pub fn for_repeat(field: Field, step: Step) -> List<Text> {
 fn ways_to_settle(draft: Draft, fields: [Field]) -> List<Text> {
   retaken = fields.filter(field => draft.has_retaken(field))
   untried = fields.filter(field => not draft.has_retaken(field))
-  var lines: List<Text> = ["= correct or withhold: {names(retaken)}"]
+  var lines: List<Text> = ["= change or withhold: {names(retaken)}"]
   if not untried.is_empty() { lines.push("= retake: {names(untried)}") }
   lines
 }

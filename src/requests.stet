@@ -23,9 +23,16 @@ pub fn parse(line: Str, now: Moment) -> Request {
     [] => :repeat
     ["help" | "?"] => :help
     ["obs"] => :observe(hours.latest(now))
-    ["obs", hour] => :observe(parse_hour(hour, now))
-    ["correct", hour] => :correct(parse_hour(hour, now))
-    ["show", hour] => :show(parse_hour(hour, now))
+    ["obs", ..] => :observe(parse_hour(words[1..].join(" "), now))
+    ["correct", name, ..] if Field.from_name(name) is some(field) => {
+      if words.size == 2 {
+        fail Refusal("to change a reading, give its name and its new value, as in: dry 28.4")
+      }
+
+      :named_answer(field, words[2..].join(" "))
+    }
+    ["correct", ..] => :correct(parse_hour(words[1..].join(" "), now))
+    ["show", ..] => :show(parse_hour(words[1..].join(" "), now))
     ["withdraw", ..] => :withdraw(parse_whole_hour(words[1..].join(" "), now))
     ["confirm"] => :confirm(none)
     ["confirm", name] if Field.from_name(name) is some(field) => :confirm(field)
@@ -58,5 +65,9 @@ fn parse_whole_hour(text: Str, now: Moment) -> Hour {
 
 // Returns whether the line asks for a report to be opened, even if its hour can't be read.
 pub fn opens_a_report(line: Str) -> Bool {
-  line.lower_ascii().words().first() is some("obs" | "correct")
+  match line.lower_ascii().words().list() {
+    ["correct", name, ..] => Field.from_name(name) is none
+    ["obs" | "correct", ..] => true
+    else => false
+  }
 }

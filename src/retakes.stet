@@ -26,7 +26,7 @@ pub spec fn is_shortest(fields: [Field], conflicts: [Suspects], retaken: [Field]
   }
 }
 
-// Returns the readings to put to the observer. Any that were retaken have to be corrected or
+// Returns the readings to put to the observer. Any that were retaken have to be changed or
 // withheld, and come first.
 pub fn choose(conflicts: [Suspects], retaken: [Field]) -> List<Field> {
   claim is_shortest(result, conflicts, retaken)
