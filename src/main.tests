@@ -639,6 +639,25 @@ test "a maximum and a minimum have to take in the dry bulbs of their periods" {
   })
 }
 
+test "a maximum can't be below a minimum that's 12 hours before or after it" {
+  with_server(() => {
+    _ = login("a")
+    send_report("a", "03T00", "pressure /; dry /; min 30")
+    expect enter("a", "03T12", "pressure /; dry /; max 25") == """
+      ! conflict: the maximum is below a minimum that it overlaps (max 25.0; 2026-03-03T00 min 30.0)
+      = retake: max
+      ? max again (in 24 h, C)
+      """
+    expect answer("a", "max 30; send").starts_with(">")
+    expect enter("a", "04T00", "pressure /; dry /; min 30.1") == """
+      ! conflict: the minimum is above a maximum that it overlaps (min 30.1; 2026-03-03T12 max 30.0)
+      = retake: min
+      ? min again (in 24 h, C)
+      """
+    send_report("a", "05T00", "pressure /; dry /; min 30.1")
+  })
+}
+
 test "a late report has to fit the periods that cover it, which leave out their first hour" {
   with_server(() => {
     _ = login("a")
