@@ -85,8 +85,17 @@ pub spec fn periods_allow(ending: Observation, hours_before: Int, seen: Observat
   is_in_day = 0 < hours_before < 24
   is_in_dry_spell =
     ending.rain is some(gauge) and gauge.amount is :zero and 0 < hours_before < 6 * gauge.quarters
-  (not is_in_day or (is_in_order(ending.min, seen.dry) and is_in_order(seen.dry, ending.max)))
+  (not is_in_day or share_a_temperature(ending, seen))
     and not (is_in_dry_spell and is_raining(seen))
+}
+
+// The air at the time of `seen` was within the limits of both reports. So nothing that it was at
+// least is above anything that it was at most.
+spec fn share_a_temperature(ending: Observation, seen: Observation) -> Bool {
+  is_in_order(ending.min, seen.dry)
+    and is_in_order(ending.min, seen.max)
+    and is_in_order(seen.dry, ending.max)
+    and is_in_order(seen.min, ending.max)
 }
 
 spec fn is_raining(seen: Observation) -> Bool {

@@ -58,13 +58,15 @@ fn Entry.answers(self) -> Text {
 fn Entry.rules_out(self, other: Entry) -> Bool {
   age = @at() - other.at()
   if @dry_hours() is some(hours) and 0 <= age < hours and other.sky is :shower { return true }
-  (some(extreme), some(dry)) = (@extreme, other.dry) else return false
-  0 <= age < 24 and ((@at() % 24 == 12 and extreme < dry) or (@at() % 24 == 0 and extreme > dry))
+  extreme = @extreme else return false
+
+  // Twelve hours earlier, the other's extreme is of the opposite kind.
+  seen = [other.dry, if age == 12 { other.extreme } else { none }].filter_map(it => it)
+  0 <= age < 24
+    and seen.any(it => (@at() % 24 == 12 and extreme < it) or (@at() % 24 == 0 and extreme > it))
 }
 
-test "in any order, a report or a correction is held up by just the sent ones that it contradicts" (
-  entries: List<(Entry, Fate)>,
-) {
+fn enter_as_the_model_says(entries: [(Entry, Fate)]) {
   var state = State {}, session = Session("91643", CodeTable(), 1), sent = Map<Int, Entry>()
   for (entry, fate) in entries {
     if entry.rules_out(entry) { continue }
@@ -91,6 +93,23 @@ test "in any order, a report or a correction is held up by just the sent ones th
     expect session.reply(edit state, "send").starts_with("!") == not agrees
     if agrees { sent[entry.at()] = entry }
   }
+}
+
+test "in any order, a report or a correction is held up by just the sent ones that it contradicts" (
+  entries: List<(Entry, Fate)>,
+) {
+  enter_as_the_model_says(entries)
+}
+
+type HalfDay = Int where 0 <= it <= 4
+
+test "the same holds for maximums and minimums with no dry bulb to come between them" (
+  drawn: List<(HalfDay, Degrees?, Fate)>,
+) {
+  enter_as_the_model_says(drawn.map(((half_days, extreme, fate)) => {
+    slot = slots.find(12 * half_days) else panic("each half day is a slot")
+    (Entry { slot, dry: none, extreme, sky: :missing, no_rain: none }, fate)
+  }))
 }
 
 test "reports that were sent in conflict stay, and hold up nothing but their own correction" {
