@@ -11,7 +11,7 @@ None.
 5. When I correct or withdraw a report, every total and pressure trend that it changed is reissued, and nothing else is.
 6. What the server has accepted isn't lost or sent twice, even if the link drops or the power fails.
 7. Nobody but my station can report for it.
-8. No report is sent that contradicts another of my station's sent reports, in whatever order I send or correct them: no maximum is below a dry bulb in its period, no minimum is above one, and no rain of 0 covers a report of falling rain, however long its period is.
+8. No report is sent that contradicts another of my station's sent reports, in whatever order I send or correct them: no maximum is below a dry bulb in its period, no minimum is above one, no maximum is below a minimum that it overlaps, and no rain of 0 covers a report of falling rain, however long its period is.
 9. A gust that I gave stays until I change or remove it.
 10. Sending the same named reading again never changes what I'm asked to retake.
 11. My station's rain reports can all be true together, in whatever order I send or correct them.
@@ -37,7 +37,7 @@ None.
 - A retaken reading is trusted, even if changing it would be the shorter way, until it's in a conflict with no other left to try. The observer is then asked to change or withhold one, before any more retakes. So rule 4 counts only the readings that are still in doubt.
 - If a reading conflicts with a report that was sent, the reading being entered is the only suspect.
 - `= rain already sent:` lists periods that are enough to show the conflict, and any others that lie wholly in the rain day of the report being entered. That's also the day whose periods have no dates.
-- Reports that were sent before rule 8 stay as they are, even if they conflict, and are still reissued when their trends change. They hold up no report that agrees with them, but a correction of one has to settle its conflicts.
+- Reports that were sent before rule 8, or any part of it, stay as they are, even if they conflict, and are still reissued when their trends change. They hold up no report that agrees with them, but a correction of one has to settle its conflicts.
 - Where rain reports differ by their rounding, a total is the largest sum of periods that don't overlap. Traces never add up to a measured amount.
 - One reading may be queried more than once, as a pressure is for its value and for its fall. So a `CONFIRM pressure` that's sent again can confirm the second.
 - Changing or withholding a reading takes back each confirmation that it had a part in. Giving the same value again doesn't.

@@ -31,6 +31,8 @@ pub table Conflict      | text: Str {
   min_above_sent_dry    | "the minimum is above a dry bulb in its period"
   dry_above_sent_max    | "the dry bulb is above its period's maximum"
   dry_below_sent_min    | "the dry bulb is below its period's minimum"
+  max_below_sent_min    | "the maximum is below a minimum that it overlaps"
+  min_above_sent_max    | "the minimum is above a maximum that it overlaps"
   rain_in_sent_zero     | "rain is falling, but its period was sent as dry"
   zero_over_sent_rain   | "the gauge is dry, but rain fell in its period"
 }
@@ -50,8 +52,8 @@ pub fn Conflict.suspects(self) -> Suspects {
     :rain_from_high_cloud => [:layers, :weather]
     :rain_with_dry_gauge => [:rain, :weather]
     :rain_overlap | :zero_over_sent_rain => [:rain]
-    :max_below_sent_dry => [:max]
-    :min_above_sent_dry => [:min]
+    :max_below_sent_dry | :max_below_sent_min => [:max]
+    :min_above_sent_dry | :min_above_sent_max => [:min]
     :dry_above_sent_max | :dry_below_sent_min => [:dry]
     :rain_in_sent_zero => [:weather]
   }
@@ -130,7 +132,7 @@ fn Conflict.test(self, seen: Observation, nearby: Nearby) -> Bool? {
     :rain_with_dry_gauge => (try seen.weather).is_falling and (try seen.rain).amount is :zero
     :rain_overlap => not rain.can_join(try seen.rain, try nearby.rain_end, nearby.other_rain)
     :max_below_sent_dry | :min_above_sent_dry | :dry_above_sent_max | :dry_below_sent_min
-        | :rain_in_sent_zero | :zero_over_sent_rain => {
+        | :max_below_sent_min | :min_above_sent_max | :rain_in_sent_zero | :zero_over_sent_rain => {
       nearby.neighbors.any(other => @sent_field(seen, other) is not none)
     }
   }
@@ -145,6 +147,10 @@ pub fn Conflict.sent_field(self, seen: Observation, other: Neighbor) -> Field? {
     :min_above_sent_dry if covers(max_min_hours, -later) and try seen.min > try sent.dry => :dry
     :dry_above_sent_max if covers(max_min_hours, later) and try seen.dry > try sent.max => :max
     :dry_below_sent_min if covers(max_min_hours, later) and try seen.dry < try sent.min => :min
+    :max_below_sent_min if covers(max_min_hours, later.abs()) and try seen.max < try sent.min =>
+      :min
+    :min_above_sent_max if covers(max_min_hours, later.abs()) and try seen.min > try sent.max =>
+      :max
     :rain_in_sent_zero if denies_rain(try sent.rain, later, try seen.weather) => :rain
     :zero_over_sent_rain if denies_rain(try seen.rain, -later, try sent.weather) => :weather
     else => none

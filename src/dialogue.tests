@@ -130,6 +130,20 @@ test "reports that were sent in conflict stay, and hold up nothing but their own
   expect state.bulletins.lines_after(0, 2) == issued
 }
 
+test "a maximum that was sent below two minimums has to settle both when it's corrected" {
+  var state = State {}
+  for (time, given) in [("03T00", "min 30"), ("03T12", "max 25"), ("04T00", "min 26")] {
+    state = filed(state, "2026-03-{time}", given)
+  }
+
+  var session = Session("91643", CodeTable(), 1)
+  expect session.reply(edit state, "correct 2026-03-03T12")
+    .contains(" (max 25.0; 2026-03-03T00 min 30.0; 2026-03-04T00 min 26.0)\n= retake: max\n")
+  expect session.reply(edit state, "26").contains(" (max 26.0; 2026-03-03T00 min 30.0)\n")
+  expect session.reply(edit state, "withdraw 2026-03-03T00")
+    .ends_with("? SEND, or change a reading")
+}
+
 // ## Readings that are sent again
 
 // Few answers, so that they often conflict. Some aren't spelled as the review spells them.
