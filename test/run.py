@@ -20,6 +20,7 @@ READINGS = ["dry 28.4", "wet 25.1", "pressure 1009.6", "wind 18", "direction 80"
 # These overlap, and make 7.5 mm a day.
 BY_HOUR = {6: ["rain 4 6h"], 12: ["max 31", "rain 5 12h"], 18: ["rain trace 6h"],
            0: ["min 24", "rain 7.5 24h"]}
+DISPLACED = "! signed in on a newer connection\n"
 
 
 def token(name):
@@ -92,6 +93,28 @@ def report_a_year(station):
         assert reply.endswith("withdrawn" if time == datetime(2025, 7, 1) else " NIL="), reply
 
 
+def report_traces(station):
+    """The longest period is a trace, and so is each of the 39 that end inside it."""
+    client = Client(station)
+    for quarter, hours in [(40, 240)] + [(quarter, 6) for quarter in range(1, 40)]:
+        time = datetime(2026, 5, 1) + timedelta(hours=6 * quarter)
+        replies = client.say([f"OBS {time:%Y-%m-%dT%H}", *READINGS, "max /", "min /",
+                              f"CORRECT rain trace {hours}h", "SEND"])
+        assert replies[-1].startswith(">"), replies
+
+
+def log_in_together(station):
+    """Connections are opened in turn and log in all at once, so only the last is obeyed."""
+    links = [socket.create_connection(("127.0.0.1", PORT), timeout=60) for _ in range(30)]
+    for link in links:
+        link.sendall(f"LOGIN {token(station)}\r\n".encode())
+    inputs = [link.makefile("r") for link in links]
+    assert [inputs[-1].readline() for _ in range(2)][1] == f"= station {station}\n"
+    for link, lines in zip(links, inputs):
+        link.sendall(b"QUIT\r\n")
+        assert lines.read().endswith("= bye\n" if link is links[-1] else DISPLACED)
+
+
 def read_feed():
     office, bulletins = Client("office"), []
     while page := office.say([f"FEED {len(bulletins)}"])[:-1]:
@@ -131,6 +154,8 @@ try:
     assert replies[-2].endswith(f"(rain 0 240h; {covered})"), replies
     client.say(["CANCEL"])
 
+    report_traces(STATIONS[-1])
+    log_in_together(STATIONS[-1])
     report_a_year(OVERLAPPING)
 
     # Nothing of that year is left in the latest edition of any report or total.
