@@ -54,3 +54,6 @@ All of it was through the built server.
 - **Slow links, in real time.** A login typed over 140 s, a pause of five minutes within a line, and an answer after 29 minutes were all taken. Silence ended a connection after one minute before `LOGIN`, and 30 after. 700 reports that were piped in before a half-close all got their replies.
 - **A disk that refuses writes** during `SEND`, and then recovers. The report was kept, and issued once.
 - Code tables with misspelled or repeated keys, and `OBS` with each hour of the day and no date.
+
+## Since those reviews
+The bug is fixed. So are the first review's question 1, and the second's 1, 2 and 4. The owner has settled the rest as built.
