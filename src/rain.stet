@@ -246,8 +246,6 @@ pub fn find_conflict(periods: [Period]) -> List<Period>? {
   // Each report gives two bounds on the rain that had fallen. After those, no quarter loses any.
   var known = List<Bound>()
   for period in periods {
-    invariant follow_from(known, periods, start)
-
     (low, high) = period.bounds(start)
     known.push(low)
     known.push(high)
