@@ -1395,6 +1395,19 @@ test "older connections stay displaced when the store recovers from a disk fault
   })
 }
 
+test "a login that's refused because the disk is failing displaces nobody" {
+  with_server(() => {
+    _ = login("a")
+    _ = login("other", tarawa)
+    scenarios.set_disk_fault(:error)
+    unsaved = "! that may not have been saved: connect again and check"
+    expect say("other", "obs") == unsaved and login("b") == unsaved
+    scenarios.set_disk_fault(:ok)
+    wait(30s)
+    expect say("a", "obs") == "= 2027-03-01T09 started\n? dry (bulb, C)"
+  })
+}
+
 type Who = funafuti | tarawa | office | stranger
 type Line = obs | withdraw | empty | unreadable | too_long | quit
 type Link = Int where 0 <= it < 5
