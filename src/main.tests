@@ -194,12 +194,20 @@ test "an answer that's sent again after a dropped link isn't taken for a retake"
   })
 }
 
+fn bulletins_in(reply: Str) -> List<Text> {
+  reply.lines().filter(line => line.starts_with(">")).map(line => copy line)
+}
+
+fn without_numbers(bulletins: [Text]) -> List<Text> {
+  bulletins.map(line => line.words().list()[2..].join(" "))
+}
+
 // Returns the bulletins that the office can read.
 fn feed() -> List<Text> {
   _ = login("office", office)
-  lines = say("office", "FEED 0\nQUIT").lines()
+  reply = say("office", "FEED 0\nQUIT")
   scenarios.close("office")
-  lines.filter(line => line.starts_with(">")).map(line => copy line)
+  bulletins_in(reply)
 }
 
 const fair_at_03 = "> 1 OBS 2027-03-01T03 NEW AAXX 01034 91643 419// 00000 10280 20237 30100 702//="
@@ -577,7 +585,7 @@ test "on a full disk, an answer isn't accepted, and what was sent can still be r
 // ## Periods and the reports that they cover
 
 // An hour refuses those of the first three that it doesn't ask for.
-const usual = "max /; min /; rain /; dry 28; wet 23; pressure 1009; wind 10; direction 90; "
+const usual = "max /; min /; rain /; dry 28; wet 23; pressure /; wind 10; direction 90; "
   + "cloud 6; layers 6 cb 600; weather fine"
 
 // A time such as "02T03" is in March 2026.
@@ -642,19 +650,19 @@ test "a maximum and a minimum have to take in the dry bulbs of their periods" {
 test "a maximum can't be below a minimum that's 12 hours before or after it" {
   with_server(() => {
     _ = login("a")
-    send_report("a", "03T00", "pressure /; dry /; min 30")
-    expect enter("a", "03T12", "pressure /; dry /; max 25") == """
+    send_report("a", "03T00", "dry /; min 30")
+    expect enter("a", "03T12", "dry /; max 25") == """
       ! conflict: the maximum is below a minimum that it overlaps (max 25.0; 2026-03-03T00 min 30.0)
       = retake: max
       ? max again (in 24 h, C)
       """
     expect answer("a", "max 30; send").starts_with(">")
-    expect enter("a", "04T00", "pressure /; dry /; min 30.1") == """
+    expect enter("a", "04T00", "dry /; min 30.1") == """
       ! conflict: the minimum is above a maximum that it overlaps (min 30.1; 2026-03-03T12 max 30.0)
       = retake: min
       ? min again (in 24 h, C)
       """
-    send_report("a", "05T00", "pressure /; dry /; min 30.1")
+    send_report("a", "05T00", "dry /; min 30.1")
   })
 }
 
@@ -714,16 +722,13 @@ test "a period and a report that contradicts it can't both get through by being 
 
 // Sends the report that's open, and returns the totals that follow its own bulletin.
 fn send_for_totals() -> List<Text> {
-  lines = say("a", "send").lines().filter_map(line => {
-    if line.starts_with(">") { line.words().list()[2..].join(" ") } else { none }
-  })
-
+  lines = without_numbers(bulletins_in(say("a", "send")))
   expect lines[0].starts_with("OBS ")
   copy lines[1..]
 }
 
 fn report_rain(time: Str, rain: Str) -> List<Text> {
-  expect is_review(enter("a", time, "pressure /; rain {rain}"))
+  expect is_review(enter("a", time, "rain {rain}"))
   send_for_totals()
 }
 
@@ -736,13 +741,13 @@ test "a storm's rain over 00 UTC is in its month's total, and in neither day's" 
       expect report_rain(time, rain) == []
     }
 
-    expect enter("a", "02T06", "pressure /; rain 120 12h").contains(" 61202 ")
+    expect enter("a", "02T06", "rain 120 12h").contains(" 61202 ")
     expect send_for_totals() == ["DAY 2026-03-01 NEW 91643 82006 00370 99999="]
     expect report_rain("03T00", "10 18h") == ["DAY 2026-03-02 NEW 91643 82006 00100 99999="]
     expect report_rain("2026-04-01T00", "/")
       == ["DAY 2026-03-31 NEW 91643 8/024=", "MONTH 2026-03 NEW 91643 82696 01670="]
 
-    expect enter("a", "02T00", "pressure /; rain 120.1 6h").contains("\n= retake: rain\n")
+    expect enter("a", "02T00", "rain 120.1 6h").contains("\n= retake: rain\n")
     expect is_review(say("a", "70 6h"))
     expect send_for_totals() == ["DAY 2026-03-01 COR1 91643 82000 01070="]
     expect is_review(correct_rain("02T06", "125 12h"))
@@ -753,8 +758,7 @@ test "a storm's rain over 00 UTC is in its month's total, and in neither day's" 
 test "four dry days each get a bulletin, and are reissued when the period is corrected" {
   with_server(() => {
     _ = login("a")
-    expect enter("a", "05T00", "pressure /; rain 0 96h")
-      .contains(" 60000 702// 333 86920 555 90096=\n")
+    expect enter("a", "05T00", "rain 0 96h").contains(" 60000 702// 333 86920 555 90096=\n")
     expect send_for_totals() == [1, 2, 3, 4].map(day => "DAY 2026-03-0{day} NEW 91643 80000=")
     expect correct_rain("05T00", "40 48h").contains(" 60400 702// 333 86920 555 90048=\n")
     expect send_for_totals() == [
@@ -772,7 +776,7 @@ const month_warning =
 test "rain over a month's end counts in neither month, but a 0 counts in both" {
   with_server(() => {
     _ = login("a")
-    expect not enter("a", "2026-04-01T06", "pressure /; rain 0 18h").contains(month_warning)
+    expect not enter("a", "2026-04-01T06", "rain 0 18h").contains(month_warning)
     expect send_for_totals()
       == ["DAY 2026-03-31 NEW 91643 80012=", "MONTH 2026-03 NEW 91643 80732="]
     expect correct_rain("2026-04-01T06", "trace 18h").count(month_warning) == 1
@@ -807,21 +811,20 @@ test "a day is reissued when rain is found to cross its end" {
 test "a dry week has to start after the last shower, and holds up a late one" {
   with_server(() => {
     _ = login("a")
-    send_report("a", "02T03", "pressure /; weather shower")
-    expect enter("a", "09T06", "pressure /; rain 0 174h")
-      .contains("; 2026-03-02T03 weather shower)")
+    send_report("a", "02T03", "weather shower")
+    expect enter("a", "09T06", "rain 0 174h").contains("; 2026-03-02T03 weather shower)")
     expect is_review(say("a", "0 168h"))
     expect send_for_totals()
       == ["DAY 2026-03-02 NEW 91643 80006="]
         + [3, 4, 5, 6, 7, 8].map(day => "DAY 2026-03-0{day} NEW 91643 80000=")
-    expect enter("a", "03T09", "pressure /; weather shower").contains("\n= retake: weather\n")
+    expect enter("a", "03T09", "weather shower").contains("\n= retake: weather\n")
   })
 }
 
 test "a period is a multiple of 6 hours up to 240, as HELP says" {
   with_server(() => {
     _ = login("a")
-    _ = answer("a", "obs 2026-03-20T06; {usual.replace("rain /; ", "")}; pressure /")
+    _ = answer("a", "obs 2026-03-20T06; {usual.replace("rain /; ", "")}")
     expect say("a", "help").contains("any multiple of 6 hours from 6h to 240h, which may cross")
     for rain in ["5 0h", "5 9h", "5 246h"] { expect say("a", rain).starts_with("! rain takes ") }
 
@@ -855,11 +858,7 @@ test "rain has to fit a chain of overlaps across days, in any order" {
 // Sends the same rain at this many readings of the gauge, from 01T06 on.
 fn send_every_six_hours(count: Int, rain: Str) {
   for quarter in 1..=count {
-    send_report(
-      "a",
-      "0{1 + quarter / 4}T{(quarter % 4 * 6).zero_pad(2)}",
-      "pressure /; rain {rain}",
-    )
+    send_report("a", "0{1 + quarter / 4}T{(quarter % 4 * 6).zero_pad(2)}", "rain {rain}")
   }
 }
 
@@ -869,7 +868,7 @@ test "five traces fit within a longer trace, but not within a 0" {
   with_server(() => {
     _ = login("a")
     send_every_six_hours(5, "trace 6h")
-    expect is_rain_conflict(enter("a", "02T12", "pressure /; rain 0 36h"))
+    expect is_rain_conflict(enter("a", "02T12", "rain 0 36h"))
     expect is_review(say("a", "rain trace 36h"))
     expect say("a", "send")
       .contains(" AAXX 02124 91643 115// 60910 10280 20204 69900 702// 333 86920 555 90036=\n")
@@ -879,7 +878,7 @@ test "five traces fit within a longer trace, but not within a 0" {
 test "traces are taken after the trace that covers them" {
   with_server(() => {
     _ = login("a")
-    send_report("a", "03T00", "pressure /; rain trace 48h")
+    send_report("a", "03T00", "rain trace 48h")
     send_every_six_hours(5, "trace 6h")
   })
 }
@@ -888,7 +887,7 @@ test "fifteen traces fit within the least that can be measured" {
   with_server(() => {
     _ = login("a")
     send_every_six_hours(15, "trace 6h")
-    send_report("a", "05T00", "pressure /; rain 0.1 96h")
+    send_report("a", "05T00", "rain 0.1 96h")
   })
 }
 
@@ -898,8 +897,8 @@ test "each amount may have been just under 0.05 mm more, but no more than that" 
     (count, last, time, too_much, most) =
       each((5, "02T18", "02T12", "6.4 36h", "6.3 36h"), (4, "02T12", "02T06", "5.3 30h", "5.2 30h"))
     send_every_six_hours(count, "1.0 6h")
-    send_report("a", last, "pressure /; rain 1.0 12h")
-    expect is_rain_conflict(enter("a", time, "pressure /; rain {too_much}"))
+    send_report("a", last, "rain 1.0 12h")
+    expect is_rain_conflict(enter("a", time, "rain {too_much}"))
     expect is_review(say("a", "rain {most}"))
     expect say("a", "send").starts_with(">")
   })
@@ -1046,7 +1045,7 @@ test "a CONFIRM that's sent again with its report doesn't pass a slip that was n
 test "a lone extreme is confirmed with or without its name, and a pressure apart from its fall" {
   with_server(() => {
     _ = login("a")
-    expect enter("a", "02T15", "pressure /; wind 50; gust 60")
+    expect enter("a", "02T15", "wind 50; gust 60")
       == "! unusual: wind 50\n? CONFIRM, or change a reading"
     for line in ["CONFIRM gust", "CONFIRM wind 50", "CONFIRM it"] {
       expect say("a", line).ends_with("\n! unusual: wind 50\n? CONFIRM, or change a reading")
@@ -1069,7 +1068,7 @@ test "a lone extreme is confirmed with or without its name, and a pressure apart
 test "CORRECT with a reading changes it, and a command that can't be read says what's wrong" {
   with_server(() => {
     _ = login("a")
-    _ = enter("a", "02T03", "pressure /; wet 29")
+    _ = enter("a", "02T03", "wet 29")
     asked = answer("a", "29; 28")
     expect asked.contains("\n= change or withhold: wet\n")
     expect say("a", "CORRECT wet")
@@ -1131,7 +1130,7 @@ const nil_at_15 = "> 2 OBS 2026-03-02T15 COR1 AAXX 02154 91643 NIL="
 test "a withdrawn report is NIL at the office, and its hour is free for another" {
   with_server(() => {
     _ = login("a")
-    send_report("a", "02T15", "pressure /")
+    send_report("a", "02T15")
     expect say("a", "WITHDRAW 2026-03-02T15") == "{nil_at_15}\n? command"
     expect feed() == [sent_at_15, nil_at_15]
 
@@ -1146,7 +1145,7 @@ test "a withdrawn report is NIL at the office, and its hour is free for another"
     expect feed() == [sent_at_15, nil_at_15]
 
     expect say("b", "OBS 2026-03-02T15") == "= 2026-03-02T15 started\n? dry (bulb, C)"
-    expect is_review(enter("b", "02T15", "pressure /; dry 29"))
+    expect is_review(enter("b", "02T15", "dry 29"))
     expect say("b", "send") == """
       > 3 OBS 2026-03-02T15 COR2 AAXX 02154 91643 415// 60910 10290 20199 702// 333 86920=
       ? command
@@ -1159,9 +1158,9 @@ test "a withdrawn report is NIL at the office, and its hour is free for another"
 test "an hour stays withdrawn until its new report is sent, even if that's the same as the old" {
   with_server(() => {
     _ = login("a")
-    send_report("a", "02T15", "pressure /")
+    send_report("a", "02T15")
     _ = say("a", "withdraw 2026-03-02T15")
-    review = enter("a", "02T15", "pressure /")
+    review = enter("a", "02T15")
     expect say("a", "show 2026-03-02T15") == "= withdrawn\n{nil_at_15}\n{review}"
     expect say("a", "{each("correct", "withdraw")} 2026-03-02T15")
       .starts_with("! 2026-03-02T15 has been withdrawn\n")
@@ -1172,7 +1171,7 @@ test "an hour stays withdrawn until its new report is sent, even if that's the s
 test "WITHDRAW needs the whole hour, and a report that its own station has sent" {
   with_server(() => {
     _ = login("a")
-    send_report("a", "02T15", "pressure /")
+    send_report("a", "02T15")
     for rest in ["", " 15", " wet", " 2026-03-02", " 2026-03-02T1", " 2026-03-02T15 wet"] {
       expect say("a", "WITHDRAW{rest}")
         == "! give the whole UTC hour, with its date, as 2027-01-08T06\n? command"
@@ -1189,7 +1188,7 @@ test "WITHDRAW needs the whole hour, and a report that its own station has sent"
 test "a report isn't withdrawn while it has an unfinished correction" {
   with_server(() => {
     _ = login("a")
-    send_report("a", "02T15", "pressure /")
+    send_report("a", "02T15")
     review = answer("a", "CORRECT 2026-03-02T15; dry 29")
     expect review.starts_with("= dry 29.0; ")
 
@@ -1205,8 +1204,8 @@ test "a report isn't withdrawn while it has an unfinished correction" {
 test "withdrawing a report ends its conflict with the one that's open" {
   with_server(() => {
     _ = login("a")
-    send_report("a", "02T09", "pressure /; weather shower")
-    asked = enter("a", "02T12", "pressure /; rain 0 6h")
+    send_report("a", "02T09", "weather shower")
+    asked = enter("a", "02T12", "rain 0 6h")
     expect asked.contains("\n= retake: rain\n")
 
     // A refusal leaves the report open too, and isn't taken for a retake.
@@ -1263,7 +1262,7 @@ test "whatever fails, a withdrawal is issued with all of its totals or not at al
 test "of two connections that withdraw or reopen a report at once, only one gets through" {
   with_server(() => {
     _ = login("a")
-    send_report("a", "02T15", "pressure /")
+    send_report("a", "02T15")
     (older, newer) =
       each(("withdraw", "withdraw"), ("withdraw", "correct"), ("correct", "withdraw"))
     replies = race_with_login("{older} 2026-03-02T15", "{newer} 2026-03-02T15")
@@ -1280,7 +1279,7 @@ test "of two connections that withdraw or reopen a report at once, only one gets
 test "a review that's left on another connection can't send a withdrawn report again" {
   with_server(() => {
     _ = login("a")
-    send_report("a", "02T15", "pressure /")
+    send_report("a", "02T15")
     expect is_review(say("a", "correct 2026-03-02T15"))
     _ = login("b")
     _ = answer("b", "correct 2026-03-02T15; cancel; withdraw 2026-03-02T15")
@@ -1294,7 +1293,7 @@ test "a report that's sent as its trend's start is withdrawn isn't left with tha
   with_server(() => {
     _ = login("a")
     send_report("a", "02T15", "pressure 1010")
-    expect enter("a", "02T18").contains(" 30090 57010 ")
+    expect enter("a", "02T18", "pressure 1009").contains(" 30090 57010 ")
     replies = race_with_login("send", "withdraw 2026-03-02T15")
     if replies[0] == displaced { _ = answer("b", "obs 2026-03-02T18; send") }
     expect feed().last() is some(latest)
@@ -1323,10 +1322,10 @@ fn is_turned_away(connection: Str, line: Str) -> Bool {
 test "a WITHDRAW that was held up on an older connection doesn't take back the right report" {
   with_server(() => {
     _ = login("a")
-    send_report("a", "02T15", "pressure /")
+    send_report("a", "02T15")
     _ = login("b")
     _ = say("b", "WITHDRAW 2026-03-02T15")
-    expect is_review(enter("b", "02T15", "pressure /; dry 29"))
+    expect is_review(enter("b", "02T15", "dry 29"))
     expect say("b", "SEND").starts_with("> 3 OBS 2026-03-02T15 COR2 ")
     expect say("b", "QUIT") == "= bye"
     expect is_turned_away("a", "WITHDRAW 2026-03-02T15")
@@ -1337,7 +1336,7 @@ test "a WITHDRAW that was held up on an older connection doesn't take back the r
 test "a report that was held up on an older connection doesn't bring withdrawn readings back" {
   with_server(() => {
     for connection in ["a", "b"] { _ = login(connection) }
-    send_report("b", "02T15", "pressure /")
+    send_report("b", "02T15")
     _ = say("b", "WITHDRAW 2026-03-02T15")
     expect is_turned_away("a", "OBS 2026-03-02T15; {usual}; SEND".replace(";", "\n"))
     expect say("b", "") == "? command"
@@ -1428,7 +1427,7 @@ test "a line is obeyed unless its station has logged in on a connection that was
 ) {
   with_server(() => {
     _ = login("first")
-    send_report("first", "02T15", "pressure /")
+    send_report("first", "02T15")
     for link in 0..5 { _ = write_bytes("{link}", "", 1s) }
 
     // `unfinished` and `is_withdrawn` are Funafuti's.
@@ -1654,12 +1653,7 @@ fn send_entry(connection: Str, command: Str, slot: Slot, entry: Entry) -> List<T
     _ = say(connection, "cancel")
   }
 
-  reply.lines().filter(line => line.starts_with(">")).map(line => copy line)
-}
-
-fn send_withdrawal(connection: Str, slot: Slot) -> List<Text> {
-  reply = say(connection, "withdraw {model_hour(slot)}")
-  reply.lines().filter(line => line.starts_with(">")).map(line => copy line)
+  bulletins_in(reply)
 }
 
 test "two stations' reports, corrections and withdrawals issue just what the model does" (
@@ -1688,13 +1682,13 @@ test "two stations' reports, corrections and withdrawals issue just what the mod
             .filled_by(18, slot => slot)
             .filter(slot => model.editions.has("OBS {model_hour(slot)}"))
           slot = if used.is_empty() { choice } else { used[choice % used.size] }
-          (send_withdrawal("a", slot), model.withdraw(station, slot))
+          (bulletins_in(say("a", "withdraw {model_hour(slot)}")), model.withdraw(station, slot))
         }
         :lose_power => panic("it has no station")
       }
 
       scenarios.close("a")
-      expect lines.map(line => line.words().list()[2..].join(" ")) == expected
+      expect without_numbers(lines) == expected
       issued += lines
     }
 
