@@ -582,6 +582,96 @@ test "on a full disk, an answer isn't accepted, and what was sent can still be r
   })
 }
 
+const sent_at_03 =
+  "> 1 OBS 2026-03-02T03 NEW AAXX 02034 91643 415// 60910 10280 20204 702// 333 86920="
+
+test "at the review, a line that names no reading changes nothing, and ? is HELP" {
+  with_server(() => {
+    _ = login("a")
+    review = enter("a", "02T03")
+    for line in ["29", "SEND now", "CANCEL x"] {
+      expect say("a", line)
+        == "! that wasn't understood: name the reading to change, as in: dry 28.4\n{review}"
+    }
+
+    expect say("a", "SEND") == "{sent_at_03}\n? command"
+    expect say("a", "?") == say("a", "HELP")
+  })
+}
+
+test "a correction that ends with the readings it began with reissues nothing" {
+  with_server(() => {
+    _ = login("a")
+    send_report("a", "02T03")
+    expect answer("a", "CORRECT 2026-03-02T03; dry 29; dry 28.0; SEND")
+      == "= nothing has changed, so nothing is reissued\n? command"
+    expect feed() == [sent_at_03]
+  })
+}
+
+test "withholding a missing reading is a correction, and OBS resumes it" {
+  with_server(() => {
+    _ = login("a")
+    send_report("a", "02T03")
+    _ = answer("a", "CORRECT 2026-03-02T03; WITHHOLD pressure")
+    _ = login("b")
+    resumed = say("b", "OBS 2026-03-02T03")
+    expect resumed.starts_with("= correction of 2026-03-02T03 resumed\n")
+    expect is_review(resumed) and resumed.contains("; pressure withheld; ")
+    expect say("b", "SEND") == """
+      > 2 OBS 2026-03-02T03 COR1 AAXX 02034 91643 415// 60910 10280 20204 702// 333 86920=
+      ? command
+      """
+  })
+}
+
+test "the review has the pressure's trends over 3 and 24 hours" {
+  with_server(() => {
+    _ = login("a")
+    send_report("a", "01T09", "pressure 1012")
+    send_report("a", "02T06", "pressure 1008.5")
+    expect enter("a", "02T09", "pressure 1010").ends_with("""
+      = humidity 64%, dew point 20.5; pressure rising 1.5 in 3 h; pressure falling 2.0 in 24 h
+      = AAXX 02094 91643 415// 60910 10280 20205 30100 52015 702// 333 59020 86920=
+      ? SEND, or change a reading
+      """)
+    review = say("a", "pressure 1008.5")
+    expect review.contains("; pressure steady 0.0 in 3 h; pressure falling 3.5 in 24 h\n")
+    expect review.contains(" 30085 54000 702// 333 59035 86920=\n")
+  })
+}
+
+test "a changed answer drops those that it makes pointless, and changing it back asks again" {
+  with_server(() => {
+    _ = login("a")
+    _ = enter("a", "02T03")
+    expect say("a", "cloud 0") == """
+      = dry 28.0; wet 23.0; pressure missing; wind 10; direction 90; cloud 0; weather fine
+      = humidity 64%, dew point 20.4
+      = AAXX 02034 91643 419// 00910 10280 20204 702//=
+      ? SEND, or change a reading
+      """
+    expect say("a", "cloud 6").starts_with("? layers ")
+    review = answer("a", "6 cb 600; dry missing")
+    expect review == """
+      = dry missing; pressure missing; wind 10; direction 90; cloud 6; layers 6 cb 600; weather fine
+      = AAXX 02034 91643 415// 60910 702// 333 86920=
+      ? SEND, or change a reading
+      """
+    expect say("a", "wet 23") == "! wet isn't asked for in this report\n{review}"
+    expect say("a", "dry 28") == "? wet (bulb, C)"
+  })
+}
+
+test "a connection that's silent for a minute before its LOGIN is closed" {
+  with_server(() => {
+    expect write_bytes("a", "", 1s).bytes() == "? LOGIN token\r\n"
+    expect write_bytes("a", "", 55s).bytes().is_empty()
+    reply = write_bytes("a", "", 10s)
+    expect reply.bytes() == "! timed out\r\n" and reply.is_closed()
+  })
+}
+
 // ## Periods and the reports that they cover
 
 // An hour refuses those of the first three that it doesn't ask for.
