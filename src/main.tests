@@ -137,12 +137,10 @@ fn answer(connection: Str, answers: Str) -> Text {
   reply
 }
 
-const fair = "dry 28; wet 25; pressure 1010; wind 0; cloud 0; weather fine"
-
 test "the server names the conflicts, and asks again for the one reading that explains them" {
   with_server(() => {
     _ = login("a")
-    expect answer("a", "obs 12; {fair}; wet 35; max 31; rain 0 6h") == """
+    expect enter("a", "02T12", "wet 35; max 31; rain 0 6h") == """
       ! conflict: the wet bulb is warmer than the dry (wet 35.0; dry 28.0)
       ! conflict: the maximum is below the wet bulb (max 31.0; wet 35.0)
       = retake: wet
@@ -158,7 +156,7 @@ test "the server names the conflicts, and asks again for the one reading that ex
 test "no more is retaken when a reading that has to change anyway would settle everything" {
   with_server(() => {
     _ = login("a")
-    expect answer("a", "obs 06; {fair}; weather rain; rain 0 6h").contains("= retake: weather\n")
+    expect enter("a", "02T06", "cloud 0; weather rain; rain 0 6h").contains("= retake: weather\n")
     expect say("a", "rain").contains("= retake: cloud, rain\n")
     expect say("a", "0") == """
       ! conflict: that weather needs cloud, but the sky is clear (cloud 0; weather rain)
@@ -173,8 +171,9 @@ test "no more is retaken when a reading that has to change anyway would settle e
 test "a conflict that has run out of retakes is listed along with one that hasn't" {
   with_server(() => {
     _ = login("a")
-    _ = answer("a", "obs 03; {fair}; weather rain; 0; rain")
-    expect answer("a", "wind 20; direction 90; gust 15").ends_with(
+    _ = enter("a", "02T03", "cloud 0; weather rain")
+    _ = answer("a", "0; rain")
+    expect answer("a", "wind 20; gust 15").ends_with(
       "= change or withhold: cloud\n= retake: gust\n? cloud (a new reading, or WITHHOLD)"
     )
     expect say("a", "withhold").starts_with("? layers")
@@ -210,28 +209,39 @@ fn feed() -> List<Text> {
   bulletins_in(reply)
 }
 
-const fair_at_03 = "> 1 OBS 2027-03-01T03 NEW AAXX 01034 91643 419// 00000 10280 20237 30100 702//="
-
 test "a report is shown for review, and reaches the office once it's sent" {
   with_server(() => {
     _ = login("a")
-    expect answer("a", "obs 03; {fair}; send") == "{fair_at_03}\n? command"
-    expect answer("a", "obs 06; {fair}; pressure 1008.8; rain 0 6h") == """
+    sent = "> 1 OBS 2026-03-02T03 NEW AAXX 02034 91643 419// 00000 10280 20237 30100 702//="
+    _ = enter("a", "02T03", "wet 25; pressure 1010; wind 0; cloud 0")
+    expect say("a", "send") == "{sent}\n? command"
+    expect enter("a", "02T06", "wet 25; pressure 1008.8; wind 0; cloud 0; rain 0 6h") == """
       = dry 28.0; wet 25.0; pressure 1008.8; wind 0; cloud 0; weather fine; rain 0 6h
       = humidity 77%, dew point 23.7; pressure falling 1.2 in 3 h
-      = AAXX 01064 91643 119// 00000 10280 20237 30088 57012 60001 702//=
+      = AAXX 02064 91643 119// 00000 10280 20237 30088 57012 60001 702//=
       ? SEND, or change a reading
       """
-    expect feed() == [fair_at_03]
-    expect say("a", "show 03").contains("weather fine\n{fair_at_03}\n")
+    expect feed() == [sent]
+    expect say("a", "show 2026-03-02T03").contains("weather fine\n{sent}\n")
+  })
+}
+
+test "OBS, SHOW and CORRECT take an hour with no date as the latest such hour" {
+  with_server(() => {
+    _ = login("a")
+    expect answer("a", "obs 03; {usual}; send").starts_with("> 1 OBS 2027-03-01T03 NEW ")
+    expect say("a", "obs 03").starts_with("! 2027-03-01T03 has been sent")
+    expect say("a", "show 03").contains("\n> 1 OBS 2027-03-01T03 NEW ")
+    expect say("a", "correct 03").starts_with("= correction of 2027-03-01T03 started\n")
   })
 }
 
 test "a report isn't sent with a question open or a conflict in it" {
   with_server(() => {
     _ = login("a")
-    answers = each("dry 28", "{fair}; weather shower")
-    expect answer("a", "obs 03; {answers}; send").starts_with("! the report isn't ready to send\n")
+    answers = each("dry 28", "{usual}; cloud 0; weather shower")
+    expect answer("a", "obs 2026-03-02T03; {answers}; send")
+      .starts_with("! the report isn't ready to send\n")
     expect feed() == []
   })
 }
@@ -239,12 +249,15 @@ test "a report isn't sent with a question open or a conflict in it" {
 test "a station can't see or use another's reports, and the office can't report" {
   with_server(() => {
     _ = login("a")
-    _ = answer("a", "obs 03; {fair}; send")
+    send_report("a", "02T03", "pressure 1010")
     _ = login("b", tarawa)
-    expect say("b", "show 03") == "! 2027-03-01T03 hasn't been sent\n? command"
+    expect say("b", "show 2026-03-02T03") == "! 2026-03-02T03 hasn't been sent\n? command"
     expect say("b", "feed 0").starts_with("! no report is open")
-    expect answer("b", "obs 06; {fair}; rain /; send")
-      == "> 2 OBS 2027-03-01T06 NEW AAXX 01064 91610 419// 00000 10280 20237 30100 702//=\n? command"
+    _ = enter("b", "02T06", "pressure 1010")
+    expect say("b", "send") == """
+      > 2 OBS 2026-03-02T06 NEW AAXX 02064 91610 415// 60910 10280 20205 30100 702// 333 86920=
+      ? command
+      """
     _ = login("c", office)
     expect say("c", "obs") == "! try FEED 0, or QUIT\n? FEED last-number"
   })
@@ -254,16 +267,17 @@ test "a second LOGIN doesn't change whose reports a connection writes" {
   with_server(() => {
     _ = login("a")
     expect say("a", "LOGIN {tarawa}").starts_with("! no report is open")
-    expect answer("a", "obs 03; {fair}; send") == "{fair_at_03}\n? command"
+    _ = enter("a", "02T03")
+    expect say("a", "send") == "{sent_at_03}\n? command"
   })
 }
 
 test "SEND doesn't send a reading that another connection has changed since the review" {
   with_server(() => {
     _ = login("a")
-    _ = answer("a", "obs 03; {fair}")
+    _ = enter("a", "02T03")
     _ = login("b")
-    expect answer("b", "obs 03; dry 29").starts_with("= dry 29.0")
+    expect answer("b", "obs 2026-03-02T03; dry 29").starts_with("= dry 29.0")
     expect is_turned_away("a", "send")
     expect feed() == []
   })
@@ -272,22 +286,23 @@ test "SEND doesn't send a reading that another connection has changed since the 
 test "an older connection can't drop or change a correction that a newer one has begun" {
   with_server(() => {
     _ = login("a")
-    _ = answer("a", "obs 03; {fair}")
+    _ = enter("a", "02T03")
     _ = login("b")
-    _ = answer("b", "obs 03; send; correct 03; dry 29")
+    _ = answer("b", "obs 2026-03-02T03; send; correct 2026-03-02T03; dry 29")
     expect is_turned_away("a", each("cancel", "dry 27"))
     expect say("b", "send")
-      .starts_with("> 2 OBS 2027-03-01T03 COR1 AAXX 01034 91643 419// 00000 10290 ")
+      .starts_with("> 2 OBS 2026-03-02T03 COR1 AAXX 02034 91643 415// 60910 10290 ")
   })
 }
 
 test "a connection that was asked for a command has no report open" {
   with_server(() => {
     _ = login("a")
-    _ = answer("a", "obs 03; {fair}; send; correct 03; dry 29")
+    send_report("a", "02T03")
+    _ = answer("a", "correct 2026-03-02T03; dry 29")
     expect login("b").ends_with("? command")
     expect say("b", each("dry 27", "cancel")).starts_with("! no report is open")
-    expect answer("b", "correct 03; send").contains(" 10290 ")
+    expect answer("b", "correct 2026-03-02T03; send").contains(" 10290 ")
   })
 }
 
@@ -304,34 +319,35 @@ test "if two connections start a report at once, the newer has it open, even on 
 test "two connections that send at once issue one bulletin" {
   with_server(() => {
     _ = login("a")
-    _ = answer("a", "obs 03; {fair}")
-    expect race_with_login("send", "obs 03; send").count(reply => reply.contains(fair_at_03)) == 1
-    expect feed() == [fair_at_03]
+    _ = enter("a", "02T03")
+    replies = race_with_login("send", "obs 2026-03-02T03; send")
+    expect replies.count(reply => reply.contains(sent_at_03)) == 1
+    expect feed() == [sent_at_03]
   })
 }
 
 test "whatever fails during SEND, trying again leaves exactly one bulletin" {
   with_server(() => {
     _ = login("a")
-    _ = say("a", "obs 03\n{fair.replace(";", "\n")}")
+    _ = say("a", "obs 2026-03-02T03; {usual}".replace(";", "\n"))
     reply = simulate(() => say("a", "send"))
-    if reply.starts_with(">") { expect feed() == [fair_at_03] }
+    if reply.starts_with(">") { expect feed() == [sent_at_03] }
 
     _ = login("b")
-    _ = say("b", "obs 03\nsend")
-    expect feed() == [fair_at_03]
+    _ = say("b", "obs 2026-03-02T03\nsend")
+    expect feed() == [sent_at_03]
   })
 }
 
 test "nobody is shown a bulletin before it's safely on disk" {
   with_server(() => {
     _ = login("a")
-    _ = answer("a", "obs 03; {fair}")
+    _ = enter("a", "02T03")
     scenarios.set_disk_fault(:slow(5s))
     expect write_bytes("a", "send\r\n", 1s).bytes().is_empty()
     expect feed() == []
     wait(10s)
-    expect feed() == [fair_at_03]
+    expect feed() == [sent_at_03]
   })
 }
 
@@ -353,7 +369,7 @@ test "two stations that send at once each get their own bulletin, under its own 
   with_server(() => {
     for (connection, token) in [("a", funafuti), ("b", tarawa)] {
       _ = login(connection, token)
-      _ = answer(connection, "obs 03; {fair}")
+      _ = enter(connection, "02T03")
     }
 
     replies = simulate(only: [], () => tasks.map(["a", "b"], connection => say(connection, "send")))
@@ -366,9 +382,9 @@ test "two stations that send at once each get their own bulletin, under its own 
 test "a cyclone's readings can be confirmed one by one, but a conflict can't" {
   with_server(() => {
     _ = login("a")
-    _ = answer("a", "obs 00; {fair}; min 24; rain /; send")
-    _ = answer("a", "obs 03; dry 25; wet 25; pressure 935.2; wind 110; direction 40; gust 15")
-    _ = answer("a", "cloud obscured; weather heavy rain")
+    send_report("a", "02T00", "pressure 1010")
+    _ = answer("a", "obs 2026-03-02T03; dry 25; wet 25; pressure 935.2; wind 110; direction 40")
+    _ = answer("a", "gust 15; cloud obscured; weather heavy rain")
     expect say("a", "confirm").starts_with("! a conflict can't be confirmed")
     expect say("a", "150") == "! unusual: pressure 935.2\n? CONFIRM pressure, or change a reading"
     expect say("a", "confirm pressure").starts_with("! unusual: wind 110\n")
@@ -383,27 +399,31 @@ test "a cyclone's readings can be confirmed one by one, but a conflict can't" {
 test "CONFIRM does nothing before it's asked for, and a withheld extreme isn't sent" {
   with_server(() => {
     _ = login("a")
-    expect answer("a", "obs 03; pressure 950; confirm")
+    expect answer("a", "obs 2026-03-02T03; pressure 950; confirm")
       .starts_with("! there is nothing to confirm now")
-    expect answer("a", "{fair}; pressure 950").starts_with("! unusual: pressure 950.0\n")
-    expect answer("a", "withhold pressure; send").contains(" 10280 20237 702//=")
+    expect answer("a", "{usual}; pressure 950").starts_with("! unusual: pressure 950.0\n")
+    expect answer("a", "withhold pressure; send").contains(" 10280 20204 702// 333 86920=")
   })
 }
 
 test "an extreme that was confirmed and then withheld has to be confirmed if it's given again" {
   with_server(() => {
     _ = login("a")
-    _ = answer("a", "obs 03; {fair}; pressure 950; confirm; withhold pressure; send")
-    expect answer("a", "correct 03; pressure 950").starts_with("! unusual: pressure 950.0\n")
+    _ = enter("a", "02T03", "pressure 950")
+    _ = answer("a", "confirm; withhold pressure; send")
+    expect answer("a", "correct 2026-03-02T03; pressure 950")
+      .starts_with("! unusual: pressure 950.0\n")
   })
 }
 
 test "confirming a fall in pressure before a report doesn't confirm one after it" {
   with_server(() => {
     _ = login("a")
-    _ = answer("a", "obs 03; {fair}; send; obs 09; {fair}; pressure 1000; send")
-    _ = answer("a", "obs 06; {fair}; rain /; pressure 1000; confirm; send")
-    expect answer("a", "correct 06; pressure 1010")
+    send_report("a", "02T03", "pressure 1010")
+    send_report("a", "02T09", "pressure 1000")
+    _ = enter("a", "02T06", "pressure 1000")
+    _ = answer("a", "confirm; send")
+    expect answer("a", "correct 2026-03-02T06; pressure 1010")
       .starts_with("! unusual: pressure from 1010.0 to 1000.0 in 3 h\n")
   })
 }
@@ -411,9 +431,9 @@ test "confirming a fall in pressure before a report doesn't confirm one after it
 test "CONFIRM isn't taken for values that another connection has changed since the question" {
   with_server(() => {
     _ = login("a")
-    asked = answer("a", "obs 03; {fair}; cloud 8; layers 8 ns 300; weather thunder")
+    asked = enter("a", "02T03", "wet 25; cloud 8; layers 8 ns 300; weather thunder")
     _ = login("b")
-    expect answer("b", "obs 03; layers 8 st 200") == asked
+    expect answer("b", "obs 2026-03-02T03; layers 8 st 200") == asked
     expect is_turned_away("a", "confirm")
     expect say("b", "") == asked
     expect say("b", "confirm").ends_with("? SEND, or change a reading")
@@ -423,15 +443,15 @@ test "CONFIRM isn't taken for values that another connection has changed since t
 test "rain has to fit the reports that it overlaps, whichever was sent first" {
   with_server(() => {
     _ = login("a")
-    _ = answer("a", "obs 2027-02-27T12; {fair}; max 30; rain 4 12h; send")
-    expect answer("a", "obs 2027-02-27T06; {fair}; rain 5 6h") == """
+    send_report("a", "02T12", "rain 4 12h")
+    expect enter("a", "02T06", "rain 5 6h") == """
       ! conflict: the rain doesn't fit the reports that it overlaps (rain 5.0 6h)
       = rain already sent: 00-12 UTC 4.0
       = retake: rain
       ? rain again (mm or trace, then hours)
       """
     expect say("a", "5 6h").ends_with("? rain (a new reading, or WITHHOLD)")
-    expect answer("a", "obs 2027-02-28T00; {fair}; min 24; rain trace 24h").contains("! conflict")
+    expect enter("a", "03T00", "rain trace 24h").contains("! conflict")
     expect answer("a", "rain trace 12h; send").starts_with("> 2 OBS")
   })
 }
@@ -439,9 +459,9 @@ test "rain has to fit the reports that it overlaps, whichever was sent first" {
 test "two reports whose rain conflicts can't both get through by being sent at once" {
   with_server(() => {
     _ = login("a")
-    _ = answer("a", "obs 2027-02-27T12; {fair}; max 30; rain 4 12h")
-    _ = answer("a", "obs 2027-02-27T06; {fair}; rain 5 6h")
-    replies = race_with_login("send", "obs 2027-02-27T12; send")
+    _ = enter("a", "02T12", "rain 4 12h")
+    _ = enter("a", "02T06", "rain 5 6h")
+    replies = race_with_login("send", "obs 2026-03-02T12; send")
     expect replies[1].contains("! conflict: the rain") == (replies[0] != displaced)
     expect feed().size == 1
   })
@@ -449,33 +469,36 @@ test "two reports whose rain conflicts can't both get through by being sent at o
 
 fn send_last_of_february(connection: Str) {
   _ = login(connection)
-  _ = say(connection, "obs 00; {fair}; min 24; rain 40 24h; send".replace(";", "\n"))
+  _ = say(connection, "obs 2026-03-01T00; {usual}; min 24; rain 40 24h; send".replace(";", "\n"))
 }
 
 const corrections: List<Text> = [
-  "> 4 OBS 2027-03-01T00 COR1 AAXX 01004 91643 119// 00000 10280 20237 30100 60044 702// 333 20240=",
-  "> 5 DAY 2027-02-28 COR1 91643 82000 00040=",
-  "> 6 MONTH 2027-02 COR1 91643 82648 00040=",
+  "> 4 OBS 2026-03-01T00 COR1 AAXX 01004 91643 115// 60910 10280 20204 60044 702// 333 20240 86920=",
+  "> 5 DAY 2026-02-28 COR1 91643 82000 00040=",
+  "> 6 MONTH 2026-02 COR1 91643 82648 00040=",
 ]
 
 test "a correction reissues the report and its totals, and leaves the originals" {
   with_server(() => {
     send_last_of_february("a")
     originals = feed()
-    expect say("a", "obs 00").starts_with("! 2027-03-01T00 has been sent: SHOW or CORRECT it")
-    expect say("a", "correct 03").starts_with("! 2027-03-01T03 hasn't been sent")
-    expect say("a", "correct 00").starts_with("= correction of 2027-03-01T00 started\n= dry 28.0")
+    expect say("a", "obs 2026-03-01T00")
+      .starts_with("! 2026-03-01T00 has been sent: SHOW or CORRECT it")
+    expect say("a", "correct 2026-03-01T03").starts_with("! 2026-03-01T03 hasn't been sent")
+    expect say("a", "correct 2026-03-01T00")
+      .starts_with("= correction of 2026-03-01T00 started\n= dry 28.0")
     expect answer("a", "rain 4 24h; send") == "{corrections.join("\n")}\n? command"
     expect feed() == originals + corrections
-    expect say("a", "show 00").contains(corrections[0])
+    expect say("a", "show 2026-03-01T00").contains(corrections[0])
   })
 }
 
 test "a correction is checked like any report, and canceling it changes nothing" {
   with_server(() => {
     send_last_of_february("a")
-    expect answer("a", "correct 00; wet 29; send").starts_with("! the report isn't ready to send")
-    expect answer("a", "cancel; show 00").contains("wet 25.0")
+    expect answer("a", "correct 2026-03-01T00; wet 29; send")
+      .starts_with("! the report isn't ready to send")
+    expect answer("a", "cancel; show 2026-03-01T00").contains("wet 23.0")
     expect feed().size == 3
   })
 }
@@ -483,13 +506,13 @@ test "a correction is checked like any report, and canceling it changes nothing"
 test "whatever fails, a correction is issued with all of its totals or not at all, and only once" {
   with_server(() => {
     send_last_of_february("a")
-    _ = answer("a", "correct 00; rain 4 24h")
+    _ = answer("a", "correct 2026-03-01T00; rain 4 24h")
     reply = simulate(() => say("a", "send"))
     issued = feed()
     expect issued[3..] == corrections or (issued.size == 3 and not reply.starts_with(">"))
 
     _ = login("b")
-    _ = answer("b", "correct 00; rain 4 24h; send")
+    _ = answer("b", "correct 2026-03-01T00; rain 4 24h; send")
     power_loss()
     start([])
     expect feed()[3..] == corrections
@@ -499,13 +522,14 @@ test "whatever fails, a correction is issued with all of its totals or not at al
 test "two corrections of one day that are sent at once leave a total that has both" {
   with_server(() => {
     send_last_of_february("a")
-    _ = answer("a", "correct 00; rain 4 6h; send; obs 2027-02-28T06; {fair}; rain 1 6h; send")
-    _ = answer("a", "correct 2027-02-28T06; rain 3 6h; correct 00; rain 5 6h")
-    replies = race_with_login("send", "correct 2027-02-28T06; send")
-    if replies[0] == displaced { _ = answer("b", "correct 00; send") }
+    _ = answer("a", "correct 2026-03-01T00; rain 4 6h; send")
+    send_report("a", "2026-02-28T06", "rain 1 6h")
+    _ = answer("a", "correct 2026-02-28T06; rain 3 6h; correct 2026-03-01T00; rain 5 6h")
+    replies = race_with_login("send", "correct 2026-02-28T06; send")
+    if replies[0] == displaced { _ = answer("b", "correct 2026-03-01T00; send") }
     expect feed().last_items(2) == [
-      "> 14 DAY 2027-02-28 COR4 91643 82012 00080=",
-      "> 15 MONTH 2027-02 COR4 91643 82660 00080=",
+      "> 14 DAY 2026-02-28 COR4 91643 82012 00080=",
+      "> 15 MONTH 2026-02 COR4 91643 82660 00080=",
     ]
   })
 }
@@ -526,9 +550,9 @@ test "the office's table replaces WMO's figures" {
     () => {
       start([])
       _ = login("a")
-      _ = answer("a", "obs 03; {fair}; send")
-      expect answer("a", "obs 06; {fair}; rain /; cloud 2; 2 cu 600; send")
-        .contains(" 30100 50000 700// 333 82920=")
+      send_report("a", "02T03", "pressure 1010")
+      _ = enter("a", "02T06", "pressure 1010; cloud 2; layers 2 cu 600")
+      expect say("a", "send").contains(" 30100 50000 700// 333 82920=")
     },
   )
 }
@@ -551,10 +575,10 @@ test "a faulty code table stops the server from starting" {
 test "answers that follow a refused OBS or CORRECT don't go into the report that was open" {
   with_server(() => {
     _ = login("a")
-    _ = answer("a", "obs 03; {fair}")
+    _ = enter("a", "02T03")
     refused = each("obs 25", "obs 2027-03-02T00", "obs 06 utc", "correct 06", "correct")
-    expect say("a", "{refused}\ndry 29\nsend").ends_with("= unfinished: 2027-03-01T03\n? command")
-    expect answer("a", "obs 03; send") == "{fair_at_03}\n? command"
+    expect say("a", "{refused}\ndry 29\nsend").ends_with("= unfinished: 2026-03-02T03\n? command")
+    expect answer("a", "obs 2026-03-02T03; send") == "{sent_at_03}\n? command"
   })
 }
 
@@ -570,12 +594,13 @@ test "a station can have only so many unfinished reports" {
 test "on a full disk, an answer isn't accepted, and what was sent can still be read" {
   with_server(() => {
     _ = login("a")
-    _ = answer("a", "obs 03; {fair}; send; obs 06")
+    send_report("a", "02T03")
+    _ = say("a", "obs 06")
     scenarios.set_disk_fault(:full)
     expect say("a", "28\n25") == "! that may not have been saved: connect again and check"
     _ = login("b")
-    expect say("b", "show 03").contains(fair_at_03)
-    expect feed() == [fair_at_03]
+    expect say("b", "show 2026-03-02T03").contains(sent_at_03)
+    expect feed() == [sent_at_03]
 
     scenarios.set_disk_fault(:ok)
     expect say("b", "obs 06") == "= 2027-03-01T06 resumed\n? dry (bulb, C)"
@@ -1331,21 +1356,21 @@ test "whatever fails, a withdrawal is issued with all of its totals or not at al
     send_last_of_february("a")
     originals = feed()
     withdrawal: List<Text> = [
-      "> 4 OBS 2027-03-01T00 COR1 AAXX 01004 91643 NIL=",
-      "> 5 DAY 2027-02-28 COR1 91643 8/024=",
-      "> 6 MONTH 2027-02 COR1 91643 8/672=",
+      "> 4 OBS 2026-03-01T00 COR1 AAXX 01004 91643 NIL=",
+      "> 5 DAY 2026-02-28 COR1 91643 8/024=",
+      "> 6 MONTH 2026-02 COR1 91643 8/672=",
     ]
-    reply = simulate(() => say("a", "withdraw 2027-03-01T00"))
+    reply = simulate(() => say("a", "withdraw 2026-03-01T00"))
     issued = feed()
     expect issued == originals + withdrawal or (issued == originals and not reply.starts_with(">"))
 
     _ = login("b")
-    _ = say("b", "withdraw 2027-03-01T00")
+    _ = say("b", "withdraw 2026-03-01T00")
     power_loss()
     start([])
     expect feed() == originals + withdrawal
     _ = login("c")
-    expect say("c", "obs 00") == "= 2027-03-01T00 started\n? dry (bulb, C)"
+    expect say("c", "obs 2026-03-01T00") == "= 2026-03-01T00 started\n? dry (bulb, C)"
   })
 }
 
