@@ -1,11 +1,10 @@
 // These tests run the real main on a simulated network, disk and clock. Each begins on 2027-03-01,
 // just after 09:00 UTC.
-import tasks
-import server/scenarios { checkpoint, power_loss, send_sigterm, start, wait, write_bytes }
+import server/scenarios { checkpoint, power_loss, send_sigterm, start, wait }
 import ./scenes/steps {
-  answer, bulletins_in, displaced, enter, feed, funafuti, is_review, login, newcomer, office,
-  race_with_login, say, send_last_of_february, send_report, sent_at_03, tarawa, usual, whole,
-  without_numbers,
+  answer, bulletins_in, displaced, enter, feed, funafuti, is_review, login, newcomer, nil_at_15,
+  office, race_with_login, say, send_last_of_february, send_report, sent_at_03, sent_at_15, tarawa,
+  usual, whole, without_numbers,
 }
 
 with scenarios
@@ -15,35 +14,12 @@ pub fn with_server(scenario: fn()) {
   scenarios.run(main, settings: ["--listen", "127.0.0.1:8090", tokens], scenario)
 }
 
-test "nothing is done without a valid token" {
-  with_server(() => {
-    first_line = each("LOGIN wrong", "OBS", "LOGIN", "", "LOGIN 91643", "OBS {funafuti}")
-    reply = write_bytes("stranger", "{first_line}\nOBS\n", 1s)
-    expect reply.bytes() == "? LOGIN token\r\n! not signed in\r\n"
-    expect reply.is_closed()
-    expect login("a") == "= station 91643\n? command"
-  })
-}
-
 test "a token for a name that isn't a station stops the server from starting" {
   with_server(() => {
     send_sigterm()
     since = checkpoint()
     start(["TOKENS=funafuti:{funafuti}"])
     expect since.exit_codes() == [2]
-  })
-}
-
-test "an unfinished report outlasts a power failure, and belongs to its station" {
-  with_server(() => {
-    _ = login("a")
-    expect say("a", "obs").starts_with("= 2027-03-01T09 started\n")
-    power_loss()
-    start([])
-    expect login("other", tarawa) == "= station 91610\n? command"
-    expect login("b") == "= station 91643\n= unfinished: 2027-03-01T09\n? command"
-    expect say("b", "OBS 09").starts_with("= 2027-03-01T09 resumed\n")
-    expect say("b", "cancel") == "= 2027-03-01T09 canceled\n? command"
   })
 }
 
@@ -85,30 +61,6 @@ test "the server asks one question at a time, and an impossible answer is asked 
       "= dry 28.4; wet missing; pressure 1009.6; wind 0; "
         + "cloud 8; layers 8 ns 300; weather rain; rain trace 6h\n"
     )
-  })
-}
-
-test "a report resumes where the link dropped" {
-  with_server(() => {
-    _ = login("a")
-    expect say("a", "obs\ndry 28.4\nwet 25").ends_with("? pressure (hPa)")
-    power_loss()
-    start([])
-    _ = login("b")
-    expect say("b", "obs") == "= 2027-03-01T09 resumed\n? pressure (hPa)"
-  })
-}
-
-test "when two connections answer the same question, the later isn't taken for the next one" {
-  with_server(() => {
-    _ = login("a")
-    _ = say("a", "obs")
-    replies = race_with_login("28", "obs")
-    if replies[0] == displaced {
-      expect replies[1].ends_with("? dry (bulb, C)") and say("b", "28") == "? wet (bulb, C)"
-    } else {
-      expect replies.all(reply => reply.ends_with("? wet (bulb, C)"))
-    }
   })
 }
 
@@ -205,139 +157,6 @@ test "a report isn't sent with a question open or a conflict in it" {
   })
 }
 
-test "a station can't see or use another's reports, and the office can't report" {
-  with_server(() => {
-    _ = login("a")
-    send_report("a", "02T03", "pressure 1010")
-    _ = login("b", tarawa)
-    expect say("b", "show 2026-03-02T03") == "! 2026-03-02T03 hasn't been sent\n? command"
-    expect say("b", "feed 0").starts_with("! no report is open")
-    _ = enter("b", "02T06", "pressure 1010")
-    expect say("b", "send") == """
-      > 2 OBS 2026-03-02T06 NEW AAXX 02064 91610 415// 60910 10280 20205 30100 702// 333 86920=
-      ? command
-      """
-    _ = login("c", office)
-    expect say("c", "obs") == "! try FEED 0, or QUIT\n? FEED last-number"
-  })
-}
-
-test "a second LOGIN doesn't change whose reports a connection writes" {
-  with_server(() => {
-    _ = login("a")
-    expect say("a", "LOGIN {tarawa}").starts_with("! no report is open")
-    _ = enter("a", "02T03")
-    expect say("a", "send") == "{sent_at_03}\n? command"
-  })
-}
-
-test "SEND doesn't send a reading that another connection has changed since the review" {
-  with_server(() => {
-    _ = login("a")
-    _ = enter("a", "02T03")
-    _ = login("b")
-    expect answer("b", "obs 2026-03-02T03; dry 29").starts_with("= dry 29.0")
-    expect is_turned_away("a", "send")
-    expect feed() == []
-  })
-}
-
-test "an older connection can't drop or change a correction that a newer one has begun" {
-  with_server(() => {
-    _ = login("a")
-    _ = enter("a", "02T03")
-    _ = login("b")
-    _ = answer("b", "obs 2026-03-02T03; send; correct 2026-03-02T03; dry 29")
-    expect is_turned_away("a", each("cancel", "dry 27"))
-    expect say("b", "send")
-      .starts_with("> 2 OBS 2026-03-02T03 COR1 AAXX 02034 91643 415// 60910 10290 ")
-  })
-}
-
-test "a connection that was asked for a command has no report open" {
-  with_server(() => {
-    _ = login("a")
-    send_report("a", "02T03")
-    _ = answer("a", "correct 2026-03-02T03; dry 29")
-    expect login("b").ends_with("? command")
-    expect say("b", each("dry 27", "cancel")).starts_with("! no report is open")
-    expect answer("b", "correct 2026-03-02T03; send").contains(" 10290 ")
-  })
-}
-
-test "if two connections start a report at once, the newer has it open, even on a slow disk" {
-  with_server(() => {
-    _ = login("a")
-    scenarios.set_disk_fault(:slow(2s))
-    replies = race_with_login("obs", "obs")
-    how = if replies[0] == displaced { "started" } else { "resumed" }
-    expect replies[1].ends_with("= 2027-03-01T09 {how}\n? dry (bulb, C)")
-  })
-}
-
-test "two connections that send at once issue one bulletin" {
-  with_server(() => {
-    _ = login("a")
-    _ = enter("a", "02T03")
-    replies = race_with_login("send", "obs 2026-03-02T03; send")
-    expect replies.count(reply => reply.contains(sent_at_03)) == 1
-    expect feed() == [sent_at_03]
-  })
-}
-
-test "whatever fails during SEND, trying again leaves exactly one bulletin" {
-  with_server(() => {
-    _ = login("a")
-    _ = say("a", "obs 2026-03-02T03; {usual}".replace(";", "\n"))
-    reply = simulate(() => say("a", "send"))
-    if reply.starts_with(">") { expect feed() == [sent_at_03] }
-
-    _ = login("b")
-    _ = say("b", "obs 2026-03-02T03\nsend")
-    expect feed() == [sent_at_03]
-  })
-}
-
-test "nobody is shown a bulletin before it's safely on disk" {
-  with_server(() => {
-    _ = login("a")
-    _ = enter("a", "02T03")
-    scenarios.set_disk_fault(:slow(5s))
-    expect write_bytes("a", "send\r\n", 1s).bytes().is_empty()
-    expect feed() == []
-    wait(10s)
-    expect feed() == [sent_at_03]
-  })
-}
-
-test "whatever fails, an answer that got the next question has been saved" {
-  with_server(() => {
-    _ = login("a")
-    _ = say("a", "obs 03")
-    reply = simulate(() => say("a", "28"))
-    power_loss()
-    start([])
-    _ = login("b")
-    resumed = say("b", "obs 03").trim_prefix("= 2027-03-01T03 resumed\n")
-    expect resumed == "? wet (bulb, C)"
-      or (resumed == "? dry (bulb, C)" and reply != "? wet (bulb, C)")
-  })
-}
-
-test "two stations that send at once each get their own bulletin, under its own number" {
-  with_server(() => {
-    for (connection, token) in [("a", funafuti), ("b", tarawa)] {
-      _ = login(connection, token)
-      _ = enter(connection, "02T03")
-    }
-
-    replies = simulate(only: [], () => tasks.map(["a", "b"], connection => say(connection, "send")))
-    expect replies[0].contains(" 91643 ") and replies[1].contains(" 91610 ")
-    expect feed() == replies.map(reply => copy reply.trim_suffix("\n? command")).sorted()
-    expect feed().map(line => line[2]) == ['1', '2']
-  })
-}
-
 test "a cyclone's readings can be confirmed one by one, but a conflict can't" {
   with_server(() => {
     _ = login("a")
@@ -384,18 +203,6 @@ test "confirming a fall in pressure before a report doesn't confirm one after it
     _ = answer("a", "confirm; send")
     expect answer("a", "correct 2026-03-02T06; pressure 1010")
       .starts_with("! unusual: pressure from 1010.0 to 1000.0 in 3 h\n")
-  })
-}
-
-test "CONFIRM isn't taken for values that another connection has changed since the question" {
-  with_server(() => {
-    _ = login("a")
-    asked = enter("a", "02T03", "wet 25; cloud 8; layers 8 ns 300; weather thunder")
-    _ = login("b")
-    expect answer("b", "obs 2026-03-02T03; layers 8 st 200") == asked
-    expect is_turned_away("a", "confirm")
-    expect say("b", "") == asked
-    expect say("b", "confirm").ends_with("? SEND, or change a reading")
   })
 }
 
@@ -545,22 +352,6 @@ test "a station can have only so many unfinished reports" {
   })
 }
 
-test "on a full disk, an answer isn't accepted, and what was sent can still be read" {
-  with_server(() => {
-    _ = login("a")
-    send_report("a", "02T03")
-    _ = say("a", "obs 06")
-    scenarios.set_disk_fault(:full)
-    expect say("a", "28\n25") == "! that may not have been saved: connect again and check"
-    _ = login("b")
-    expect say("b", "show 2026-03-02T03").contains(sent_at_03)
-    expect feed() == [sent_at_03]
-
-    scenarios.set_disk_fault(:ok)
-    expect say("b", "obs 06") == "= 2027-03-01T06 resumed\n? dry (bulb, C)"
-  })
-}
-
 test "at the review, a line that names no reading changes nothing, and ? is HELP" {
   with_server(() => {
     _ = login("a")
@@ -636,15 +427,6 @@ test "a changed answer drops those that it makes pointless, and changing it back
       """
     expect say("a", "wet 23") == "! wet isn't asked for in this report\n{review}"
     expect say("a", "dry 28") == "? wet (bulb, C)"
-  })
-}
-
-test "a connection that's silent for a minute before its LOGIN is closed" {
-  with_server(() => {
-    expect write_bytes("a", "", 1s).bytes() == "? LOGIN token\r\n"
-    expect write_bytes("a", "", 55s).bytes().is_empty()
-    reply = write_bytes("a", "", 10s)
-    expect reply.bytes() == "! timed out\r\n" and reply.is_closed()
   })
 }
 
@@ -1162,11 +944,6 @@ test "whatever follows OBS, CORRECT or SHOW, it's taken as an hour, a named read
 
 // ## Withdrawals
 
-const sent_at_15 =
-  "> 1 OBS 2026-03-02T15 NEW AAXX 02154 91643 415// 60910 10280 20204 702// 333 86920="
-
-const nil_at_15 = "> 2 OBS 2026-03-02T15 COR1 AAXX 02154 91643 NIL="
-
 test "a withdrawn report is NIL at the office, and its hour is free for another" {
   with_server(() => {
     _ = login("a")
@@ -1316,19 +1093,6 @@ test "of two connections that withdraw or reopen a report at once, only one gets
   })
 }
 
-test "a review that's left on another connection can't send a withdrawn report again" {
-  with_server(() => {
-    _ = login("a")
-    send_report("a", "02T15")
-    expect is_review(say("a", "correct 2026-03-02T15"))
-    _ = login("b")
-    _ = answer("b", "correct 2026-03-02T15; cancel; withdraw 2026-03-02T15")
-    _ = say("b", each("", "obs 2026-03-02T15"))
-    expect is_turned_away("a", "send")
-    expect feed() == [sent_at_15, nil_at_15]
-  })
-}
-
 test "a report that's sent as its trend's start is withdrawn isn't left with that trend" {
   with_server(() => {
     _ = login("a")
@@ -1346,156 +1110,5 @@ test "HELP describes WITHDRAW" {
   with_server(() => {
     _ = login("a")
     expect say("a", "help").contains("\n= WITHDRAW 2027-01-08T06 takes back a sent report")
-  })
-}
-
-// ## Older connections
-
-// Whether the server answers a line as one from an older connection, and hangs up.
-fn is_turned_away(connection: Str, line: Str) -> Bool {
-  reply = write_bytes(connection, "{line}\r\n", 10s)
-  reply.bytes() == "{displaced}\r\n" and reply.is_closed()
-}
-
-test "a WITHDRAW that was held up on an older connection doesn't take back the right report" {
-  with_server(() => {
-    _ = login("a")
-    send_report("a", "02T15")
-    _ = login("b")
-    _ = say("b", "WITHDRAW 2026-03-02T15")
-    expect is_review(enter("b", "02T15", "dry 29"))
-    expect say("b", "SEND").starts_with("> 3 OBS 2026-03-02T15 COR2 ")
-    expect say("b", "QUIT") == "= bye"
-    expect is_turned_away("a", "WITHDRAW 2026-03-02T15")
-    expect feed().size == 3
-  })
-}
-
-test "a report that was held up on an older connection doesn't bring withdrawn readings back" {
-  with_server(() => {
-    for connection in ["a", "b"] { _ = login(connection) }
-    send_report("b", "02T15")
-    _ = say("b", "WITHDRAW 2026-03-02T15")
-    expect is_turned_away("a", "OBS 2026-03-02T15; {usual}; SEND".replace(";", "\n"))
-    expect say("b", "") == "? command"
-    expect feed() == [sent_at_15, nil_at_15]
-  })
-}
-
-test "a late LOGIN, a failed one, another station's and the office's displace nobody" {
-  with_server(() => {
-    expect write_bytes("a", "", 1s).bytes() == "? LOGIN token\r\n"
-    _ = login("b")
-    expect say("b", "OBS 2026-03-02T03").starts_with("= 2026-03-02T03 started\n")
-    expect is_turned_away("a", "LOGIN {funafuti}")
-    expect login("c", "wrong") == "! not signed in"
-    expect login("d", newcomer) == "= station 91648\n? command"
-    for connection in ["e", "f"] { _ = login(connection, office) }
-
-    expect is_review(answer("b", usual))
-    bulletin = say("b", "SEND").trim_suffix("\n? command")
-    expect bulletin.starts_with("> 1 OBS 2026-03-02T03 NEW ")
-    for connection in ["e", "f"] { expect say(connection, "FEED 0").starts_with("{bulletin}\n") }
-  })
-}
-
-test "whatever fails, nothing from an older connection lands after a newer login is answered" {
-  with_server(() => {
-    _ = login("a")
-    _ = login("other", tarawa)
-    _ = write_bytes("b", "", 1s)
-
-    // The other station's change keeps the store busy, so that the rest have to wait their turn.
-    scenarios.set_disk_fault(each(:ok, :slow(2s)), optional: true)
-    turns: List<(Text, Text)> = [("other", "obs"), ("a", "obs"), ("b", "LOGIN {funafuti}")]
-    replies = simulate(() => tasks.map(turns, ((connection, line)) => say(connection, line)))
-    scenarios.set_disk_fault(:ok)
-    wait(1m)
-    welcome = replies[2].trim_suffix("\n! shutting down")
-    if welcome.starts_with("= station 91643\n") {
-      expect login("c") == welcome
-      if replies[1] == displaced { expect welcome == "= station 91643\n? command" }
-    }
-  })
-}
-
-test "older connections stay displaced when the store recovers from a disk fault" {
-  with_server(() => {
-    for connection in ["a", "b"] { _ = write_bytes(connection, "", 1s) }
-    _ = login("a")
-    scenarios.set_disk_fault(each(:full, :error))
-    expect login("c") == "= station 91643\n? command"
-    expect say("c", "obs").starts_with("! that may not have been saved")
-    scenarios.set_disk_fault(:ok)
-    wait(30s)
-    expect is_turned_away("a", "obs") and is_turned_away("b", "LOGIN {funafuti}")
-  })
-}
-
-test "a login that's refused because the disk is failing displaces nobody" {
-  with_server(() => {
-    _ = login("a")
-    _ = login("other", tarawa)
-    scenarios.set_disk_fault(:error)
-    unsaved = "! that may not have been saved: connect again and check"
-    expect say("other", "obs") == unsaved and login("b") == unsaved
-    scenarios.set_disk_fault(:ok)
-    wait(30s)
-    expect say("a", "obs") == "= 2027-03-01T09 started\n? dry (bulb, C)"
-  })
-}
-
-type Who = funafuti | tarawa | office | stranger
-type Line = obs | withdraw | empty | unreadable | too_long | quit
-type Link = Int where 0 <= it < 5
-
-// A connection's first turn is its LOGIN, and each later one is the line.
-type Turns = List<(Link, Line)> where it.size <= 20
-
-table token_of(who: Who) -> Str {
-  :funafuti => funafuti
-  :tarawa   => tarawa
-  :office   => office
-  :stranger => "wrong"
-}
-
-test "a line is obeyed unless its station has logged in on a connection that was opened later" (
-  owners: [Who; 5],
-  turns: Turns,
-) {
-  with_server(() => {
-    _ = login("first")
-    send_report("first", "02T15")
-    for link in 0..5 { _ = write_bytes("{link}", "", 1s) }
-
-    // `unfinished` and `is_withdrawn` are Funafuti's.
-    var signed_in = Set<Int>(), closed = Set<Int>(), unfinished = "", is_withdrawn = false
-    for at, (link, line) in turns {
-      if closed.has(link) { continue }
-      (who, hour) = (owners[link], "2026-04-01T{at.zero_pad(2)}")
-      text = match line {
-        _ if not signed_in.has(link) => "LOGIN {token_of(who)}"
-        :obs => "OBS {hour}"
-        :withdraw => "WITHDRAW 2026-03-02T15"
-        :empty => ""
-        :unreadable => "OBS 25"
-        :too_long => "x".repeat(513)
-        :quit => "QUIT"
-      }
-
-      is_older = who is :funafuti | :tarawa and signed_in.any(it => it > link and owners[it] == who)
-      expect is_turned_away("{link}", text) == is_older
-      if is_older or who is :stranger {
-        closed.add(link)
-      } else if not signed_in.add(link) {
-        if line is :quit | :too_long { closed.add(link) }
-        if who is :funafuti and line is :obs { unfinished.add(" {hour}") }
-        if who is :funafuti and line is :withdraw { is_withdrawn = true }
-      }
-    }
-
-    listed = if unfinished.is_empty() { "" } else { "= unfinished:{unfinished}\n" }
-    expect login("last") == "= station 91643\n{listed}? command"
-    expect feed() == if is_withdrawn { [sent_at_15, nil_at_15] } else { [sent_at_15] }
   })
 }

@@ -38,6 +38,12 @@ pub const usual = "max /; min /; rain /; dry 28; wet 23; pressure /; wind 10; di
 pub const sent_at_03 =
   "> 1 OBS 2026-03-02T03 NEW AAXX 02034 91643 415// 60910 10280 20204 702// 333 86920="
 
+// The first two, if it's sent for 02T15 and then withdrawn.
+pub const sent_at_15 =
+  "> 1 OBS 2026-03-02T15 NEW AAXX 02154 91643 415// 60910 10280 20204 702// 333 86920="
+
+pub const nil_at_15 = "> 2 OBS 2026-03-02T15 COR1 AAXX 02154 91643 NIL="
+
 // A time such as "02T03" is in March 2026.
 pub fn whole(time: Str) -> Text {
   if time.size == 5 { "2026-03-{time}" } else { time }
