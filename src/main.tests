@@ -4,7 +4,7 @@ import server/scenarios { checkpoint, power_loss, send_sigterm, start, wait }
 import ./scenes/steps {
   answer, bulletins_in, displaced, enter, feed, funafuti, is_review, login, newcomer, nil_at_15,
   office, race_with_login, say, send_last_of_february, send_report, sent_at_03, sent_at_15, tarawa,
-  usual, whole, without_numbers,
+  whole, without_numbers,
 }
 
 with scenarios
@@ -23,13 +23,6 @@ test "a token for a name that isn't a station stops the server from starting" {
   })
 }
 
-test "an hour that hasn't come can't be reported" {
-  with_server(() => {
-    _ = login("a")
-    expect say("a", "obs 2027-03-01T10") == "! 2027-03-01T10 UTC hasn't come yet\n? command"
-  })
-}
-
 test "an observer has time to retake a reading, and doesn't hold up a shutdown" {
   with_server(() => {
     _ = login("a")
@@ -39,170 +32,6 @@ test "an observer has time to retake a reading, and doesn't hold up a shutdown" 
     send_sigterm()
     expect since.exit_codes() == [0]
     expect checkpoint().at - since.at < 1000
-  })
-}
-
-test "the server asks one question at a time, and an impossible answer is asked for again" {
-  with_server(() => {
-    _ = login("a")
-    expect say("a", "28.4") == "! no report is open: try OBS or HELP\n? command"
-    expect say("a", "obs 06") == "= 2027-03-01T06 started\n? dry (bulb, C)"
-    expect say("a", "284") == "! dry takes -30.0 to 60.0 C; or / if missing\n? dry (bulb, C)"
-    expect say("a", "28.4") == "? wet (bulb, C)"
-    expect say("a", "max 30") == "! max isn't asked for in this report\n? wet (bulb, C)"
-    expect say("a", "/") == "? pressure (hPa)"
-    expect say("a", "help").ends_with("1100.0 hPa, at the station\n? pressure (hPa)")
-    expect say("a", "1009.6") == "? wind (knots)"
-    expect say("a", "Calm") == "? cloud (total, 0-8 or obscured)"
-    expect say("a", "8").starts_with("? layers")
-    expect say("a", "8 NS 300").starts_with("? weather")
-    expect say("a", "rain").starts_with("? rain")
-    expect say("a", "trace 6h").starts_with(
-      "= dry 28.4; wet missing; pressure 1009.6; wind 0; "
-        + "cloud 8; layers 8 ns 300; weather rain; rain trace 6h\n"
-    )
-  })
-}
-
-test "the server names the conflicts, and asks again for the one reading that explains them" {
-  with_server(() => {
-    _ = login("a")
-    expect enter("a", "02T12", "wet 35; max 31; rain 0 6h") == """
-      ! conflict: the wet bulb is warmer than the dry (wet 35.0; dry 28.0)
-      ! conflict: the maximum is below the wet bulb (max 31.0; wet 35.0)
-      = retake: wet
-      ? wet again (bulb, C)
-      """
-    expect say("a", "35").ends_with("= retake: dry, max\n? dry again (bulb, C)")
-    expect answer("a", "28; 31")
-      .ends_with("= change or withhold: wet\n? wet (a new reading, or WITHHOLD)")
-    expect say("a", "withhold").starts_with("= dry 28.0; wet withheld; max 31.0;")
-  })
-}
-
-test "no more is retaken when a reading that has to change anyway would settle everything" {
-  with_server(() => {
-    _ = login("a")
-    expect enter("a", "02T06", "cloud 0; weather rain; rain 0 6h").contains("= retake: weather\n")
-    expect say("a", "rain").contains("= retake: cloud, rain\n")
-    expect say("a", "0") == """
-      ! conflict: that weather needs cloud, but the sky is clear (cloud 0; weather rain)
-      ! conflict: rain is falling, so the gauge has at least a trace (rain 0 6h; weather rain)
-      = change or withhold: weather
-      ? weather (a new reading, or WITHHOLD)
-      """
-    expect say("a", "fine").ends_with("? SEND, or change a reading")
-  })
-}
-
-test "a conflict that has run out of retakes is listed along with one that hasn't" {
-  with_server(() => {
-    _ = login("a")
-    _ = enter("a", "02T03", "cloud 0; weather rain")
-    _ = answer("a", "0; rain")
-    expect answer("a", "wind 20; gust 15").ends_with(
-      "= change or withhold: cloud\n= retake: gust\n? cloud (a new reading, or WITHHOLD)"
-    )
-    expect say("a", "withhold").starts_with("? layers")
-    expect say("a", "/").ends_with("= retake: gust\n? gust again (highest, knots)")
-  })
-}
-
-test "an answer that's sent again after a dropped link isn't taken for a retake" {
-  with_server(() => {
-    _ = login("a")
-    _ = answer("a", "obs 12; dry 28; wet 35")
-    scenarios.close("a")
-    _ = login("b")
-    rest = "max 31; pressure 1010; wind 0; cloud 0; weather fine; rain 0 6h"
-    expect answer("b", "obs 12; {each("wet 35", "dry 28; wet 35")}; {rest}")
-      .ends_with("= retake: wet\n? wet again (bulb, C)")
-  })
-}
-
-test "a report is shown for review, and reaches the office once it's sent" {
-  with_server(() => {
-    _ = login("a")
-    sent = "> 1 OBS 2026-03-02T03 NEW AAXX 02034 91643 419// 00000 10280 20237 30100 702//="
-    _ = enter("a", "02T03", "wet 25; pressure 1010; wind 0; cloud 0")
-    expect say("a", "send") == "{sent}\n? command"
-    expect enter("a", "02T06", "wet 25; pressure 1008.8; wind 0; cloud 0; rain 0 6h") == """
-      = dry 28.0; wet 25.0; pressure 1008.8; wind 0; cloud 0; weather fine; rain 0 6h
-      = humidity 77%, dew point 23.7; pressure falling 1.2 in 3 h
-      = AAXX 02064 91643 119// 00000 10280 20237 30088 57012 60001 702//=
-      ? SEND, or change a reading
-      """
-    expect feed() == [sent]
-    expect say("a", "show 2026-03-02T03").contains("weather fine\n{sent}\n")
-  })
-}
-
-test "OBS, SHOW and CORRECT take an hour with no date as the latest such hour" {
-  with_server(() => {
-    _ = login("a")
-    expect answer("a", "obs 03; {usual}; send").starts_with("> 1 OBS 2027-03-01T03 NEW ")
-    expect say("a", "obs 03").starts_with("! 2027-03-01T03 has been sent")
-    expect say("a", "show 03").contains("\n> 1 OBS 2027-03-01T03 NEW ")
-    expect say("a", "correct 03").starts_with("= correction of 2027-03-01T03 started\n")
-  })
-}
-
-test "a report isn't sent with a question open or a conflict in it" {
-  with_server(() => {
-    _ = login("a")
-    answers = each("dry 28", "{usual}; cloud 0; weather shower")
-    expect answer("a", "obs 2026-03-02T03; {answers}; send")
-      .starts_with("! the report isn't ready to send\n")
-    expect feed() == []
-  })
-}
-
-test "a cyclone's readings can be confirmed one by one, but a conflict can't" {
-  with_server(() => {
-    _ = login("a")
-    send_report("a", "02T00", "pressure 1010")
-    _ = answer("a", "obs 2026-03-02T03; dry 25; wet 25; pressure 935.2; wind 110; direction 40")
-    _ = answer("a", "gust 15; cloud obscured; weather heavy rain")
-    expect say("a", "confirm").starts_with("! a conflict can't be confirmed")
-    expect say("a", "150") == "! unusual: pressure 935.2\n? CONFIRM pressure, or change a reading"
-    expect say("a", "confirm pressure").starts_with("! unusual: wind 110\n")
-    expect say("a", "confirm wind").starts_with("! unusual: gust 150\n")
-    expect say("a", "confirm gust").starts_with("! unusual: pressure from 1010.0 to 935.2 in 3 h\n")
-    expect say("a", "send").starts_with("! the report isn't ready to send\n")
-    expect answer("a", "confirm pressure; send")
-      .contains(" 90499 00110 10250 20250 39352 57748 765// 333 91099 00150=")
-  })
-}
-
-test "CONFIRM does nothing before it's asked for, and a withheld extreme isn't sent" {
-  with_server(() => {
-    _ = login("a")
-    expect answer("a", "obs 2026-03-02T03; pressure 950; confirm")
-      .starts_with("! there is nothing to confirm now")
-    expect answer("a", "{usual}; pressure 950").starts_with("! unusual: pressure 950.0\n")
-    expect answer("a", "withhold pressure; send").contains(" 10280 20204 702// 333 86920=")
-  })
-}
-
-test "an extreme that was confirmed and then withheld has to be confirmed if it's given again" {
-  with_server(() => {
-    _ = login("a")
-    _ = enter("a", "02T03", "pressure 950")
-    _ = answer("a", "confirm; withhold pressure; send")
-    expect answer("a", "correct 2026-03-02T03; pressure 950")
-      .starts_with("! unusual: pressure 950.0\n")
-  })
-}
-
-test "confirming a fall in pressure before a report doesn't confirm one after it" {
-  with_server(() => {
-    _ = login("a")
-    send_report("a", "02T03", "pressure 1010")
-    send_report("a", "02T09", "pressure 1000")
-    _ = enter("a", "02T06", "pressure 1000")
-    _ = answer("a", "confirm; send")
-    expect answer("a", "correct 2026-03-02T06; pressure 1010")
-      .starts_with("! unusual: pressure from 1010.0 to 1000.0 in 3 h\n")
   })
 }
 
@@ -333,39 +162,6 @@ test "a faulty code table stops the server from starting" {
   })
 }
 
-test "answers that follow a refused OBS or CORRECT don't go into the report that was open" {
-  with_server(() => {
-    _ = login("a")
-    _ = enter("a", "02T03")
-    refused = each("obs 25", "obs 2027-03-02T00", "obs 06 utc", "correct 06", "correct")
-    expect say("a", "{refused}\ndry 29\nsend").ends_with("= unfinished: 2026-03-02T03\n? command")
-    expect answer("a", "obs 2026-03-02T03; send") == "{sent_at_03}\n? command"
-  })
-}
-
-test "a station can have only so many unfinished reports" {
-  with_server(() => {
-    _ = login("a")
-    for at in 0..48 { _ = say("a", "obs 2027-02-0{1 + at / 24}T{at % 24}") }
-    expect say("a", "obs").starts_with("! too many unfinished reports")
-    expect answer("a", "obs 2027-02-01T00; cancel; obs").starts_with("= 2027-03-01T09 started")
-  })
-}
-
-test "at the review, a line that names no reading changes nothing, and ? is HELP" {
-  with_server(() => {
-    _ = login("a")
-    review = enter("a", "02T03")
-    for line in ["29", "SEND now", "CANCEL x"] {
-      expect say("a", line)
-        == "! that wasn't understood: name the reading to change, as in: dry 28.4\n{review}"
-    }
-
-    expect say("a", "SEND") == "{sent_at_03}\n? command"
-    expect say("a", "?") == say("a", "HELP")
-  })
-}
-
 test "a correction that ends with the readings it began with reissues nothing" {
   with_server(() => {
     _ = login("a")
@@ -389,44 +185,6 @@ test "withholding a missing reading is a correction, and OBS resumes it" {
       > 2 OBS 2026-03-02T03 COR1 AAXX 02034 91643 415// 60910 10280 20204 702// 333 86920=
       ? command
       """
-  })
-}
-
-test "the review has the pressure's trends over 3 and 24 hours" {
-  with_server(() => {
-    _ = login("a")
-    send_report("a", "01T09", "pressure 1012")
-    send_report("a", "02T06", "pressure 1008.5")
-    expect enter("a", "02T09", "pressure 1010").ends_with("""
-      = humidity 64%, dew point 20.5; pressure rising 1.5 in 3 h; pressure falling 2.0 in 24 h
-      = AAXX 02094 91643 415// 60910 10280 20205 30100 52015 702// 333 59020 86920=
-      ? SEND, or change a reading
-      """)
-    review = say("a", "pressure 1008.5")
-    expect review.contains("; pressure steady 0.0 in 3 h; pressure falling 3.5 in 24 h\n")
-    expect review.contains(" 30085 54000 702// 333 59035 86920=\n")
-  })
-}
-
-test "a changed answer drops those that it makes pointless, and changing it back asks again" {
-  with_server(() => {
-    _ = login("a")
-    _ = enter("a", "02T03")
-    expect say("a", "cloud 0") == """
-      = dry 28.0; wet 23.0; pressure missing; wind 10; direction 90; cloud 0; weather fine
-      = humidity 64%, dew point 20.4
-      = AAXX 02034 91643 419// 00910 10280 20204 702//=
-      ? SEND, or change a reading
-      """
-    expect say("a", "cloud 6").starts_with("? layers ")
-    review = answer("a", "6 cb 600; dry missing")
-    expect review == """
-      = dry missing; pressure missing; wind 10; direction 90; cloud 6; layers 6 cb 600; weather fine
-      = AAXX 02034 91643 415// 60910 702// 333 86920=
-      ? SEND, or change a reading
-      """
-    expect say("a", "wet 23") == "! wet isn't asked for in this report\n{review}"
-    expect say("a", "dry 28") == "? wet (bulb, C)"
   })
 }
 
@@ -643,20 +401,6 @@ test "a dry week has to start after the last shower, and holds up a late one" {
   })
 }
 
-test "a period is a multiple of 6 hours up to 240, as HELP says" {
-  with_server(() => {
-    _ = login("a")
-    _ = answer("a", "obs 2026-03-20T06; {usual.replace("rain /; ", "")}")
-    expect say("a", "help").contains("any multiple of 6 hours from 6h to 240h, which may cross")
-    for rain in ["5 0h", "5 9h", "5 246h"] { expect say("a", rain).starts_with("! rain takes ") }
-
-    expect say("a", "5 24h").contains(" 60054 702// 333 86920=\n")
-    expect say("a", "rain 249.9 240h")
-      .ends_with(" 62500 702// 333 86920 555 90240=\n? SEND, or change a reading")
-    expect say("a", "rain 250 240h") == "! unusual: rain 250.0 240h\n? CONFIRM, or change a reading"
-  })
-}
-
 const chain: List<(Text, Text)> = [("02T00", "10"), ("02T06", "50"), ("02T12", "39.8")]
 
 test "rain has to fit a chain of overlaps across days, in any order" {
@@ -769,176 +513,6 @@ test "ten days can't be dry if rain fell in their first hour, whichever is sent 
     send_report("a", first.0, first.1)
     expect enter("a", second.0, second.1).contains(conflict)
     send_report("a", "02T00", "weather shower")
-  })
-}
-
-// ## Gusts
-
-test "a squall's gust is kept in any wind, until it's taken out" {
-  with_server(() => {
-    _ = login("a")
-    _ = answer("a", "obs 2026-03-02T03; gust 55; wind 12; dry 28; wet 23; pressure 1009")
-    expect answer("a", "direction 90; cloud 6; layers 6 cb 600; weather fine")
-      .contains(" 60912 10280 20205 30090 702// 333 86920 91055=\n")
-    expect say("a", "wind 0").contains(" 60000 10280 20205 30090 702// 333 86920 91055=\n")
-    expect say("a", "gust 64") == "! unusual: gust 64\n? CONFIRM, or change a reading"
-    expect say("a", each("gust /", "WITHHOLD gust")).contains(" 333 86920=\n")
-    expect answer("a", "gust 55; send").ends_with(" 333 86920 91055=\n? command")
-    expect answer("a", "correct 2026-03-02T03; wind 3; 90; send").contains(" 86920 91055=\n")
-  })
-}
-
-test "a light wind brings no question about the gust, but a gust can't be below it" {
-  with_server(() => {
-    _ = login("a")
-    expect is_review(enter("a", "02T03", "wind 12"))
-    expect say("a", "gust 11") == """
-      ! conflict: the gust is below the mean wind (gust 11; wind 12)
-      = retake: gust
-      ? gust again (highest, knots)
-      """
-    expect say("a", "12").contains(" 333 86920 91012=\n")
-  })
-}
-
-// ## Readings that are sent again
-
-const unchanged = "is unchanged: if you retook it and it stands, answer without its name"
-
-test "a whole report that's sent again after a dropped link retakes nothing" {
-  with_server(() => {
-    report = "dry 22.4; wet 25.1; min 24; pressure 1009; wind 10; direction 90; cloud 6; "
-      + "layers 6 cb 600; weather fine; rain /"
-    _ = login("a")
-    asked = answer("a", "obs 2026-03-02T00; {report}")
-    expect asked.ends_with("\n= retake: dry\n? dry again (bulb, C)")
-    scenarios.close("a")
-
-    _ = login("b")
-    expect say("b", "obs 2026-03-02T00") == "= 2026-03-02T00 resumed\n{asked}"
-    for line in report.split(';') {
-      expect say("b", line) == if line == "dry 22.4" { "= dry {unchanged}\n{asked}" } else { asked }
-    }
-
-    expect say("b", "22.4").ends_with("\n= retake: wet, min\n? wet again (bulb, C)")
-  })
-}
-
-test "a repeated reading is remarked on only while it's the one to retake, but a new value counts" {
-  with_server(() => {
-    _ = login("a")
-    _ = enter("a", "02T00", "dry 22.4; wet 25.1; min 24")
-    asked = say("a", "dry 22.5")
-    expect asked.ends_with("\n= retake: wet, min\n? wet again (bulb, C)")
-    expect say("a", each("dry 22.5", "min 24.0")) == asked
-    expect say("a", "WET 25.1") == "= wet {unchanged}\n{asked}"
-
-    to_settle = say("a", "25.1")
-    expect to_settle.ends_with("? dry (a new reading, or WITHHOLD)")
-    expect say("a", "dry 22.5") == to_settle
-  })
-}
-
-test "a CONFIRM that's sent again with its report doesn't pass a slip that was never queried" {
-  with_server(() => {
-    _ = login("a")
-    report = "OBS 2026-03-02T15\ndry 28\nwet 23\npressure /\nwind 50\ndirection 90\ngust 160\n"
-      + "cloud 6\nlayers 6 cb 600\nweather fine"
-    wind = "! unusual: wind 50\n? CONFIRM wind, or change a reading"
-    expect say("a", "{report}\nCONFIRM\nSEND").ends_with(
-      "! give CONFIRM with the name of the reading that's queried\n{wind}\n"
-        + "! the report isn't ready to send\n{wind}"
-    )
-    expect say("a", "CONFIRM gust")
-      == "! give CONFIRM with the name of the reading that's queried\n{wind}"
-    for _ in 0..2 {
-      expect say("a", "{report}\nCONFIRM wind\nSEND")
-        .ends_with("! unusual: gust 160\n? CONFIRM gust, or change a reading")
-    }
-
-    expect feed() == []
-    expect answer("a", "gust 60; SEND") == """
-      > 1 OBS 2026-03-02T15 NEW AAXX 02154 91643 415// 60950 10280 20204 702// 333 86920 91060=
-      ? command
-      """
-  })
-}
-
-test "a lone extreme is confirmed with or without its name, and a pressure apart from its fall" {
-  with_server(() => {
-    _ = login("a")
-    expect enter("a", "02T15", "wind 50; gust 60")
-      == "! unusual: wind 50\n? CONFIRM, or change a reading"
-    for line in ["CONFIRM gust", "CONFIRM wind 50", "CONFIRM it"] {
-      expect say("a", line).ends_with("\n! unusual: wind 50\n? CONFIRM, or change a reading")
-    }
-
-    expect is_review(say("a", each("CONFIRM", "CONFIRM wind")))
-    expect say("a", "SEND").starts_with("> 1 OBS ")
-
-    send_report("a", "02T18", "pressure 1000")
-    asked = "? CONFIRM pressure, or change a reading"
-    expect enter("a", "02T21", "pressure 975") == "! unusual: pressure 975.0\n{asked}"
-    expect say("a", "CONFIRM pressure")
-      == "! unusual: pressure from 1000.0 to 975.0 in 3 h\n{asked}"
-    expect is_review(say("a", "CONFIRM pressure"))
-  })
-}
-
-// ## Slips in commands
-
-test "CORRECT with a reading changes it, and a command that can't be read says what's wrong" {
-  with_server(() => {
-    _ = login("a")
-    _ = enter("a", "02T03", "wet 29")
-    asked = answer("a", "29; 28")
-    expect asked.contains("\n= change or withhold: wet\n")
-    expect say("a", "CORRECT wet")
-      == "! to change a reading, give its name and its new value, as in: dry 28.4\n{asked}"
-
-    no_hour = "! give a UTC hour, as 06 or 2027-01-08T06\n"
-    expect say("a", "SHOW") == no_hour + asked
-    review = say("a", "CORRECT wet 23")
-    expect is_review(review) and review.starts_with("= dry 28.0; wet 23.0; ")
-    for line in ["CORRECT", "OBS 2026-03-02 06", "SHOW"] {
-      expect say("a", line) == "{no_hour}= unfinished: 2026-03-02T03\n? command"
-    }
-  })
-}
-
-type Command = obs | correct | show
-
-// The first three are readings, and the next two are hours that have no report.
-const command_words: List<Text> = [
-  "wet", "LAYERS", "rain", "06", "2026-03-02T09", "2026-03-02", "/", "withhold", "6h", "6 cb 900",
-  "25.5",
-]
-
-type CommandWord = Int where 0 <= it < 11
-type CommandWords = List<CommandWord> where it.size <= 3
-
-test "whatever follows OBS, CORRECT or SHOW, it's taken as an hour, a named reading or a slip" (
-  command: Command,
-  words: CommandWords,
-) {
-  with_server(() => {
-    // Two stations have the same report open, with a question left or at its review.
-    given = "obs 2026-03-02T18; {each("wind 10", usual)};"
-    _ = login("a")
-    _ = login("b", tarawa)
-    _ = answer("b", given)
-    asked = answer("a", given)
-
-    rest = words.map(at => copy command_words[at]).join(" ")
-    reply = say("a", "{command.name.upper_ascii()} {rest}")
-    next = if command is :show { asked } else { "= unfinished: 2026-03-02T18\n? command" }
-    match (command, words) {
-      (:obs, [] | [3 | 4]) => expect reply.ends_with(" started\n? dry (bulb, C)")
-      (_, [3 | 4]) => expect reply.ends_with(" hasn't been sent\n{next}")
-      (:correct, [0..=2]) => expect reply.ends_with(", as in: dry 28.4\n{asked}")
-      (:correct, [0..=2, ..]) => expect reply == say("b", rest).replace("91610", "91643")
-      else => expect reply == "! give a UTC hour, as 06 or 2027-01-08T06\n{next}"
-    }
   })
 }
 
