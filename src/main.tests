@@ -2,9 +2,8 @@
 // just after 09:00 UTC.
 import server/scenarios { checkpoint, power_loss, send_sigterm, start, wait }
 import ./scenes/steps {
-  answer, bulletins_in, displaced, enter, feed, funafuti, is_review, login, newcomer, nil_at_15,
-  office, race_with_login, say, send_last_of_february, send_report, sent_at_03, sent_at_15, tarawa,
-  whole, without_numbers,
+  answer, displaced, enter, feed, funafuti, is_review, login, newcomer, nil_at_15, office,
+  race_with_login, say, send_last_of_february, send_report, sent_at_03, sent_at_15, tarawa,
 }
 
 with scenarios
@@ -32,33 +31,6 @@ test "an observer has time to retake a reading, and doesn't hold up a shutdown" 
     send_sigterm()
     expect since.exit_codes() == [0]
     expect checkpoint().at - since.at < 1000
-  })
-}
-
-test "rain has to fit the reports that it overlaps, whichever was sent first" {
-  with_server(() => {
-    _ = login("a")
-    send_report("a", "02T12", "rain 4 12h")
-    expect enter("a", "02T06", "rain 5 6h") == """
-      ! conflict: the rain doesn't fit the reports that it overlaps (rain 5.0 6h)
-      = rain already sent: 00-12 UTC 4.0
-      = retake: rain
-      ? rain again (mm or trace, then hours)
-      """
-    expect say("a", "5 6h").ends_with("? rain (a new reading, or WITHHOLD)")
-    expect enter("a", "03T00", "rain trace 24h").contains("! conflict")
-    expect answer("a", "rain trace 12h; send").starts_with("> 2 OBS")
-  })
-}
-
-test "two reports whose rain conflicts can't both get through by being sent at once" {
-  with_server(() => {
-    _ = login("a")
-    _ = enter("a", "02T12", "rain 4 12h")
-    _ = enter("a", "02T06", "rain 5 6h")
-    replies = race_with_login("send", "obs 2026-03-02T12; send")
-    expect replies[1].contains("! conflict: the rain") == (replies[0] != displaced)
-    expect feed().size == 1
   })
 }
 
@@ -185,334 +157,6 @@ test "withholding a missing reading is a correction, and OBS resumes it" {
       > 2 OBS 2026-03-02T03 COR1 AAXX 02034 91643 415// 60910 10280 20204 702// 333 86920=
       ? command
       """
-  })
-}
-
-// ## Periods and the reports that they cover
-
-test "a period in which rain was seen to fall can't be sent as dry" {
-  with_server(() => {
-    _ = login("a")
-    send_report("a", "02T03", "weather heavy rain")
-    asked = enter("a", "02T12", "rain 0 12h")
-    expect asked == """
-      ! conflict: the gauge is dry, but rain fell in its period (rain 0 12h; 2026-03-02T03 weather heavy_rain)
-      = retake: rain
-      ? rain again (mm or trace, then hours)
-      """
-    expect say("a", "confirm")
-      == "! a conflict can't be confirmed: change or withhold a reading\n{asked}"
-    expect say("a", "send") == "! the report isn't ready to send\n{asked}"
-    expect is_review(say("a", each("rain 0 6h", "rain trace 12h", "WITHHOLD rain")))
-  })
-}
-
-test "a maximum and a minimum have to take in the dry bulbs of their periods" {
-  with_server(() => {
-    _ = login("a")
-    send_report("a", "02T03", "dry 32.5")
-    send_report("a", "02T18", "dry 24")
-    expect enter("a", "02T12", "max 32.4") == """
-      ! conflict: the maximum is below a dry bulb in its period (max 32.4; 2026-03-02T03 dry 32.5)
-      = retake: max
-      ? max again (in 24 h, C)
-      """
-    expect is_review(say("a", "max 32.5"))
-    expect enter("a", "03T00", "min 24.1") == """
-      ! conflict: the minimum is above a dry bulb in its period (min 24.1; 2026-03-02T18 dry 24.0)
-      = retake: min
-      ? min again (in 24 h, C)
-      """
-    expect is_review(say("a", "min 24"))
-  })
-}
-
-test "a maximum can't be below a minimum that's 12 hours before or after it" {
-  with_server(() => {
-    _ = login("a")
-    send_report("a", "03T00", "dry /; min 30")
-    expect enter("a", "03T12", "dry /; max 25") == """
-      ! conflict: the maximum is below a minimum that it overlaps (max 25.0; 2026-03-03T00 min 30.0)
-      = retake: max
-      ? max again (in 24 h, C)
-      """
-    expect answer("a", "max 30; send").starts_with(">")
-    expect enter("a", "04T00", "dry /; min 30.1") == """
-      ! conflict: the minimum is above a maximum that it overlaps (min 30.1; 2026-03-03T12 max 30.0)
-      = retake: min
-      ? min again (in 24 h, C)
-      """
-    send_report("a", "05T00", "dry /; min 30.1")
-  })
-}
-
-test "a late report has to fit the periods that cover it, which leave out their first hour" {
-  with_server(() => {
-    _ = login("a")
-    send_report("a", "02T12", "max 30; rain 0 12h")
-    expect enter("a", "02T03", "dry 32.5; weather shower") == """
-      ! conflict: the dry bulb is above its period's maximum (dry 32.5; 2026-03-02T12 max 30.0)
-      ! conflict: rain is falling, but its period was sent as dry (weather shower; 2026-03-02T12 rain 0 12h)
-      = retake: dry, weather
-      ? dry again (bulb, C)
-      """
-    expect enter("a", "01T13", "dry 32.5").contains("\n= retake: dry\n")
-    send_report("a", "01T12", "dry 32.5")
-    send_report("a", "02T00", "weather shower")
-  })
-}
-
-test "correcting the sent report ends a conflict, and a later correction can't bring it back" {
-  with_server(() => {
-    _ = login("a")
-    send_report("a", "02T03", "dry 32.5")
-    expect enter("a", "02T12", "max 30").starts_with("! conflict: ")
-    reply = answer("a", "correct 2026-03-02T03; dry 29.5; send").lines().map(line => copy line)
-    expect reply[0].starts_with("> 2 OBS 2026-03-02T03 COR1 ")
-    expect reply[1..] == ["= unfinished: 2026-03-02T12", "? command"]
-    expect is_review(say("a", "obs 2026-03-02T12"))
-    expect say("a", "send").starts_with("> 3 OBS 2026-03-02T12 NEW ")
-    expect answer("a", "correct 2026-03-02T03; dry 30.1").contains("\n= retake: dry\n")
-  })
-}
-
-test "a period is checked against no other station's reports" {
-  with_server(() => {
-    _ = login("a")
-    _ = login("b", tarawa)
-    send_report("a", "02T03", "dry 32.5; weather heavy rain")
-    send_report("b", "02T12", "max 28; rain 0 12h")
-  })
-}
-
-test "a period and a report that contradicts it can't both get through by being sent at once" {
-  with_server(() => {
-    _ = login("a")
-    (seen, period) = each(("dry 32.5", "max 28"), ("weather heavy rain", "rain 0 12h"))
-    expect is_review(enter("a", "02T12", period)) and is_review(enter("a", "02T03", seen))
-    replies = race_with_login("send", "obs 2026-03-02T12; send")
-    (refused, sent) = if replies[0] == displaced { ("02T03", "02T12") } else { ("02T12", "02T03") }
-    reply = answer("b", "obs 2026-03-{refused}; send")
-    expect reply.contains("; 2026-03-{sent} ") and reply.contains("= retake: ")
-    expect feed().size == 1
-  })
-}
-
-// ## Rain over several days
-
-// Sends the report that's open, and returns the totals that follow its own bulletin.
-fn send_for_totals() -> List<Text> {
-  lines = without_numbers(bulletins_in(say("a", "send")))
-  expect lines[0].starts_with("OBS ")
-  copy lines[1..]
-}
-
-fn report_rain(time: Str, rain: Str) -> List<Text> {
-  expect is_review(enter("a", time, "rain {rain}"))
-  send_for_totals()
-}
-
-fn correct_rain(time: Str, rain: Str) -> Text { answer("a", "correct {whole(time)}; rain {rain}") }
-
-test "a storm's rain over 00 UTC is in its month's total, and in neither day's" {
-  with_server(() => {
-    _ = login("a")
-    for (time, rain) in [("01T06", "2 6h"), ("01T12", "5 6h"), ("01T18", "30 6h")] {
-      expect report_rain(time, rain) == []
-    }
-
-    expect enter("a", "02T06", "rain 120 12h").contains(" 61202 ")
-    expect send_for_totals() == ["DAY 2026-03-01 NEW 91643 82006 00370 99999="]
-    expect report_rain("03T00", "10 18h") == ["DAY 2026-03-02 NEW 91643 82006 00100 99999="]
-    expect report_rain("2026-04-01T00", "/")
-      == ["DAY 2026-03-31 NEW 91643 8/024=", "MONTH 2026-03 NEW 91643 82696 01670="]
-
-    expect enter("a", "02T00", "rain 120.1 6h").contains("\n= retake: rain\n")
-    expect is_review(say("a", "70 6h"))
-    expect send_for_totals() == ["DAY 2026-03-01 COR1 91643 82000 01070="]
-    expect is_review(correct_rain("02T06", "125 12h"))
-    expect send_for_totals() == ["MONTH 2026-03 COR1 91643 82696 01720="]
-  })
-}
-
-test "four dry days each get a bulletin, and are reissued when the period is corrected" {
-  with_server(() => {
-    _ = login("a")
-    expect enter("a", "05T00", "rain 0 96h").contains(" 60000 702// 333 86920 555 90096=\n")
-    expect send_for_totals() == [1, 2, 3, 4].map(day => "DAY 2026-03-0{day} NEW 91643 80000=")
-    expect correct_rain("05T00", "40 48h").contains(" 60400 702// 333 86920 555 90048=\n")
-    expect send_for_totals() == [
-      "DAY 2026-03-01 COR1 91643 8/024=",
-      "DAY 2026-03-02 COR1 91643 8/024=",
-      "DAY 2026-03-03 COR1 91643 8/024 99999=",
-      "DAY 2026-03-04 COR1 91643 8/024 99999=",
-    ]
-  })
-}
-
-const month_warning =
-  "\n= the rain crosses the end of a month, so it counts in neither month's total\n"
-
-test "rain over a month's end counts in neither month, but a 0 counts in both" {
-  with_server(() => {
-    _ = login("a")
-    expect not enter("a", "2026-04-01T06", "rain 0 18h").contains(month_warning)
-    expect send_for_totals()
-      == ["DAY 2026-03-31 NEW 91643 80012=", "MONTH 2026-03 NEW 91643 80732="]
-    expect correct_rain("2026-04-01T06", "trace 18h").count(month_warning) == 1
-    expect send_for_totals()
-      == ["DAY 2026-03-31 COR1 91643 8/024 99999=", "MONTH 2026-03 COR1 91643 8/744 99999="]
-    expect report_rain("2026-05-01T00", "5 6h") == [
-      "DAY 2026-04-01 NEW 91643 8/024 99999=",
-      "DAY 2026-04-30 NEW 91643 82018 00050=",
-      "MONTH 2026-04 NEW 91643 82714 00050 99999=",
-    ]
-  })
-}
-
-test "a period that only touches a month's end brings no warning" {
-  with_server(() => {
-    _ = login("a")
-    (time, rain, is_warned) =
-      each(("01T00", "5 240h", false), ("11T00", "5 240h", false), ("10T18", "5 240h", true))
-    review = enter("a", time, "rain {rain}")
-    expect is_review(review) and review.contains(month_warning) == is_warned
-  })
-}
-
-test "a day is reissued when rain is found to cross its end" {
-  with_server(() => {
-    _ = login("a")
-    expect report_rain("02T00", "10 12h") == ["DAY 2026-03-01 NEW 91643 82012 00100="]
-    expect report_rain("02T06", "50 12h") == ["DAY 2026-03-01 COR1 91643 82012 00100 99999="]
-  })
-}
-
-test "a dry week has to start after the last shower, and holds up a late one" {
-  with_server(() => {
-    _ = login("a")
-    send_report("a", "02T03", "weather shower")
-    expect enter("a", "09T06", "rain 0 174h").contains("; 2026-03-02T03 weather shower)")
-    expect is_review(say("a", "0 168h"))
-    expect send_for_totals()
-      == ["DAY 2026-03-02 NEW 91643 80006="]
-        + [3, 4, 5, 6, 7, 8].map(day => "DAY 2026-03-0{day} NEW 91643 80000=")
-    expect enter("a", "03T09", "weather shower").contains("\n= retake: weather\n")
-  })
-}
-
-const chain: List<(Text, Text)> = [("02T00", "10"), ("02T06", "50"), ("02T12", "39.8")]
-
-test "rain has to fit a chain of overlaps across days, in any order" {
-  with_server(() => {
-    _ = login("a")
-    order = each([0, 1, 2], [0, 2, 1], [1, 0, 2], [1, 2, 0], [2, 0, 1], [2, 1, 0])
-    for at in order[..2] { send_report("a", chain[at].0, "rain {chain[at].1} 12h") }
-
-    (time, depth) = chain[order[2]]
-    sent = [
-      "2026-03-01T18 to 2026-03-02T06 UTC 50.0; 2026-03-02T00 to 2026-03-02T12 UTC 39.8",
-      "2026-03-01T12 to 2026-03-02T00 UTC 10.0; 00-12 UTC 39.8",
-      "2026-03-01T12 to 2026-03-02T00 UTC 10.0; 2026-03-01T18 to 2026-03-02T06 UTC 50.0",
-    ]
-    expect enter("a", time, "rain {depth} 12h")
-      .contains("\n= rain already sent: {sent[order[2]]}\n= retake: rain\n")
-    expect is_review(say("a", "rain {["10.1", "49.9", "39.9"][order[2]]} 12h"))
-  })
-}
-
-// Sends the same rain at this many readings of the gauge, from 01T06 on.
-fn send_every_six_hours(count: Int, rain: Str) {
-  for quarter in 1..=count {
-    send_report("a", "0{1 + quarter / 4}T{(quarter % 4 * 6).zero_pad(2)}", "rain {rain}")
-  }
-}
-
-fn is_rain_conflict(reply: Str) -> Bool { reply.starts_with("! conflict: the rain doesn't fit") }
-
-test "five traces fit within a longer trace, but not within a 0" {
-  with_server(() => {
-    _ = login("a")
-    send_every_six_hours(5, "trace 6h")
-    expect is_rain_conflict(enter("a", "02T12", "rain 0 36h"))
-    expect is_review(say("a", "rain trace 36h"))
-    expect say("a", "send")
-      .contains(" AAXX 02124 91643 115// 60910 10280 20204 69900 702// 333 86920 555 90036=\n")
-  })
-}
-
-test "traces are taken after the trace that covers them" {
-  with_server(() => {
-    _ = login("a")
-    send_report("a", "03T00", "rain trace 48h")
-    send_every_six_hours(5, "trace 6h")
-  })
-}
-
-test "fifteen traces fit within the least that can be measured" {
-  with_server(() => {
-    _ = login("a")
-    send_every_six_hours(15, "trace 6h")
-    send_report("a", "05T00", "rain 0.1 96h")
-  })
-}
-
-test "each amount may have been just under 0.05 mm more, but no more than that" {
-  with_server(() => {
-    _ = login("a")
-    (count, last, time, too_much, most) =
-      each((5, "02T18", "02T12", "6.4 36h", "6.3 36h"), (4, "02T12", "02T06", "5.3 30h", "5.2 30h"))
-    send_every_six_hours(count, "1.0 6h")
-    send_report("a", last, "rain 1.0 12h")
-    expect is_rain_conflict(enter("a", time, "rain {too_much}"))
-    expect is_review(say("a", "rain {most}"))
-    expect say("a", "send").starts_with(">")
-  })
-}
-
-test "a conflict lists all of its day's rain, but not all of its chain" {
-  with_server(() => {
-    _ = login("a")
-    for time in ["02T12", "02T18", "03T00"] { send_report("a", time, "rain 1 6h") }
-    send_report("a", "01T12", "rain 1 12h")
-    send_report("a", "01T18", "rain 9 6h")
-    expect enter("a", "02T06", "rain 8 24h").contains(
-      "\n= rain already sent: 2026-03-01T12 to 2026-03-01T18 UTC 9.0; "
-        + "06-12 UTC 1.0; 12-18 UTC 1.0; 18-24 UTC 1.0\n"
-    )
-  })
-}
-
-test "the two ends of a chain that conflict can't both get through by being sent at once" {
-  with_server(() => {
-    _ = login("a")
-    send_report("a", "02T06", "rain 50 12h")
-    expect is_review(enter("a", "02T12", "rain 39.8 12h"))
-    expect is_review(enter("a", "02T00", "rain 10 12h"))
-    replies = race_with_login("send", "obs 2026-03-02T12; send")
-    expect replies[1].contains("! conflict: the rain") == (replies[0] != displaced)
-    expect feed().count(line => line.contains(" OBS ")) == 2
-  })
-}
-
-test "ten days can't be dry if rain fell in their first hour, whichever is sent first" {
-  with_server(() => {
-    _ = login("a")
-    (first, second, conflict) = each(
-      (
-        ("02T01", "weather shower"),
-        ("12T00", "rain 0 240h"),
-        "02T01 weather shower)\n= retake: rain",
-      ),
-      (
-        ("12T00", "rain 0 240h"),
-        ("02T01", "weather shower"),
-        "12T00 rain 0 240h)\n= retake: weather",
-      ),
-    )
-    send_report("a", first.0, first.1)
-    expect enter("a", second.0, second.1).contains(conflict)
-    send_report("a", "02T00", "weather shower")
   })
 }
 

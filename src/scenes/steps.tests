@@ -82,6 +82,13 @@ pub fn without_numbers(bulletins: [Text]) -> List<Text> {
   bulletins.map(line => line.words().list()[2..].join(" "))
 }
 
+// Sends the report that's open on "a", and returns the totals that follow its own bulletin.
+pub fn send_for_totals() -> List<Text> {
+  lines = without_numbers(bulletins_in(say("a", "send")))
+  expect lines[0].starts_with("OBS ")
+  copy lines[1..]
+}
+
 // Returns the bulletins that the office can read.
 pub fn feed() -> List<Text> {
   _ = login("office", office)
