@@ -1,16 +1,11 @@
-import ./samples { draft_of, hour }
+import ./samples { answer_the_rest, complete_draft, draft_of, hour }
 
 const alone = Nearby {}
 
 // Returns the questions that are left after these answers, if each one is then answered as missing.
 fn questions(time: Str, given: Str) -> Text {
-  var draft = draft_of(time, given), asked = List<Text>()
-  while draft.next_question() is some(field) {
-    asked.push(field.name)
-    draft.answer(field, "/", alone)
-  }
-
-  asked.join(" ")
+  var draft = draft_of(time, given)
+  answer_the_rest(edit draft).map(field => field.name).join(" ")
 }
 
 test "the questions change with the hour" {
@@ -88,12 +83,6 @@ const noon_answers: List<(Field, Text)> = [
 
 type NoonAnswer = Int where 0 <= it < 12
 
-fn with_the_rest_missing(take draft: Draft) -> Draft {
-  var finished = draft
-  while finished.next_question() is some(field) { finished.answer(field, "/", alone) }
-  finished
-}
-
 test "the first list of retakes depends on the readings, and not on how they were entered" (
   typed: List<NoonAnswer>,
 ) {
@@ -104,8 +93,9 @@ test "the first list of retakes depends on the readings, and not on how they wer
   }
 
   // The pressure is never given, so no conflict has been shown yet.
-  entered_once = draft_of("2027-01-08T12", draft.summary())
-  expect with_the_rest_missing(draft).step(alone) == with_the_rest_missing(entered_once).step(alone)
+  entered_once = complete_draft("2027-01-08T12", draft.summary())
+  _ = answer_the_rest(edit draft)
+  expect draft.step(alone) == entered_once.step(alone)
 }
 
 test "doing as the server asks always ends in a report" (observation: Observation, is_noon: Bool) {

@@ -1,13 +1,10 @@
 import json
-import ./drafts
-import ./nearby { Nearby }
-import ./samples { draft_of }
+import ./samples { complete_draft }
 
 // Files a report that has just these answers, and returns the bulletins that it caused.
 fn send(edit state: State, time: Str, answers: Str, codes: CodeTable = CodeTable()) -> List<Text> {
-  var draft = draft_of(time, answers)
+  var draft = complete_draft(time, answers)
   nearby = state.nearby("91643", draft.hour, draft.observation)
-  while draft.step(nearby) is :ask(field) { draft.answer(field, "/", nearby) }
   while draft.step(nearby) is :confirm(extreme) { draft.confirm(extreme.field(), nearby) }
   file(edit state, "91643", draft.finish(nearby) else panic("it's ready"), codes)
 }
@@ -172,18 +169,14 @@ fn Entry.hour(self) -> Hour { samples.hour("2027-01-30T18").plus(3 * @slot) }
 
 // Returns none if the server wouldn't accept this entry.
 fn Entry.report(self, state: State) -> Report? {
-  var draft = drafts.Draft(@hour())
-  hours = if @is_whole_day { (@hour().of_day() + 23) % 24 + 1 } else { 6 }
-  while draft.step(Nearby {}) is :ask(field) {
-    text = match field {
-      :pressure if @pressure > 0 => "101{@pressure}"
-      :rain if @rain > 0 => "{["0", "trace", "2.5"][@rain - 1]} {hours}"
-      else => "/"
-    }
-
-    draft.answer(field, text, Nearby {})
+  var answers = ""
+  if @pressure > 0 { answers.add("pressure 101{@pressure};") }
+  if @rain > 0 and @hour().of_day() % 6 == 0 {
+    hours = if @is_whole_day { (@hour().of_day() + 23) % 24 + 1 } else { 6 }
+    answers.add("rain {["0", "trace", "2.5"][@rain - 1]} {hours}")
   }
 
+  draft = complete_draft(@hour().label(), answers)
   draft.finish(state.nearby("91643", @hour(), draft.observation))
 }
 

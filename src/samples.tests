@@ -23,11 +23,27 @@ pub fn draft_of(time: Str, answers: Str) -> Draft {
   draft
 }
 
+// Answers each question that's left with /, and returns those questions in the order they came.
+pub fn answer_the_rest(edit draft: Draft) -> List<Field> {
+  var asked = List<Field>()
+  while draft.step(Nearby {}) is :ask(field) {
+    draft.answer(field, "/", Nearby {})
+    asked.push(field)
+  }
+
+  asked
+}
+
+// A draft that has these answers, and / for any other question.
+pub fn complete_draft(time: Str, answers: Str) -> Draft {
+  var draft = draft_of(time, answers)
+  _ = answer_the_rest(edit draft)
+  draft
+}
+
 // Makes a report that was checked as if the station had no others.
 pub fn report(time: Str, answers: Str) -> Report {
-  var draft = draft_of(time, answers)
-  while draft.step(Nearby {}) is :ask(field) { draft.answer(field, "/", Nearby {}) }
-  draft.finish(Nearby {}) else panic("it's ready")
+  complete_draft(time, answers).finish(Nearby {}) else panic("it's ready")
 }
 
 pub fn filed(state: State, time: Str, answers: Str, codes: CodeTable = CodeTable()) -> State {
