@@ -186,67 +186,62 @@ fn split(line: Str) -> (Text, Text) {
   (words[2..4].join(" "), words[5..].join(" "))
 }
 
+// The groups of the latest bulletin on each subject.
+data Office { held: Map<Text, Text> = Map() }
+
+// Takes the bulletins that one report or withdrawal caused.
+fn Office.receive(edit self, lines: [Text]) {
+  for at, line in lines {
+    (subject, coded) = split(line)
+    if at > 0 { expect @held.get(subject) != coded }  // Nothing is reissued needlessly.
+    @held[subject] = coded
+  }
+}
+
+// What the office has if just these reports are sent, in order. Nothing is then issued twice.
+fn office_without_mistakes(reports: [Report]) -> Office {
+  var state = State {}, office = Office {}
+  for report in reports {
+    office.receive(file(edit state, "91643", report, CodeTable()))
+  }
+
+  expect state.bulletins.count() == office.held.size
+  office
+}
+
 test "after any corrections, the office has what it would have had without the mistakes" (
   entries: List<Entry>,
 ) {
-  var state = State {}, office = Map<Text, Text>()
+  var state = State {}, office = Office {}
   for entry in entries {
     report = entry.report(state) else continue
-    for at, line in file(edit state, "91643", report, CodeTable()) {
-      (subject, coded) = split(line)
-      if at > 0 { expect office.get(subject) != coded }  // Nothing is reissued needlessly.
-      office[subject] = coded
-    }
+    office.receive(file(edit state, "91643", report, CodeTable()))
   }
 
-  var clean = State {}, expected = Map<Text, Text>()
-  for report in state.reports.all().values() {
-    for line in file(edit clean, "91643", report, CodeTable()) {
-      (subject, coded) = split(line)
-      expect not expected.has(subject)
-      expected[subject] = coded
-    }
-  }
-
-  expect office == expected
+  expect office == office_without_mistakes(state.reports.all().values())
 }
 
 test "after any withdrawals, the office has what it would have had, and nothing of those reports" (
   entries: List<(Entry, Bool)>,
 ) {
-  var state = State {}, office = Map<Text, Text>()
+  var state = State {}, office = Office {}
   for (entry, is_withdrawal) in entries {
     sent = state.reports.all().values()
-    lines = if is_withdrawal and not sent.is_empty() {
-      withdraw(edit state, "91643", sent[entry.slot % sent.size].hour, CodeTable())
-    } else {
-      file(edit state, "91643", entry.report(state) else continue, CodeTable())
-    }
-
-    for at, line in lines {
-      (subject, coded) = split(line)
-      if at > 0 { expect office.get(subject) != coded }
-      office[subject] = coded
+    if is_withdrawal and not sent.is_empty() {
+      office.receive(withdraw(edit state, "91643", sent[entry.slot % sent.size].hour, CodeTable()))
+    } else if entry.report(state) is some(report) {
+      office.receive(file(edit state, "91643", report, CodeTable()))
     }
   }
 
   // A total may have been closed by a withdrawn report, so a later one closes them all here.
-  var clean = State {}, expected = Map<Text, Text>()
   closing = samples.report("2027-02-28T03", "")
-  for report in state.reports.all().values() + [closing] {
-    for line in file(edit clean, "91643", report, CodeTable()) {
-      expected[split(line).0] = split(line).1
-    }
-  }
-
-  for subject, coded in office {
+  expected = office_without_mistakes(state.reports.all().values() + [closing])
+  for subject, coded in office.held {
     is_empty = [" NIL=", " 8/024=", " 8/744="].any(end => coded.ends_with(end))
-    expect if expected.get(subject) is some(due) { coded == due } else { is_empty }
+    expect if expected.held.get(subject) is some(due) { coded == due } else { is_empty }
   }
 
-  for line in file(edit state, "91643", closing, CodeTable()) {
-    office[split(line).0] = split(line).1
-  }
-
-  expect expected.all((subject, coded) => office.get(subject) == coded)
+  office.receive(file(edit state, "91643", closing, CodeTable()))
+  expect expected.held.all((subject, coded) => office.held.get(subject) == coded)
 }

@@ -106,17 +106,20 @@ fn end_of_january() -> State {
   state
 }
 
-// Files a report, but issues only these of the bulletins that it causes.
-fn filed_with_only(before: State, time: Str, answers: Str, subjects: [Subject]) -> State {
-  whole = filed(before, time, answers)
-  var after = copy before
-  after.reports.put(("91643", hour(time)), report(time, answers))
+// The change from `before` to `whole`, but with only these of the bulletins that it issued.
+fn with_only(before: State, whole: State, subjects: [Subject]) -> State {
+  var after = copy whole
+  after.bulletins = copy before.bulletins
   for subject in subjects {
     groups = whole.bulletins.latest_groups("91643", subject) else panic("it was issued")
     _ = after.bulletins.issue("91643", subject, groups)
   }
 
   after
+}
+
+fn filed_with_only(before: State, time: Str, answers: Str, subjects: [Subject]) -> State {
+  with_only(before, filed(before, time, answers), subjects)
 }
 
 // Returns the rule that's broken if a correction of the first report issues these bulletins.
@@ -207,15 +210,11 @@ test "a withdrawal can't leave out a bulletin, even for a total that only its re
   expect broken_rule(before, whole) == ""
 
   changed = [Subject.observation(hour("2027-02-01T00")), day("2027-01-31"), month("2027-01")]
-  left_out = each(0..3)
-  var after = copy before
-  after.reports.remove(("91643", hour("2027-02-01T00")))
-  for at, subject in changed {
-    groups = whole.bulletins.latest_groups("91643", subject) else panic("it was issued")
-    if at != left_out { _ = after.bulletins.issue("91643", subject, groups) }
+  expect broken_rule(before, with_only(before, whole, changed)) == ""
+  for one in changed {
+    expect broken_rule(before, with_only(before, whole, changed.filter(it => it != one)))
+      == "whatever has changed is issued"
   }
-
-  expect broken_rule(before, after) == "whatever has changed is issued"
 }
 
 test "a withdrawn report can't be issued again, either as it was or as NIL" {
