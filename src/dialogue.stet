@@ -8,7 +8,7 @@ import ./nearby { Nearby }
 import ./prompts
 import ./readings { Field }
 import ./refusal { Refusal }
-import ./requests { Request }
+import ./requests { RefusedOpening, Request }
 import ./state { State }
 
 const max_drafts = 48  // for each station
@@ -41,6 +41,19 @@ pub fn Session.is_displaced(self, state: State) -> Bool {
   state.logins.get(@station) is some(newest) and newest > @connection
 }
 
+// Reads a line. One that asks for a report sets the open one aside, unfinished but saved. That
+// holds even if it's refused, here or by `apply`, so that answers that were typed ahead can't go
+// into the previous report.
+pub fn Session.parse(edit self, line: Str, now: Moment) -> Request {
+  request = requests.parse(line, now) catch RefusedOpening(opening) {
+    @open = none
+    fail opening.refusal
+  }
+
+  if request is :observe(_) | :correct(_) { @open = none }
+  request
+}
+
 // Carries out a request, and returns the lines that come before the next prompt. If it fails, the
 // caller has to discard its edits.
 pub fn Session.apply(edit self, edit state: State, request: Request) -> List<Text> {
@@ -64,9 +77,6 @@ pub fn Session.apply(edit self, edit state: State, request: Request) -> List<Tex
     :named_answer(field, text) => @answer_by_name(edit state, field, text)
   }
 }
-
-// Leaves the open report unfinished. It stays saved.
-pub fn Session.set_aside(edit self) { @open = none }
 
 // ## Prompts
 

@@ -8,7 +8,7 @@ const key: (Station, Hour) = ("91643", hour("2027-01-08T03"))
 fn Session.reply(edit self, edit state: State, lines: Str) -> Text {
   var reply = List<Text>()
   for line in lines.split(';') {
-    request = requests.parse(line, Moment.from_seconds(Int(key.1) * 3600))
+    request = @parse(line, Moment.from_seconds(Int(key.1) * 3600))
     reply = @apply(edit state, request) catch Refusal(refusal) { ["! {refusal.reason}"] }
     reply += @prompt(state)
   }

@@ -16,6 +16,9 @@ pub type Request =
   | answer(Text)  // to the question that was just asked
   | named_answer(Field, Text)
 
+// An OBS or a CORRECT whose hour is refused. Unlike any other slip, it sets the open report aside.
+pub data RefusedOpening { refusal: Refusal }
+
 pub fn parse(line: Str, now: Moment) -> Request {
   lowered = line.lower_ascii()
   words = lowered.words().list()
@@ -23,7 +26,7 @@ pub fn parse(line: Str, now: Moment) -> Request {
     [] => :repeat
     ["help" | "?"] => :help
     ["obs"] => :observe(hours.latest(now))
-    ["obs", ..] => :observe(parse_hour(words[1..].join(" "), now))
+    ["obs", ..] => :observe(parse_hour_to_open(words[1..].join(" "), now))
     ["correct", name, ..] if Field.from_name(name) is some(field) => {
       if words.size == 2 {
         fail Refusal("to change a reading, give its name and its new value, as in: dry 28.4")
@@ -31,7 +34,7 @@ pub fn parse(line: Str, now: Moment) -> Request {
 
       :named_answer(field, words[2..].join(" "))
     }
-    ["correct", ..] => :correct(parse_hour(words[1..].join(" "), now))
+    ["correct", ..] => :correct(parse_hour_to_open(words[1..].join(" "), now))
     ["show", ..] => :show(parse_hour(words[1..].join(" "), now))
     ["withdraw", ..] => :withdraw(parse_whole_hour(words[1..].join(" "), now))
     ["confirm"] => :confirm(none)
@@ -53,6 +56,10 @@ fn parse_hour(text: Str, now: Moment) -> Hour {
   hour
 }
 
+fn parse_hour_to_open(text: Str, now: Moment) -> Hour {
+  parse_hour(text, now) catch refusal { fail RefusedOpening { refusal } }
+}
+
 // An hour that's cut short may still read as one, and a withdrawal has no review to show the slip.
 fn parse_whole_hour(text: Str, now: Moment) -> Hour {
   is_whole = hours.parse(text, now) is some(hour) and hour.label().equals_no_case_ascii(text)
@@ -61,13 +68,4 @@ fn parse_whole_hour(text: Str, now: Moment) -> Hour {
   }
 
   parse_hour(text, now)
-}
-
-// Returns whether the line asks for a report to be opened, even if its hour can't be read.
-pub fn opens_a_report(line: Str) -> Bool {
-  match line.lower_ascii().words().list() {
-    ["correct", name, ..] => Field.from_name(name) is none
-    ["obs" | "correct", ..] => true
-    else => false
-  }
 }

@@ -9,7 +9,6 @@ import ./codes { CodeTable }
 import ./dialogue { Displaced, Session }
 import ./office
 import ./refusal { Refusal }
-import ./requests
 import ./state { database }
 
 const max_line_size = 512
@@ -111,9 +110,7 @@ fn serve_observer(
 }
 
 fn respond(edit session: Session, author: rules.Actor<Text>, line: Str) -> List<Text> {
-  // If this line is refused, the answers that were typed ahead mustn't go into the previous report.
-  if requests.opens_a_report(line) { session.set_aside() }
-  request = requests.parse(line, Clock.now())
+  request = session.parse(line, Clock.now())
 
   // A change may be run again or discarded, so it works on a copy of the session.
   (next, reply) = database.change(author, (state, tx) => {
