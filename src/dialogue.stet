@@ -33,11 +33,15 @@ pub fn Session.sign_in(self, edit state: State) {
   claim fails == @is_displaced(old state)
   claim if succeeds { state.logins.row(@station) == @connection }
 
-  if @is_displaced(state) { fail Displaced {} }
+  @check_is_newest(state)
   state.logins.put(@station, @connection)
 }
 
-pub fn Session.is_displaced(self, state: State) -> Bool {
+pub fn Session.check_is_newest(self, state: State) {
+  if @is_displaced(state) { fail Displaced {} }
+}
+
+fn Session.is_displaced(self, state: State) -> Bool {
   state.logins.get(@station) is some(newest) and newest > @connection
 }
 
@@ -62,7 +66,7 @@ pub fn Session.apply(edit self, edit state: State, request: Request) -> List<Tex
     fails Displaced and identical(state, old state)
   }
 
-  if @is_displaced(state) { fail Displaced {} }
+  @check_is_newest(state)
   match request {
     :repeat => []
     :help => @help(state)

@@ -4,6 +4,7 @@ import net
 import server/config
 import server/listener
 import server/rules
+import server/saved_state
 import ./callers
 import ./codes { CodeTable }
 import ./dialogue { Displaced, Session }
@@ -17,8 +18,6 @@ const max_line_size = 512
 const signed_in_timeout = 30m
 
 pub const options: listener.Options = listener.Options { shutdown_timeout: 4s }
-
-const displaced = "! signed in on a newer connection\r\n"
 
 // Numbers the connections in the order that they're opened.
 pub shared port Arrivals = ArrivalCount { next }
@@ -46,7 +45,7 @@ pub fn handle_connection(
       serve_observer(edit connection, Session(station, codes, number), author) catch e {
         // Hang up, or lines that were typed ahead would answer the wrong questions.
         match e {
-          Displaced(_) => connection.send(displaced)
+          Displaced(_) => connection.send("! signed in on a newer connection\r\n")
           error.Error(failure) => {
             Log.line("can't save a change: {failure}")
             connection.send("! that may not have been saved: connect again and check\r\n")
@@ -59,25 +58,31 @@ pub fn handle_connection(
   }
 }
 
-// Sends the lines and returns the caller's next one, or none if it ends the connection. That's
-// QUIT, or any line at all once the session has been displaced.
-fn ask(
-  edit connection: listener.Connection,
-  lines: [Text],
-  session: read Session? = none,
-) -> Text? {
+// Sends the lines and returns the caller's next one, or none if that's QUIT.
+fn ask(edit connection: listener.Connection, lines: [Text]) -> Text? {
+  input = exchange(edit connection, lines)
+  line_or_goodbye(edit connection, input)
+}
+
+type Input = line(Text) | quit | too_long
+
+fn exchange(edit connection: listener.Connection, lines: [Text]) -> Input {
   connection.send("{lines.join("\r\n")}\r\n")
   connection.mark_idle()  // A shutdown doesn't wait for a connection that is between lines.
-  bytes: List<u8>? = connection.read_line(max_line_size) catch :too_long { none }
-  if session?.is_displaced(database.state()) == true {
-    connection.send(displaced)
-    return none
-  }
+  bytes = connection.read_line(max_line_size) catch :too_long { return :too_long }
+  line = bytes.utf8_lossy()
+  if line.trim().equals_no_case_ascii("quit") { :quit } else { :line(line) }
+}
 
-  line = (bytes else fail listener.EndReason.too_long).utf8_lossy()
-  if not line.trim().equals_no_case_ascii("quit") { return line }
-  connection.send("= bye\r\n")
-  none
+fn line_or_goodbye(edit connection: listener.Connection, take input: Input) -> Text? {
+  match take input {
+    :line(line) => line
+    :quit => {
+      connection.send("= bye\r\n")
+      none
+    }
+    :too_long => fail listener.EndReason.too_long
+  }
 }
 
 fn serve_office(edit connection: listener.Connection) {
@@ -97,14 +102,19 @@ fn serve_observer(
 
   // As a change, this waits for any that an older connection has begun. It writes nothing to disk.
   database.change(author, (state, tx) => {
-    if tx.user_id != session.station { panic("a session is for the station that signed in") }
+    check_author(session, tx)
     tx.allow_when_full()
     session.sign_in(edit state)
   })
 
   var reply: List<Text> = ["= station {session.station}"]
   loop {
-    line = ask(edit connection, reply + session.prompt(database.state()), session) else return
+    input = exchange(edit connection, reply + session.prompt(database.state()))
+
+    // This turns away the lines that never reach the store, such as QUIT or one that can't be read.
+    // `Session.apply` checks again, since a newer login may land while a change waits its turn.
+    session.check_is_newest(database.state())
+    line = line_or_goodbye(edit connection, input) else return
     reply = respond(edit session, author, line) catch Refusal(refusal) { ["! {refusal.reason}"] }
   }
 }
@@ -114,7 +124,7 @@ fn respond(edit session: Session, author: rules.Actor<Text>, line: Str) -> List<
 
   // A change may be run again or discarded, so it works on a copy of the session.
   (next, reply) = database.change(author, (state, tx) => {
-    if tx.user_id != session.station { panic("a session is for the station that signed in") }
+    check_author(session, tx)
     var next = copy session
     reply = next.apply(edit state, request)
     (next, reply)
@@ -122,6 +132,12 @@ fn respond(edit session: Session, author: rules.Actor<Text>, line: Str) -> List<
 
   session = next
   reply
+}
+
+// A session and its author come from one token, but the prover can't see that. It needs this check
+// to show that a change touches only its caller's station.
+fn check_author(session: Session, tx: saved_state.Tx) {
+  if tx.user_id != session.station { panic("a session is for the station that signed in") }
 }
 
 pub fn send_goodbye(socket: net.Conn, reason: listener.EndReason) {
