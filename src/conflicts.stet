@@ -2,6 +2,7 @@
 import ./believable
 import ./derived
 import ./nearby { Nearby, Neighbor }
+import ./overlaps
 import ./rain { Gauge }
 import ./readings { Field, Observation, Tenths, max_min_hours }
 import ./retakes { Suspects }
@@ -130,7 +131,7 @@ fn Conflict.test(self, seen: Observation, nearby: Nearby) -> Bool? {
     }
     :obscured_but_fine => seen.cloud == :obscured and seen.weather == :fine
     :rain_with_dry_gauge => (try seen.weather).is_falling and (try seen.rain).amount is :zero
-    :rain_overlap => not rain.can_join(try seen.rain, try nearby.rain_end, nearby.other_rain)
+    :rain_overlap => not overlaps.can_join(try seen.rain, try nearby.rain_end, nearby.other_rain)
     :max_below_sent_dry | :min_above_sent_dry | :dry_above_sent_max | :dry_below_sent_min
         | :max_below_sent_min | :min_above_sent_max | :rain_in_sent_zero | :zero_over_sent_rain => {
       nearby.neighbors.any(other => @sent_field(seen, other) is not none)

@@ -6,6 +6,7 @@ import ./derived { Trends }
 import ./drafts { Draft, Step }
 import ./hours { Hour }
 import ./nearby { Nearby }
+import ./overlaps
 import ./rain
 import ./readings { Field }
 
@@ -91,7 +92,7 @@ fn describe(draft: Draft, found: [Conflict], nearby: Nearby) -> List<Text> {
 fn rain_already_sent(draft: Draft, nearby: Nearby) -> List<Text> {
   (some(gauge), some(end)) =
     (draft.observation.rain, nearby.rain_end) else panic("missing rain is in no conflict")
-  found = rain.find_conflict(nearby.other_rain + [gauge.period(end)]) else panic("it conflicts")
+  found = overlaps.find_conflict(nearby.other_rain + [gauge.period(end)]) else panic("it conflicts")
   ends = Set.of(found.map(period => period.end))
   day = rain.day_span(rain.day_of(draft.hour))
   nearby.other_rain

@@ -9,6 +9,7 @@ import ./derived { Pressures }
 import ./drafts { Draft, Report }
 import ./hours { Hour }
 import ./nearby { Nearby, Neighbor, Reach, reach }
+import ./overlaps
 import ./rain { Boundary, Period, Span }
 import ./readings { Hectopascals, Observation }
 import ./totals { Total }
@@ -53,7 +54,7 @@ pub State is saved_state.Stored {
     rain_agrees = after.reports.all_changes(before.reports, ((station, hour), _, _) => {
       end = rain.boundary_at(hour) else return true
       period = after.rain_period(station, end) else return true
-      rain.can_all_be_true(after.rain_chain(station, period))
+      overlaps.can_all_be_true(after.rain_chain(station, period))
     })
 
     tx.guard_rule("a station's rain reports agree with each other", rain_agrees)

@@ -1,7 +1,8 @@
 // Rain totals, which count each stretch of time once however the reports overlap.
 part totals_terms, proofs/totals, proofs/months
 
-import ./rain { Amount, Boundary, Millimeters, Period, Rainfall, Span }
+import ./rain { Amount, Boundary, Millimeters, Period, Span }
+import ./rainfall { Rainfall, explains }
 
 // `amount` is none if there was no report to count. If any hours are missing, more may have fallen.
 pub data Total {

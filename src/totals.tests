@@ -1,3 +1,4 @@
+import ./overlaps
 import ./samples { any_day, periods }
 
 const first_day = Span { start: 0, end: 4 }
@@ -89,7 +90,7 @@ fn choices(reports: [Period], span: Span) -> List<(Int, Int)> {
 }
 
 test "every small day agrees with the model" {
-  for reports in any_day().filter(reports => rain.can_all_be_true(reports)) {
+  for reports in any_day().filter(reports => overlaps.can_all_be_true(reports)) {
     total = of_span(reports, first_day)
     tenths = if total.amount is some(:measured(depth)) { depth.units } else { 0 }
     all = choices(reports, first_day)

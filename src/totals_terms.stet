@@ -27,7 +27,7 @@ spec fn is_rain_of(counted: [Span], total: Total, periods: [Period], start: Int,
   are_apart(counted, start, end)
     and total.missing_hours == 6 * (end - start - quarters_in(counted))
     and every rainfall: Rainfall {
-      if rain.explains(rainfall, periods) {
+      if explains(rainfall, periods) {
         -(rainfall.fineness - 1) * (end - start)
           <= 2 * tenths(total.amount) * rainfall.fineness - rain_in(counted, rainfall)
           <= rainfall.fineness * (end - start)

@@ -82,7 +82,7 @@ proof fn larger_is_complete(
   claim is_true_to_rain(chosen, periods, start, end)
 
   prove every rainfall: Rainfall {
-    if rain.explains(rainfall, periods) {
+    if explains(rainfall, periods) {
       2 * tenths(larger.amount) * rainfall.fineness - (rainfall.by(end) - rainfall.by(start))
         <= rainfall.fineness * (end - start)
     }
@@ -102,7 +102,7 @@ proof fn larger_is_complete(
     }
   } by {
     prove every rainfall: Rainfall {
-      if rain.explains(rainfall, periods) {
+      if explains(rainfall, periods) {
         rain_in(counted, rainfall) == rainfall.by(end) - rainfall.by(start)
       }
     } by {

@@ -1,3 +1,4 @@
+import ./rain { Amount, Millimeters }
 import ./samples { any_day, periods }
 
 test "a longer period can't have less rain than those inside it" {
