@@ -2,21 +2,28 @@
 
 // The level at `to` is at least `rise` above the level at `from`, or more than that if the bound is
 // strict. A rise may be negative.
-pub data Bound { from: Size, to: Size, rise: Int, is_strict: Bool = false }
+pub data Bound {
+  from: Size,
+  to: Size,
+  rise: Int,
+  is_strict: Bool = false,
+  source: Size? = none,  // the caller's own number for what gave it, which `solve` doesn't read
+}
 
-// A cycle has the positions of bounds that together would put a point above itself.
-pub type Outcome = levels(List<Int>) | cycle(List<Size>)
+pub type Outcome =
+  | levels(in_steps: List<Int>, steps_per_rise: Size)
+  | cycle(List<Size>)  // the positions of bounds that together would put a point above itself
 
 // The first point is at level 0, and the bounds have to lead from it to every other.
-//
-// Levels are counted in steps, of which `point_count` make a rise of 1, and a strict bound asks for
-// one more step. No finer steps would help. A cycle has at most `point_count` bounds, so their
-// extra steps never come to more than a rise of 1.
 //
 // This is Bellman-Ford, which raises points until every bound is met, with Tarjan's subtree
 // disassembly. Without that, each raise would ripple through all the later points, and a long chain
 // would take quadratic time.
 pub fn solve(point_count: Size, bounds: [Bound]) -> Outcome {
+  // A strict bound asks for one more step. No finer steps would help, since a cycle has at most
+  // `point_count` bounds, and so their extra steps never come to more than a rise of 1.
+  steps_per_rise = point_count
+
   var leaving = List.filled(point_count, List<Size>())
   for at, bound in bounds { leaving[bound.from].push(at) }
 
@@ -30,7 +37,7 @@ pub fn solve(point_count: Size, bounds: [Bound]) -> Outcome {
     if from > 0 and causes[from] is none { continue }
     for at in leaving[from] {
       to = bounds[at].to
-      level = levels[from] + bounds[at].rise * point_count + Int(bounds[at].is_strict)
+      level = levels[from] + bounds[at].rise * steps_per_rise + Int(bounds[at].is_strict)
       if level <= levels[to] { continue }
 
       // Each point whose level was worked out from this one will be raised again. It loses its
@@ -45,7 +52,7 @@ pub fn solve(point_count: Size, bounds: [Bound]) -> Outcome {
     }
   }
 
-  :levels(levels)
+  :levels(levels, steps_per_rise)
 }
 
 // Fills `found` with a point and all that it has raised, whether directly or through others.

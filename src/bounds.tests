@@ -5,7 +5,7 @@ fn never_falling(point_count: Size) -> List<Bound> {
 
 test "each point is raised no more than it has to be" {
   bounds = [Bound { from: 0, to: 3, rise: 10 }, Bound { from: 3, to: 1, rise: -4 }]
-  expect solve(4, bounds + never_falling(4)) == :levels([0, 6, 6, 10].map(level => 4 * level))
+  expect solve(4, bounds + never_falling(4)) == :levels([0, 6, 6, 10].map(level => 4 * level), 4)
 }
 
 test "a cycle has just the bounds that contradict each other" {
@@ -19,7 +19,8 @@ test "a cycle has just the bounds that contradict each other" {
 
 test "strict bounds on every point still fit within a rise of 1, but not of 0" {
   rising = List.filled_by(99, from => Bound { from, to: from + 1, rise: 0, is_strict: true })
-  expect solve(100, rising + [Bound { from: 99, to: 0, rise: -1, is_strict: true }]) is :levels(_)
+  expect solve(100, rising + [Bound { from: 99, to: 0, rise: -1, is_strict: true }])
+    is :levels(_, _)
   expect solve(100, rising + [Bound { from: 99, to: 0, rise: 0 }]) is :cycle(_)
 }
 
@@ -32,9 +33,10 @@ test "the levels meet every bound, or else the cycle shows that none could" (
   bounds = drawn.map(((from, to, rise, is_strict)) => Bound { from, to, rise, is_strict })
     + never_falling(12)
   match solve(12, bounds) {
-    :levels(levels) => {
+    :levels(levels, steps_per_rise) => {
+      expect steps_per_rise > 0
       for bound in bounds {
-        spare = levels[bound.to] - levels[bound.from] - 12 * bound.rise
+        spare = levels[bound.to] - levels[bound.from] - steps_per_rise * bound.rise
         expect spare > 0 or (spare == 0 and not bound.is_strict)
       }
     }

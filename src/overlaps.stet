@@ -13,14 +13,14 @@ pub fn find_conflict(periods: [Period]) -> List<Period>? {
   start = periods.map(period => period.start).min() else 0
   end = periods.map(period => period.end).max() else 0
 
-  // Each report gives two bounds on the rain that had fallen. After those, no quarter loses any.
   var known = List<Bound>()
-  for period in periods {
+  for at, period in periods {
     (low, high) = bounds_of(period, start)
-    known.push(low)
-    known.push(high)
+    known.push(Bound { ..low, source: at })
+    known.push(Bound { ..high, source: at })
   }
 
+  // No quarter loses any rain. That holds whatever is reported, so these bounds have no source.
   for from in 0..end - start {
     invariant follow_from(known, periods, start)
 
@@ -29,11 +29,13 @@ pub fn find_conflict(periods: [Period]) -> List<Period>? {
 
   match bounds.solve(end - start + 1, known) {
     :cycle(found) => {
-      if not is_impossible(found.map(at => known[at])) { panic("no levels meet a cycle's bounds") }
-      found.filter_map(at => periods.get(at / 2))
+      cycle = found.map(at => known[at])
+      if not is_impossible(cycle) { panic("no levels meet a cycle's bounds") }
+      cycle.filter_map(bound => periods[try bound.source])
     }
-    :levels(fallen) => {
-      rainfall = Rainfall { start, fallen, fineness: fallen.size }
+    :levels(fallen, steps_per_rise) => {
+      // A rise of 1 is 0.05 mm.
+      rainfall = Rainfall { start, fallen, fineness: steps_per_rise }
       if not gives(rainfall, periods) { panic("the levels meet every bound") }
       none
     }
