@@ -7,12 +7,15 @@ import ./rain { Amount, Boundary, Period }
 pub data Rainfall { start: Boundary, fallen: List<Int>, fineness: Int }
   where fallen.size > 0 and fineness > 0
 
+// How many steps make this many tenths of a millimeter.
+pub spec fn Rainfall.steps_in(self, tenths: Int) -> Int { 2 * tenths * @fineness }
+
 // How a gauge reads this many steps of rain.
-spec fn is_read_as(steps: Int, fineness: Int, amount: Amount) -> Bool {
+spec fn Rainfall.is_read_as(self, steps: Int, amount: Amount) -> Bool {
   match amount {
     :zero => steps == 0
-    :trace => 0 < steps < fineness
-    :measured(depth) => -fineness <= steps - 2 * depth.units * fineness < fineness
+    :trace => 0 < steps < @fineness
+    :measured(depth) => -@fineness <= steps - @steps_in(depth.units) < @fineness
   }
 }
 
@@ -29,10 +32,6 @@ pub spec fn Rainfall.never_falls(self) -> Bool {
 // Whether this rainfall would give these reports.
 pub spec fn explains(rainfall: Rainfall, periods: [Period]) -> Bool {
   rainfall.never_falls() and every period in periods {
-    is_read_as(
-      rainfall.by(period.end) - rainfall.by(period.start),
-      rainfall.fineness,
-      period.amount,
-    )
+    rainfall.is_read_as(rainfall.by(period.end) - rainfall.by(period.start), period.amount)
   }
 }

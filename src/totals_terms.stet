@@ -5,10 +5,10 @@ spec fn tenths(amount: Amount?) -> Int {
   if amount is some(:measured(depth)) { depth.units } else { 0 }
 }
 
-// Whether this rainfall would give these reports with no rounding, if each step were 0.1 mm.
+// Whether this rainfall would give these reports with no rounding.
 spec fn gives_exactly(rainfall: Rainfall, periods: [Period]) -> Bool {
   rainfall.never_falls() and every period in periods {
-    rainfall.by(period.end) - rainfall.by(period.start) == tenths(period.amount)
+    rainfall.by(period.end) - rainfall.by(period.start) == rainfall.steps_in(tenths(period.amount))
   }
 }
 
@@ -16,7 +16,8 @@ spec fn is_never_more(total: Total, periods: [Period], start: Int, end: Int) -> 
   every rainfall: Rainfall {
     if gives_exactly(rainfall, periods) {
       fell = rainfall.by(end) - rainfall.by(start)
-      tenths(total.amount) <= fell and (total.missing_hours > 0 or tenths(total.amount) == fell)
+      counted = rainfall.steps_in(tenths(total.amount))
+      counted <= fell and (total.missing_hours > 0 or counted == fell)
     }
   }
 }
@@ -29,7 +30,7 @@ spec fn is_rain_of(counted: [Span], total: Total, periods: [Period], start: Int,
     and every rainfall: Rainfall {
       if explains(rainfall, periods) {
         -(rainfall.fineness - 1) * (end - start)
-          <= 2 * tenths(total.amount) * rainfall.fineness - rain_in(counted, rainfall)
+          <= rainfall.steps_in(tenths(total.amount)) - rain_in(counted, rainfall)
           <= rainfall.fineness * (end - start)
       }
     }

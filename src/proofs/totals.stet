@@ -83,7 +83,7 @@ proof fn larger_is_complete(
 
   prove every rainfall: Rainfall {
     if explains(rainfall, periods) {
-      2 * tenths(larger.amount) * rainfall.fineness - (rainfall.by(end) - rainfall.by(start))
+      rainfall.steps_in(tenths(larger.amount)) - (rainfall.by(end) - rainfall.by(start))
         <= rainfall.fineness * (end - start)
     }
   } by {
