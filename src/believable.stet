@@ -2,7 +2,7 @@
 // in conflicts.stet or the columns in sky.stet, so that a slip in those breaks a proof.
 import ./derived
 import ./nearby { Nearby, Neighbor }
-import ./overlaps
+import ./rainfall { Rainfall, explains }
 import ./readings { Celsius, Observation }
 import ./sky { Cover, Layer, Weather }
 
@@ -72,7 +72,7 @@ spec fn could_rain(seen: Observation) -> Bool {
 spec fn rain_agrees(seen: Observation, nearby: Nearby) -> Bool {
   seen.rain is not some(gauge)
     or nearby.rain_end is not some(end)
-    or overlaps.can_join(gauge, end, nearby.other_rain)
+    or any rainfall: Rainfall { explains(rainfall, nearby.other_rain + [gauge.period(end)]) }
 }
 
 pub spec fn neighbor_agrees(seen: Observation, other: Neighbor) -> Bool {

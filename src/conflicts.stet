@@ -3,7 +3,7 @@ import ./believable
 import ./derived
 import ./nearby { Nearby, Neighbor }
 import ./overlaps
-import ./rain { Gauge }
+import ./rain { Gauge, Period }
 import ./readings { Field, Observation, Tenths, max_min_hours }
 import ./retakes { Suspects }
 import ./sky { Layers, Weather }
@@ -60,12 +60,18 @@ pub fn Conflict.suspects(self) -> Suspects {
   }
 }
 
-pub fn find(observation: Observation, nearby: Nearby) -> List<Conflict> {
-  // **Every contradiction is found,** and a believable observation is never queried.
-  claim result.is_empty() == believable.is_believable(observation, nearby)
+pub data Findings {
+  conflicts: List<Conflict>,
+  clashing_rain: List<Period> = [],  // enough periods to show a `rain_overlap`, if there is one
+}
 
+pub fn find(observation: Observation, nearby: Nearby) -> Findings {
+  // **Every contradiction is found,** and a believable observation is never queried.
+  claim result.conflicts.is_empty() == believable.is_believable(observation, nearby)
+
+  spec rain_clashes = find_clashing_rain(observation, nearby) is not none
   claim every conflict: Conflict {
-    result.has(conflict) == (conflict.test(observation, nearby) == true)
+    result.conflicts.has(conflict) == (conflict.test(observation, nearby, rain_clashes) == true)
   }
 
   prove every other in nearby.neighbors {
@@ -73,7 +79,15 @@ pub fn find(observation: Observation, nearby: Nearby) -> List<Conflict> {
       == Conflict.all.all(conflict => conflict.sent_field(observation, other) is none)
   }
 
-  Conflict.all.filter(conflict => conflict.test(observation, nearby) == true)
+  clashing = find_clashing_rain(observation, nearby)
+  conflicts = Conflict.all.filter(it => it.test(observation, nearby, clashing is not none) == true)
+  Findings { conflicts, clashing_rain: clashing else [] }
+}
+
+// Returns none unless the observation has rain that doesn't fit the station's other periods.
+fn find_clashing_rain(seen: Observation, nearby: Nearby) -> List<Period>? {
+  own = (try seen.rain).period(try nearby.rain_end)
+  overlaps.find_conflict(nearby.other_rain + [own])
 }
 
 // The suspects are the right ones to retake: a conflict stays for as long as they do. The pressure
@@ -88,25 +102,28 @@ pub proof fn only_a_suspect_settles(
   require conflict is not :no_moisture or changed.pressure == seen.pressure
 
   claim if find(seen, nearby) returns before and find(changed, nearby) returns after {
-    after.has(conflict) == before.has(conflict)
+    after.conflicts.has(conflict) == before.conflicts.has(conflict)
   }
 
   prove every other in nearby.neighbors {
     conflict.sent_field(changed, other) == conflict.sent_field(seen, other)
   }
 
-  prove conflict.test(changed, nearby) == conflict.test(seen, nearby)
+  prove every rain_clashes: Bool {
+    conflict.test(changed, nearby, rain_clashes) == conflict.test(seen, nearby, rain_clashes)
+  }
 }
 
 // And any one of them is enough, since the observer can withhold it.
 pub proof fn any_suspect_settles(conflict: Conflict, seen: Observation, nearby: Nearby) {
   require any field in conflict.suspects() { seen.get(field) is none }
 
-  claim not find(seen, nearby).has(conflict)
+  claim if find(seen, nearby) returns found { not found.conflicts.has(conflict) }
 }
 
-// Returns none if a reading that the test needs is missing.
-fn Conflict.test(self, seen: Observation, nearby: Nearby) -> Bool? {
+// Returns none if a reading that the test needs is missing. The rain is searched beforehand, so
+// that `find` can keep what that turns up.
+fn Conflict.test(self, seen: Observation, nearby: Nearby, rain_clashes: Bool) -> Bool? {
   match self {
     :wet_above_dry => try seen.wet > try seen.dry
     :no_moisture => try seen.wet < try seen.dry and derived.humidity(seen) is none
@@ -131,7 +148,7 @@ fn Conflict.test(self, seen: Observation, nearby: Nearby) -> Bool? {
     }
     :obscured_but_fine => seen.cloud == :obscured and seen.weather == :fine
     :rain_with_dry_gauge => (try seen.weather).is_falling and (try seen.rain).amount is :zero
-    :rain_overlap => not overlaps.can_join(try seen.rain, try nearby.rain_end, nearby.other_rain)
+    :rain_overlap => rain_clashes
     :max_below_sent_dry | :min_above_sent_dry | :dry_above_sent_max | :dry_below_sent_min
         | :max_below_sent_min | :min_above_sent_max | :rain_in_sent_zero | :zero_over_sent_rain => {
       nearby.neighbors.any(other => @sent_field(seen, other) is not none)

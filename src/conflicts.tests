@@ -1,7 +1,7 @@
 import ./samples { draft_of }
 
 fn found(answers: Str, time: Str = "2027-01-08T12") -> List<Conflict> {
-  find(draft_of(time, answers).observation, Nearby {})
+  find(draft_of(time, answers).observation, Nearby {}).conflicts
 }
 
 test "temperatures" {
@@ -42,7 +42,7 @@ test "the sky against the instruments" {
 // The conflicts of a report with one that was sent for this many hours later.
 fn found_beside(answers: Str, hours_later: Int, sent: Str) -> List<Conflict> {
   other = Neighbor { hours_later, observation: draft_of("2027-01-09T00", sent).observation }
-  find(draft_of("2027-01-08T00", answers).observation, Nearby { neighbors: [other] })
+  find(draft_of("2027-01-08T00", answers).observation, Nearby { neighbors: [other] }).conflicts
 }
 
 test "a period against a report that it covers, whichever was sent" {
@@ -60,12 +60,12 @@ test "a period against a report that it covers, whichever was sent" {
 test "withholding any suspect settles its conflict, and starts no other" (
   observation: Observation,
 ) {
-  before = find(observation, Nearby {})
+  before = find(observation, Nearby {}).conflicts
   for conflict in before {
     for field in conflict.suspects() {
       var withheld = copy observation
       withheld.clear(field)
-      expect find(withheld, Nearby {}).all(left => left != conflict and before.has(left))
+      expect find(withheld, Nearby {}).conflicts.all(left => left != conflict and before.has(left))
     }
   }
 }

@@ -2,7 +2,7 @@
 import server/store
 import ./answers
 import ./believable
-import ./conflicts { Conflict }
+import ./conflicts { Findings }
 import ./extremes { Extreme }
 import ./hours { Hour }
 import ./nearby { Nearby }
@@ -43,10 +43,10 @@ pub fn Draft.new(hour: Hour) -> Draft {
 
 pub type Step =
   | ask(Field)
-  | retake(found: List<Conflict>, fields: List<Field>)
+  | retake(found: Findings, fields: List<Field>)
   // Everything in one of these conflicts has been retaken, so a reading probably has to be
   // withheld. The fields that were retaken come first.
-  | settle(found: List<Conflict>, fields: List<Field>)
+  | settle(found: Findings, fields: List<Field>)
   | confirm(Extreme)
   | ready
 
@@ -54,7 +54,11 @@ pub fn Draft.step(self, nearby: Nearby) -> Step {
   // **The observer is shown every conflict, and the fewest readings that would settle them all.**
   claim if result is :retake(found, fields) | :settle(found, fields) {
     found == conflicts.find(@observation, nearby)
-      and retakes.is_shortest(fields, found.map(conflict => conflict.suspects()), @retaken)
+      and retakes.is_shortest(
+        fields,
+        found.conflicts.map(conflict => conflict.suspects()),
+        @retaken,
+      )
   }
 
   // No reading is retaken twice, and none is given up on before it has been retaken.
@@ -70,8 +74,8 @@ pub fn Draft.step(self, nearby: Nearby) -> Step {
   if @next_question() is some(field) { return :ask(field) }
 
   found = conflicts.find(@observation, nearby)
-  if not found.is_empty() {
-    fields = retakes.choose(found.map(conflict => conflict.suspects()), @retaken)
+  if not found.conflicts.is_empty() {
+    fields = retakes.choose(found.conflicts.map(conflict => conflict.suspects()), @retaken)
     return if @has_retaken(fields[0]) { :settle(found, fields) } else { :retake(found, fields) }
   }
 
@@ -156,7 +160,7 @@ pub fn Draft.answer(edit self, field: Field, text: Str, nearby: Nearby) {
 
   // Until its conflict is shown, the observer has had no reason to retake a reading.
   is_retake = @step(nearby) is :retake(found, _) | :settle(found, _)
-    and found.any(conflict => conflict.suspects().has(field))
+    and found.conflicts.any(conflict => conflict.suspects().has(field))
 
   before = copy @observation
   if parse_gap(text) is some(kind) {
@@ -323,7 +327,7 @@ pub fn Report.passes_checks(self, nearby: Nearby) -> Bool {
       if rare.is_in(extreme, @observation, nearby) { @confirmed.has(extreme) }
     })
 
-  conflicts.find(@observation, nearby).is_empty()
+  conflicts.find(@observation, nearby).conflicts.is_empty()
     and extremes.find(@observation, nearby).all(extreme => @confirmed.has(extreme))
 }
 

@@ -51,18 +51,19 @@ const clear_and_calm = "pressure 1010; wind 0; cloud 0; weather fine; rain 0 6h"
 
 test "a retake that stands moves the suspicion on, until something has to be withheld" {
   var draft = draft_of("2027-01-08T06", "dry 25; wet 28; {clear_and_calm}")
-  expect draft.step(alone) == :retake([:wet_above_dry], [:wet])
+  found = Findings { conflicts: [:wet_above_dry] }
+  expect draft.step(alone) == :retake(found, [:wet])
   draft.answer(:wet, "27.9", alone)
-  expect draft.step(alone) == :retake([:wet_above_dry], [:dry])
+  expect draft.step(alone) == :retake(found, [:dry])
   draft.answer(:dry, "25", alone)
-  expect draft.step(alone) == :settle([:wet_above_dry], [:wet])
+  expect draft.step(alone) == :settle(found, [:wet])
   draft.answer(:wet, "withhold", alone)
   expect draft.step(alone) is :ready
 }
 
 test "faults that have nothing in common take a retake each" {
   draft = draft_of("2027-01-08T12", "dry 35; wet 25; max 31; {clear_and_calm}; weather shower")
-  expect draft.step(alone) is :retake([_, _, _], [:max, :weather])
+  expect draft.step(alone) is :retake(found, [:max, :weather]) and found.conflicts.size == 3
 }
 
 // Few answers, so that they're often repeated, and often conflict.

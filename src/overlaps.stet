@@ -2,7 +2,7 @@
 part proofs/overlaps
 
 import ./bounds { Bound }
-import ./rain { Boundary, Gauge, Period }
+import ./rain { Boundary, Period }
 import ./rainfall { Rainfall, explains }
 
 // Returns some of the reports that can't all be true, or none if a rainfall could give them all.
@@ -46,13 +46,6 @@ pub fn can_all_be_true(periods: [Period]) -> Bool {
   claim result == any rainfall: Rainfall { explains(rainfall, periods) }
 
   find_conflict(periods) is none
-}
-
-// Returns whether a reading of the gauge at `end` fits the station's other reports.
-pub fn can_join(gauge: Gauge, end: Boundary, others: [Period]) -> Bool {
-  claim result == any rainfall: Rainfall { explains(rainfall, others + [gauge.period(end)]) }
-
-  can_all_be_true(others + [gauge.period(end)])
 }
 
 // The bounds that a report puts on the rain by its start and its end, in twentieths of a

@@ -1,12 +1,11 @@
 // The wording of the questions. A line begins with ? for a question, ! for a problem and = for
 // anything else that the observer should know.
 import ./answers
-import ./conflicts { Conflict }
+import ./conflicts { Conflict, Findings }
 import ./derived { Trends }
 import ./drafts { Draft, Step }
 import ./hours { Hour }
 import ./nearby { Nearby }
-import ./overlaps
 import ./rain
 import ./readings { Field }
 
@@ -80,20 +79,18 @@ fn is_in_neither_month(draft: Draft) -> Bool {
   gauge.amount is not :zero and not gauge.period(end).lies_in(month)
 }
 
-fn describe(draft: Draft, found: [Conflict], nearby: Nearby) -> List<Text> {
-  lines = found.map(each => "! conflict: {each.text} ({readings_in(each, draft, nearby)})")
-  if not found.has(:rain_overlap) { return lines }
+fn describe(draft: Draft, found: Findings, nearby: Nearby) -> List<Text> {
+  lines =
+    found.conflicts.map(each => "! conflict: {each.text} ({readings_in(each, draft, nearby)})")
+  if not found.conflicts.has(:rain_overlap) { return lines }
 
   // The fault may be in one of these.
-  lines + ["= rain already sent: {rain_already_sent(draft, nearby).join("; ")}"]
+  lines + ["= rain already sent: {rain_already_sent(draft, found, nearby).join("; ")}"]
 }
 
 // The rest of the day's rain, and enough of any other day's to show the conflict.
-fn rain_already_sent(draft: Draft, nearby: Nearby) -> List<Text> {
-  (some(gauge), some(end)) =
-    (draft.observation.rain, nearby.rain_end) else panic("missing rain is in no conflict")
-  found = overlaps.find_conflict(nearby.other_rain + [gauge.period(end)]) else panic("it conflicts")
-  ends = Set.of(found.map(period => period.end))
+fn rain_already_sent(draft: Draft, found: Findings, nearby: Nearby) -> List<Text> {
+  ends = Set.of(found.clashing_rain.map(period => period.end))
   day = rain.day_span(rain.day_of(draft.hour))
   nearby.other_rain
     .filter(period => period.lies_in(day) or ends.has(period.end))
