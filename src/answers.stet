@@ -1,7 +1,21 @@
-// Readings as an observer types them.
+// Answers as an observer types them.
 import ./rain { Amount, Gauge, Measured, Millimeters, Quarters }
 import ./readings { Bearing, Celsius, Field, Hectopascals, Knots, Reading, Tenths }
 import ./sky { Genus, Layer, LayerOktas, Layers, Meters, Oktas, Weather }
+
+// Why a question has no reading. A withheld one was taken, but isn't to be trusted.
+pub type GapKind = missing | withheld
+
+pub type Answer = reading(Reading) | gap(GapKind)
+
+// Returns none if the text, which is in lower case, doesn't answer this question.
+pub fn parse_answer(field: Field, text: Str) -> Answer? {
+  match text {
+    "/" | "missing" => :gap(:missing)
+    "withhold" | "withheld" => :gap(:withheld)
+    else => :reading(try parse(field, text))
+  }
+}
 
 // Returns none if the text, which is in lower case, isn't a possible reading.
 pub fn parse(field: Field, text: Str) -> Reading? {
@@ -56,6 +70,18 @@ fn rain_amount(text: Str) -> Amount? {
   depth = try Millimeters.read(text)
   if depth > rain.max_depth { return none }
   if depth == 0 { :zero } else { :measured(try Measured.of(depth)) }
+}
+
+// Writes answers as "dry 28.0; wet missing", so that each can be typed again as it stands.
+pub fn summary(given: [(Field, Answer)]) -> Text {
+  given.map(((field, answer)) => "{field.name} {answer_text(answer)}").join("; ")
+}
+
+fn answer_text(answer: Answer) -> Text {
+  match answer {
+    :reading(reading) => text(reading)
+    :gap(kind) => kind.name
+  }
 }
 
 // Writes a reading so that `parse` reads it back.

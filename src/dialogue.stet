@@ -1,4 +1,5 @@
 // The dialogue with an observer, one line at a time. Nothing here waits.
+import ./answers
 import ./callers { Station }
 import ./codes { CodeTable }
 import ./drafts { Draft, Report }
@@ -178,7 +179,7 @@ fn Session.send(edit self, edit state: State) -> List<Text> {
   @close(edit state, report.hour)
 
   // An observer who never saw the reply to a correction can safely enter it again.
-  if state.reports.get((@station, report.hour))?.reopen().summary() == draft.summary() {
+  if state.reports.get((@station, report.hour))?.given() == report.given() {
     return ["= nothing has changed, so nothing is reissued"]
   }
 
@@ -207,7 +208,7 @@ fn Session.show(self, state: State, hour: Hour) -> List<Text> {
   readings = if state.is_withdrawn(@station, hour) {
     "withdrawn"
   } else {
-    @sent_report(state, hour).reopen().summary()
+    answers.summary(@sent_report(state, hour).given())
   }
 
   bulletin = state.bulletins.latest_line(@station, :observation(hour))

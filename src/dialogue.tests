@@ -184,7 +184,7 @@ test "whatever came before, naming a saved answer again changes nothing" (turns:
       :named(at) => copy midnight_answers[at]
       :stands => {
         field = draft.step(session.nearby(state, draft)).field() else continue
-        draft.summary([field]).cut(' ').1 else "/"
+        answers.summary(draft.given([field])).cut(' ').1 else "/"
       }
       :confirm => "confirm"
     }
@@ -192,7 +192,12 @@ test "whatever came before, naming a saved answer again changes nothing" (turns:
     _ = session.reply(edit state, line)
     saved = session.draft(state)
     asked = session.prompt(state).join("\n")
-    resent = if turn is :named(_) { "{line}; {saved.summary()}" } else { saved.summary() }
+    resent = if turn is :named(_) {
+      "{line}; {answers.summary(saved.given())}"
+    } else {
+      answers.summary(saved.given())
+    }
+
     for again in resent.split(';') {
       expect session.reply(edit state, again).ends_with(asked)
       expect session.draft(state) == saved

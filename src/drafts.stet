@@ -1,6 +1,6 @@
 // An observation that's still being entered, and which questions it calls for.
 import server/store
-import ./answers
+import ./answers { Answer, GapKind }
 import ./believable
 import ./conflicts { Findings }
 import ./extremes { Extreme }
@@ -14,8 +14,7 @@ import ./retakes
 
 const gusty_wind = 15  // knots
 
-// Why a question has no reading. A withheld one was taken, but isn't to be trusted.
-type GapKind = missing | withheld
+// A question that was answered without a reading.
 data Gap { field: Field, kind: GapKind }
 
 pub type Draft {
@@ -119,13 +118,20 @@ fn Draft.next_question(self) -> Field? {
 
 // ## Answers
 
-fn Draft.answer_to(self, field: Field) -> Text? {
-  if @observation.get(field) is some(reading) { return answers.text(reading) }
-  @gaps.first_where(gap => gap.field == field)?.kind.name
+fn answer_in(observation: Observation, gaps: [Gap], field: Field) -> Answer? {
+  if observation.get(field) is some(reading) { return :reading(reading) }
+  :gap((try gaps.first_where(gap => gap.field == field)).kind)
 }
 
-pub fn Draft.summary(self, fields: [Field] = Field.all) -> Text {
-  fields.filter_map(field => "{field.name} {try @answer_to(field)}").join("; ")
+fn answers_in(observation: Observation, gaps: [Gap], fields: [Field]) -> List<(Field, Answer)> {
+  fields.filter_map(field => (field, try answer_in(observation, gaps, field)))
+}
+
+fn Draft.answer_to(self, field: Field) -> Answer? { answer_in(@observation, @gaps, field) }
+
+// The answers that have been given to any of these questions.
+pub fn Draft.given(self, fields: [Field] = Field.all) -> List<(Field, Answer)> {
+  answers_in(@observation, @gaps, fields)
 }
 
 // Gives or replaces the answer to one question.
@@ -162,15 +168,13 @@ pub fn Draft.answer(edit self, field: Field, text: Str, nearby: Nearby) {
   is_retake = @step(nearby) is :retake(found, _) | :settle(found, _)
     and found.conflicts.any(conflict => conflict.suspects().has(field))
 
+  answer = answers.parse_answer(field, text)
+    else fail Refusal("{field.name} takes {answers.expected(field)}; or / if missing")
   before = copy @observation
-  if parse_gap(text) is some(kind) {
-    @forget(field)
-    @gaps.push(Gap { field, kind })
-  } else {
-    reading = answers.parse(field, text)
-      else fail Refusal("{field.name} takes {answers.expected(field)}; or / if missing")
-    @forget(field)
-    @observation.set(reading)
+  @forget(field)
+  match answer {
+    :reading(reading) => @observation.set(reading)
+    :gap(kind) => @gaps.push(Gap { field, kind })
   }
 
   if is_retake { @retaken.push_unique(field) }
@@ -181,14 +185,12 @@ pub fn Draft.answer(edit self, field: Field, text: Str, nearby: Nearby) {
 // An answer that names its reading may just have been sent again after a dropped link. So if it's
 // the one that's saved, this changes nothing and returns false.
 pub fn Draft.answer_by_name(edit self, field: Field, text: Str, nearby: Nearby) -> Bool {
-  if @has_answer(field, text) { return false }
+  if answers.parse_answer(field, text) is some(answer) and @answer_to(field) == answer {
+    return false
+  }
+
   @answer(field, text, nearby)
   true
-}
-
-fn Draft.has_answer(self, field: Field, text: Str) -> Bool {
-  if parse_gap(text) is some(kind) { return @gaps.has(Gap { field, kind }) }
-  answers.parse(field, text) is some(reading) and @observation.get(field) == reading
 }
 
 // A CONFIRM may just have been sent again. So unless the report has only one extreme, confirmed or
@@ -262,14 +264,6 @@ pub proof fn resent_confirm_keeps_to_its_reading(
   }
 }
 
-fn parse_gap(text: Str) -> GapKind? {
-  match text {
-    "/" | "missing" => :missing
-    "withhold" | "withheld" => :withheld
-    else => none
-  }
-}
-
 // A wind that's changed to calm, for example, mustn't keep its direction. But a gust that was
 // read is worth sending in any wind.
 fn Draft.drop_pointless_answers(edit self) {
@@ -330,6 +324,8 @@ pub fn Report.passes_checks(self, nearby: Nearby) -> Bool {
   conflicts.find(@observation, nearby).conflicts.is_empty()
     and extremes.find(@observation, nearby).all(extreme => @confirmed.has(extreme))
 }
+
+pub fn Report.given(self) -> List<(Field, Answer)> { answers_in(@observation, @gaps, Field.all) }
 
 pub fn Report.reopen(self) -> Draft {
   Draft { hour: @hour, observation: @observation, gaps: @gaps, confirmed: @confirmed }

@@ -26,7 +26,7 @@ test "the questions change with earlier answers" {
 test "a changed answer drops those that depended on it" {
   var draft = draft_of("2027-01-08T03", "wind 20; direction 90; gust /")
   draft.answer(:wind, "calm", alone)
-  expect draft.summary() == "wind 0"
+  expect answers.summary(draft.given()) == "wind 0"
 }
 
 test "a gust that was asked for outlasts its question, which comes back once it's taken out" {
@@ -38,12 +38,12 @@ test "a gust that was asked for outlasts its question, which comes back once it'
 
 test "missing and withheld readings have no value" {
   draft = draft_of("2027-01-08T06", "pressure 1010; pressure withhold; rain 0 6h; rain /")
-  expect draft.summary() == "pressure withheld; rain missing"
+  expect answers.summary(draft.given()) == "pressure withheld; rain missing"
   expect draft.observation == Observation {}
 }
 
 test "a rain period may cross 00 UTC, but can only end when the gauge is read" {
-  expect draft_of("2027-01-08T12", "rain 4 18h").summary() == "rain 4.0 18h"
+  expect answers.summary(draft_of("2027-01-08T12", "rain 4 18h").given()) == "rain 4.0 18h"
   expect draft_of("2027-01-08T13", "rain 4 18h") fails Refusal { .. }
 }
 
@@ -94,7 +94,7 @@ test "the first list of retakes depends on the readings, and not on how they wer
   }
 
   // The pressure is never given, so no conflict has been shown yet.
-  entered_once = complete_draft("2027-01-08T12", draft.summary())
+  entered_once = complete_draft("2027-01-08T12", answers.summary(draft.given()))
   _ = answer_the_rest(edit draft)
   expect draft.step(alone) == entered_once.step(alone)
 }

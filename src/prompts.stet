@@ -62,7 +62,7 @@ fn ways_to_settle(draft: Draft, fields: [Field]) -> List<Text> {
 }
 
 fn review(draft: Draft, trends: Trends, groups: Str) -> List<Text> {
-  var lines: List<Text> = ["= {draft.summary()}"]
+  var lines: List<Text> = ["= {answers.summary(draft.given())}"]
   worked_out = derived.summary(draft.observation, trends)
   if not worked_out.is_empty() { lines.push("= {worked_out.join("; ")}") }
   if is_in_neither_month(draft) {
@@ -105,7 +105,7 @@ fn readings_in(conflict: Conflict, draft: Draft, nearby: Nearby) -> Text {
     "{draft.hour.plus(other.hours_later).label()} {field.name} {answers.text(reading)}"
   })
 
-  ([draft.summary(conflict.suspects())] + sent).join("; ")
+  ([answers.summary(draft.given(conflict.suspects()))] + sent).join("; ")
 }
 
 fn names(fields: [Field]) -> Text { fields.map(field => field.name).join(", ") }
