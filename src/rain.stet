@@ -91,6 +91,8 @@ pub fn Gauge.period(self, end: Boundary) -> Period {
   Period { start: end - @quarters, end, amount: @amount }
 }
 
+pub fn Period.span(self) -> Span { Span { start: @start, end: @end } }
+
 pub fn Period.lies_in(self, span: Span) -> Bool { span.start <= @start and @end <= span.end }
 
 pub fn Period.crosses(self, boundary: Boundary) -> Bool { @start < boundary < @end }

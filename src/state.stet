@@ -56,7 +56,7 @@ pub State is saved_state.Stored {
     rain_agrees = after.reports.all_changes(before.reports, ((station, hour), _, _) => {
       end = rain.boundary_at(hour) else return true
       period = after.rain_period(station, end) else return true
-      overlaps.can_all_be_true(after.rain_chain(station, period))
+      overlaps.can_all_be_true(after.rain_chain(station, period.span()))
     })
 
     tx.guard_rule("a station's rain reports agree with each other", rain_agrees)

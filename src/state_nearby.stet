@@ -30,7 +30,7 @@ pub fn State.nearby(self, station: Station, hour: Hour, seen: Observation) -> Ne
 
   rain_end = rain.boundary_at(hour)
   other_rain = match (seen.rain, rain_end) {
-    (some(gauge), some(end)) => @rain_chain(station, gauge.period(end)).filter(it => it.end != end)
+    (some(gauge), some(end)) => @other_rain(station, gauge.period(end))
     else => List<Period>()
   }
 
@@ -44,6 +44,14 @@ pub fn State.nearby(self, station: Station, hour: Hour, seen: Observation) -> Ne
     other_rain,
     neighbors: @neighbors(station, hour, reach(seen)),
   }
+}
+
+// The period's chain, which is all that checking it needs, and the rest of its rain day, which the
+// reply to a conflict lists. It leaves out the sent period that this one would replace.
+fn State.other_rain(self, station: Station, period: Period) -> List<Period> {
+  day = rain.day_span(rain.day_of(rain.hour_at(period.end)))
+  span = Span { start: min(period.start, day.start), end: max(period.end, day.end) }
+  @rain_chain(station, span).filter(other => other.end != period.end)
 }
 
 // ## Pressures

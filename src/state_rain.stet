@@ -37,18 +37,17 @@ pub fn State.rain_periods(self, station: Station, span: Span) -> List<Period> {
   periods
 }
 
-// The sent periods that overlap this one or its rain day, those that overlap them, and so on. No
-// other can contradict it.
-fn State.rain_chain(self, station: Station, period: Period) -> List<Period> {
+// The sent periods that cover any of a span, those that overlap them, and so on. No other can
+// contradict a period in that span.
+fn State.rain_chain(self, station: Station, span: Span) -> List<Period> {
   claim every sent in result { @has_reported(station, sent) }
   claim every sent: Period {
     if @has_reported(station, sent) and not result.has(sent) {
-      sent.is_apart_from(period) and every other in result { sent.is_apart_from(other) }
+      (sent.end <= span.start or span.end <= sent.start)
+        and every other in result { sent.is_apart_from(other) }
     }
   }
 
-  day = rain.day_span(rain.day_of(rain.hour_at(period.end)))
-  span = Span { start: min(period.start, day.start), end: max(period.end, day.end) }
   periods = @rain_periods(station, span)
 
   // This is usual, and saves two searches.
@@ -56,13 +55,13 @@ fn State.rain_chain(self, station: Station, period: Period) -> List<Period> {
 
   var start = span.start, end = span.end
   while @rain_across(station, start) is some(earlier) {
-    invariant start <= period.start
+    invariant start <= span.start
 
     start = earlier.start
   }
 
   while @rain_across(station, end) is some(later) {
-    invariant end >= period.end
+    invariant end >= span.end
 
     end = later.end
   }
