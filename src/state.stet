@@ -30,14 +30,26 @@ pub State is store.Tables
 
 pub const database = saved_state.Database<State>.new()
 
+pub fn State.unfinished(self, station: Station) -> List<Hour> {
+  @drafts.all().under(station).keys().map(key => key.1)
+}
+
+// Nothing is kept of a withdrawn report but its bulletins.
+pub fn State.is_withdrawn(self, station: Station, hour: Hour) -> Bool {
+  not @reports.has((station, hour)) and @bulletins.editions(station, :observation(hour)) > 0
+}
+
+pub fn State.latest_hour(self, station: Station) -> Hour? {
+  @reports.all().under(station).reversed().limit(1).keys().first()?.1
+}
+
+// ## Rules
+
 pub State is saved_state.Stored {
+  // A change that breaks a rule is refused, and the log names the first one that it broke.
   fn rules(before: State, after: State, edit tx: saved_state.Tx) {
-    only_own = after.drafts.all_changes(before.drafts, (key, _, _) => key.0 == tx.user_id)
-      and after.reports.all_changes(before.reports, (key, _, _) => key.0 == tx.user_id)
-      and after.bulletins.all_issued_since(
-        before.bulletins,
-        bulletin => bulletin.station == tx.user_id,
-      )
+    // It's proved that no change breaks these. The prover needs them here, and not in a helper.
+    only_own = touches_only(tx.user_id, before, after)
     kept_only_own = tx.keeps_rule("a change touches only its caller's station", only_own)
     proved require kept_only_own
 
@@ -45,45 +57,64 @@ pub State is saved_state.Stored {
       tx.keeps_rule("a bulletin is never changed", after.bulletins.keeps_all_of(before.bulletins))
     proved require kept_bulletins
 
-    logins_go_forward = after.logins.all_changes(before.logins, (station, earlier, later) => {
-      station == tx.user_id and later is some(number) and (earlier else number) <= number
-    })
+    go_forward = logins_go_forward(tx.user_id, before, after)
+    kept_logins = tx.keeps_rule("only a station's newer login replaces its last", go_forward)
+    proved require kept_logins
 
-    kept_logins_go_forward =
-      tx.keeps_rule("only a station's newer login replaces its last", logins_go_forward)
-    proved require kept_logins_go_forward
+    are_checked = reports_pass_checks(before, after)
+    kept_checks =
+      tx.keeps_rule("a report passes its checks against the station's others", are_checked)
+    proved require kept_checks
 
-    rain_agrees = after.reports.all_changes(before.reports, ((station, hour), _, _) => {
-      end = rain.boundary_at(hour) else return true
-      period = after.rain_period(station, end) else return true
-      overlaps.can_all_be_true(after.rain_chain(station, period.span()))
-    })
-
-    tx.guard_rule("a station's rain reports agree with each other", rain_agrees)
-
-    // A draft that was finished against the wrong neighbors would break this.
-    is_checked = after.reports.all_changes(before.reports, ((station, hour), _, saved) => {
-      saved is not some(report)
-        or (report.hour == hour
-          and report.passes_checks(before.nearby(station, hour, report.observation)))
-    })
-
-    kept_is_checked =
-      tx.keeps_rule("a report passes its checks against the station's others", is_checked)
-    proved require kept_is_checked
-
-    tx.guard_rule(
-      "a bulletin says what the reports give",
-      audit.says_what_reports_give(before, after),
-    )
-    tx.guard_rule("whatever has changed is issued", audit.issues_what_changed(before, after))
-    tx.guard_rule("nothing else is issued", audit.issues_nothing_else(before, after))
-
+    // These two are only proved, and never run.
     if not tx.skips_proof {
       proved require if before.has_rows_in_place() { after.has_rows_in_place() }
       proved require if before.has_rows_in_place() { brings_nothing_back(before, after) }
     }
+
+    guard_unproved_rules(before, after, edit tx)
   }
+}
+
+// These are only checked on every save.
+fn guard_unproved_rules(before: State, after: State, edit tx: saved_state.Tx) {
+  tx.guard_rule("a station's rain reports agree with each other", rain_agrees(before, after))
+  tx.guard_rule(
+    "a bulletin says what the reports give",
+    audit.says_what_reports_give(before, after),
+  )
+  tx.guard_rule("whatever has changed is issued", audit.issues_what_changed(before, after))
+  tx.guard_rule("nothing else is issued", audit.issues_nothing_else(before, after))
+}
+
+fn touches_only(caller: Str, before: State, after: State) -> Bool {
+  after.drafts.all_changes(before.drafts, (key, _, _) => key.0 == caller)
+    and after.reports.all_changes(before.reports, (key, _, _) => key.0 == caller)
+    and after.bulletins.all_issued_since(before.bulletins, bulletin => bulletin.station == caller)
+}
+
+fn logins_go_forward(caller: Str, before: State, after: State) -> Bool {
+  after.logins.all_changes(before.logins, (station, earlier, later) => {
+    station == caller and later is some(number) and (earlier else number) <= number
+  })
+}
+
+// A draft that was finished against the wrong neighbors would break this.
+fn reports_pass_checks(before: State, after: State) -> Bool {
+  after.reports.all_changes(before.reports, ((station, hour), _, saved) => {
+    saved is not some(report)
+      or (report.hour == hour
+        and report.passes_checks(before.nearby(station, hour, report.observation)))
+  })
+}
+
+// A report's own checks are against the state before the change. This looks at the rain after it.
+fn rain_agrees(before: State, after: State) -> Bool {
+  after.reports.all_changes(before.reports, ((station, hour), _, _) => {
+    end = rain.boundary_at(hour) else return true
+    period = after.rain_period(station, end) else return true
+    overlaps.can_all_be_true(after.rain_chain(station, period.span()))
+  })
 }
 
 spec fn State.has_rows_in_place(self) -> Bool {
@@ -110,17 +141,4 @@ spec fn brings_nothing_back(before: State, after: State) -> Bool {
       }
     }
   }
-}
-
-pub fn State.unfinished(self, station: Station) -> List<Hour> {
-  @drafts.all().under(station).keys().map(key => key.1)
-}
-
-// Nothing is kept of a withdrawn report but its bulletins.
-pub fn State.is_withdrawn(self, station: Station, hour: Hour) -> Bool {
-  not @reports.has((station, hour)) and @bulletins.editions(station, :observation(hour)) > 0
-}
-
-pub fn State.latest_hour(self, station: Station) -> Hour? {
-  @reports.all().under(station).reversed().limit(1).keys().first()?.1
 }

@@ -13,18 +13,24 @@ fn broken_rule(before: State, after: State, caller: Str = "91643") -> Text {
   tx.broken_rule?.text() else ""
 }
 
-test "rain reports that contradict each other can't be saved" {
+test "rain reports that contradict each other can't be saved, in turn or together" {
   before = filed(State {}, "2027-01-08T06", "rain 4 6h")
   expect broken_rule(before, filed(before, "2027-01-08T12", "rain 5 12h")) == ""
-  expect broken_rule(before, filed(before, "2027-01-08T12", "rain 3 12h"))
-    == "a station's rain reports agree with each other"
+
+  after = filed(before, "2027-01-08T12", "rain 3 12h")
+  expect broken_rule(before, after) == "a report passes its checks against the station's others"
+  expect broken_rule(State {}, after) == "a station's rain reports agree with each other"
 }
 
 test "nor can those that only contradict each other through a chain of overlaps" {
-  before = filed(filed(State {}, "2026-03-02T00", "rain 10 12h"), "2026-03-02T06", "rain 50 12h")
+  first = filed(State {}, "2026-03-02T00", "rain 10 12h")
+  before = filed(first, "2026-03-02T06", "rain 50 12h")
   expect broken_rule(before, filed(before, "2026-03-02T12", "rain 39.9 12h")) == ""
-  expect broken_rule(before, filed(before, "2026-03-02T12", "rain 39.8 12h"))
-    == "a station's rain reports agree with each other"
+
+  after = filed(before, "2026-03-02T12", "rain 39.8 12h")
+  expect not rain_agrees(before, after)
+  expect broken_rule(before, after) == "a report passes its checks against the station's others"
+  expect broken_rule(first, after) == "a station's rain reports agree with each other"
 }
 
 test "a report can't be saved with an extreme that's only seen beside the station's others" {
