@@ -23,17 +23,20 @@
 - A missing or withheld gust isn't recorded in a wind under 15 knots, so it's asked for if the wind is then raised.
 - An answer outside what's possible at all, or with more decimal places than its reading has, is refused and never rounded.
 - A withheld reading is coded as missing, and its value isn't kept.
+- `SHOW` never sets the open report aside, and nor does `CORRECT` with a reading's name.
 - `CORRECT` with just a number takes it as an hour. So `CORRECT 23`, meant as 23 degrees, reopens the latest 23 UTC report if that was sent.
 
 ### Conflicts and extremes
 - What counts as impossible, extreme or contradictory is set for tropical stations near sea level. A station on a hill has to confirm its pressure in every report.
 - The conflicts are listed in src/conflicts.stet, and the limits for extremes in src/extremes.stet. Over 24 hours or longer, 250 mm of rain or more has to be confirmed.
 - A report is compared with the station's others only for pressure changes, and for rules 3 and 4. In a conflict with a report that was sent, the reading being entered is the only suspect.
+- Equal temperatures agree, and a trace of rain fits any weather.
 - Conflicts are shown once every question is answered. An answer counts as a retake only while a conflict that it's in is being shown.
 - A named answer that repeats the saved value gets a `=` line only if the open question is to retake that reading, and not if it's further down the list, or is to be changed or withheld.
 - A retaken reading is trusted, even if changing it would be the shorter way, until it's in a conflict with no other left to try. The observer is then asked to change or withhold one, before any more retakes. So rule 6 counts only the readings that are still in doubt.
 - In `= rain already sent:`, a period has no dates if it lies wholly in the rain day of the report being entered. The list isn't always the shortest that shows the conflict, and in a long chain of overlaps it can run to many kilobytes.
 - Saved data may have reports that break rule 4 between them, from before that was checked. They hold up no report that agrees with them, and are reissued when their trends change, but a correction of one has to settle its conflicts.
+- `CONFIRM` names very dry air as `wet`, low cloud as `layers`, thunder as `weather`, and a change in pressure as `pressure`. A name is taken only for the open query.
 - One reading may be queried more than once, as a pressure is for its value and for its fall. So a `CONFIRM pressure` that's sent again can confirm the second.
 - Changing or withholding a reading takes back each confirmation that it had a part in. Giving the same value again doesn't.
 
